@@ -1,0 +1,19 @@
+# Notes
+
+## Open questions about the spec
+- **What is "the padded outline"?** Here it's the outline moved inward by the padding, measured
+  straight to the nearest point of the outline. Padding each line's box instead, as CSS does, would
+  waste space along a slanted side.
+- **Which offsets are tried?** Steps of 1/32 of a line's height, so the work doesn't depend on the
+  caller's unit. Text may sit off center where that gives a smaller shape.
+- **Can proportions be exact in whole units?** Only by growing in large jumps. So the longer side
+  grows a unit at a time, and the shorter one is rounded up.
+
+## Rules that must always hold
+1. No part of a line comes closer to the outline than the padding.
+2. Every word appears exactly once, in the order given.
+3. A forced break always ends its line.
+4. A line is wide enough for its words, and lines are stacked with no gap or overlap.
+5. The shape keeps the proportions, the width or the height that was asked for.
+6. No line count or offset that's tried would fit in a smaller shape.
+7. Connectors end on the outline.
