@@ -1,0 +1,13 @@
+// Lengths are worked out in whole ticks, so that whether a line fits is decided exactly.
+
+// With a power of two, every count of ticks is exact as a float.
+pub const per_unit = 1024
+
+// An ellipse's equation multiplies four lengths in ticks, and that has to fit in an i128.
+pub const max_units = 1_000_000
+pub const max_ticks = max_units * per_unit
+
+// A shape's width or height, in whole units.
+pub type Side = Int where 1 <= it <= max_units
+
+pub type Ticks = Int where 0 <= it <= max_ticks

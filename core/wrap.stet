@@ -1,0 +1,95 @@
+// Breaks words into lines, where each line has a width of its own to fill.
+import ./ticks { Ticks }
+
+pub data Word { width: Ticks, ends_line: Bool = false }
+pub data Passage { words: List<Word>, space: Ticks }
+
+// The stretch of a row that text may cover.
+pub data Span { left: Ticks, right: Ticks }
+
+// A line of the words in start..end.
+pub data Run { start: Size, end: Size, left: Ticks, width: Ticks }
+
+pub type Wrapped =
+  | fits(List<Run>)
+  | leaves_gap  // A row was too narrow for its first word, so starting lower down may help.
+  | overflows   // There are too few rows, even if some may stay empty.
+
+// Puts as many words as will fit in each row, from the first row on. A row is none if it has no
+// room even for a blank line.
+pub fn Passage.wrap(self, rows: [Span?]) -> Wrapped {
+  claim if result is :fits(runs) { @is_split_into(runs) and are_within(runs, rows) }
+
+  var runs = List<Run>(), next: Size = 0, has_gap = false
+  for at, row in rows {
+    invariant next <= @words.size and @begins_with(runs, next)
+    invariant has_gap or (runs.size == at and are_within(runs, rows))
+
+    if next == @words.size { break }
+    if row is some(span) and @fill(span, next) is some(run) {
+      runs.push(run)
+      next = run.end
+    } else {
+      has_gap = true
+    }
+  }
+
+  if next < @words.size { :overflows } else if has_gap { :leaves_gap } else { :fits(runs) }
+}
+
+// Returns the longest line that begins with the word at start, centered in the span.
+fn Passage.fill(self, span: Span, start: Size) -> Run? {
+  require start < @words.size
+  claim if result is some(run) {
+    run.start == start and @is_line(run) and is_within(run, span)
+  }
+
+  room = span.right - span.left
+  var width = @words[start].width, end = start + 1
+  if width > room { return none }
+  while end < @words.size and not @words[end - 1].ends_line {
+    invariant start < end <= @words.size and width <= room and width == @width_of(start, end)
+    invariant every i in start..end - 1 { not @words[i].ends_line }
+    decreases @words.size - end
+
+    wider = width + @space + @words[end].width
+    if wider > room { break }
+    width = wider
+    end += 1
+  }
+
+  Run { start, end, left: span.left + (room - width) / 2, width }
+}
+
+// The runs are lines that have every word once, in order.
+pub spec fn Passage.is_split_into(self, runs: [Run]) -> Bool { @begins_with(runs, @words.size) }
+
+spec fn Passage.begins_with(self, runs: [Run], word_count: Int) -> Bool {
+  words_before(runs, runs.size) == word_count
+    and every i, run in runs { run.start == words_before(runs, i) and @is_line(run) }
+}
+
+spec fn words_before(runs: [Run], at: Int) -> Int {
+  if 0 < at <= runs.size { runs[at - 1].end } else { 0 }
+}
+
+// A line has at least one word and no forced break inside it, and is as wide as its words.
+spec fn Passage.is_line(self, run: Run) -> Bool {
+  run.start < run.end <= @words.size
+    and run.width == @width_of(run.start, run.end)
+    and every i in run.start..run.end - 1 { not @words[i].ends_line }
+}
+
+spec fn Passage.width_of(self, start: Int, end: Int) -> Int {
+  require 0 <= start < end <= @words.size
+
+  @words[start..end].sum(word => word.width) + (end - start - 1) * @space
+}
+
+pub spec fn are_within(runs: [Run], rows: [Span?]) -> Bool {
+  runs.size <= rows.size and every i, run in runs { rows[i] is some(span) and is_within(run, span) }
+}
+
+spec fn is_within(run: Run, span: Span) -> Bool {
+  span.left <= run.left and run.left + run.width <= span.right
+}
