@@ -11,3 +11,10 @@ pub const max_ticks = max_units * per_unit
 pub type Side = Int where 1 <= it <= max_units
 
 pub type Ticks = Int where 0 <= it <= max_ticks
+
+// The stretch of a row that text may cover.
+pub data Span { left: Ticks, right: Ticks }
+
+// The box that an outline is stretched to fill, and how far text has to stay from that outline.
+// Positions are measured from its top left corner.
+pub data Frame { width: Side, height: Side, padding: Ticks }

@@ -1,11 +1,8 @@
 // Breaks words into lines, where each line has a width of its own to fill.
-import ./ticks { Ticks }
+import ./ticks { Span, Ticks }
 
 pub data Word { width: Ticks, ends_line: Bool = false }
 pub data Passage { words: List<Word>, space: Ticks }
-
-// The stretch of a row that text may cover.
-pub data Span { left: Ticks, right: Ticks }
 
 // A line of the words in start..end.
 pub data Run { start: Size, end: Size, left: Ticks, width: Ticks }
