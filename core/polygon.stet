@@ -1,0 +1,62 @@
+// A convex polygon on a grid of its own, before it's stretched to any size.
+
+// A side's equation multiplies two grid lengths by a shape's size, and that has to fit in an Int.
+pub const max_extent = 1_000_000
+
+pub type Coordinate = Int where 0 <= it <= max_extent
+pub type Extent = Int where 1 <= it <= max_extent
+pub data Corner { x: Coordinate, y: Coordinate }
+
+// The corners go clockwise, with y pointing down, and touch all four sides of the grid.
+pub type Polygon {
+  pub readonly corners: List<Corner>,
+  pub readonly width: Extent,
+  pub readonly height: Extent,
+}
+
+pub type Flaw = not_convex | too_large
+
+// The points may go either way round, repeat the one before, or lie along a side.
+pub fn Polygon.new(points: [(Int, Int)]) -> Polygon fails Flaw {
+  (xs, width) = spread(points.map(point => point.0))
+  (ys, height) = spread(points.map(point => point.1))
+  var corners = List.filled_by(points.size, i => Corner { x: xs[i], y: ys[i] })
+  corners.dedup()
+  if corners.first() == corners.last() { _ = corners.pop() }
+  if not is_clockwise_and_convex(corners) { corners.reverse() }
+  if not is_clockwise_and_convex(corners) { fail :not_convex }
+  Polygon { corners, width, height }
+}
+
+// Moves coordinates to start at 0, and enlarges them as far as the grid allows, so that rounding a
+// side's length up wastes next to nothing. Also returns the largest.
+fn spread(values: [Int]) -> (List<Coordinate>, Extent) fails Flaw {
+  low = values.min() else fail :not_convex
+  high = values.max() else fail :not_convex
+  if low == high { fail :not_convex }
+  if i128(high) - low > max_extent { fail :too_large }
+  factor = max_extent / (high - low)
+  (values.map(value => Coordinate((value - low) * factor)), (high - low) * factor)
+}
+
+fn is_clockwise_and_convex(corners: [Corner]) -> Bool {
+  var laps = 0
+  for i, a in corners {
+    b = corners[(i + 1) % corners.size]
+    c = corners[(i + 2) % corners.size]
+    turn = (b.x - a.x) * (c.y - b.y) - (b.y - a.y) * (c.x - b.x)
+    onward = (b.x - a.x) * (c.x - b.x) + (b.y - a.y) * (c.y - b.y)
+    if turn < 0 or (turn == 0 and onward < 0) { return false }
+    if b.y <= a.y and c.y > b.y { laps += 1 }
+  }
+
+  // A five-pointed star always turns the same way too, but it goes round twice.
+  laps == 1
+}
+
+// Returns the corner at the other end of the side that starts at this one.
+pub fn Polygon.corner_after(self, at: Size) -> Corner {
+  require at < @corners.size
+
+  @corners[if at + 1 < @corners.size { at + 1 } else { 0 }]
+}
