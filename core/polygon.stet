@@ -12,6 +12,7 @@ pub type Polygon {
   pub readonly corners: List<Corner>,
   pub readonly width: Extent,
   pub readonly height: Extent,
+  pub readonly widest: (Coordinate, Coordinate),  // The first and last y at which it's widest.
 }
 
 pub type Flaw = not_convex | too_large
@@ -25,7 +26,9 @@ pub fn Polygon.new(points: [(Int, Int)]) -> Polygon fails Flaw {
   if corners.first() == corners.last() { _ = corners.pop() }
   if not is_clockwise_and_convex(corners) { corners.reverse() }
   if not is_clockwise_and_convex(corners) { fail :not_convex }
-  Polygon { corners, width, height }
+  first_widest = height.partition_point(y => widening_below(corners, y) > 0)
+  last_widest = height.partition_point(y => widening_below(corners, y) >= 0)
+  Polygon { corners, width, height, widest: (first_widest, last_widest) }
 }
 
 // Moves coordinates to start at 0, and enlarges them as far as the grid allows, so that rounding a
@@ -52,6 +55,18 @@ fn is_clockwise_and_convex(corners: [Corner]) -> Bool {
 
   // A five-pointed star always turns the same way too, but it goes round twice.
   laps == 1
+}
+
+// This is positive if the polygon gets wider just below y, and negative if it gets narrower.
+fn widening_below(corners: [Corner], y: Int) -> Int {
+  var right = (0, 0), left = (0, 0)
+  for i, a in corners {
+    b = corners[(i + 1) % corners.size]
+    if a.y <= y < b.y { right = (b.x - a.x, b.y - a.y) }
+    if b.y <= y < a.y { left = (a.x - b.x, a.y - b.y) }
+  }
+
+  right.0 * left.1 - left.0 * right.1
 }
 
 // Returns the corner at the other end of the side that starts at this one.

@@ -26,6 +26,13 @@ test "corners may be a million apart and no more" {
   expect Polygon([(0, Int.min_value()), (1, 0), (0, Int.max_value())]) fails :too_large
 }
 
+test "a polygon may be widest at an end, at a corner or along parallel sides" {
+  expect Polygon([(1, 0), (2, 2), (0, 2)]).widest == (1_000_000, 1_000_000)
+  expect Polygon([(0, 0), (2, 0), (1, 2)]).widest == (0, 0)
+  expect Polygon([(1, 0), (2, 1), (1, 4), (0, 1)]).widest == (250_000, 250_000)
+  expect Polygon([(1, 0), (5, 0), (4, 1), (0, 1)]).widest == (0, 1_000_000)
+}
+
 type Small = Int where 0 <= it <= 4
 
 test "no corner of an accepted polygon is outside any side" (points: [(Small, Small); 5]) {
