@@ -1,0 +1,126 @@
+// Finds the smallest shape that holds a passage, and the passage's place in it.
+import ./figure { Figure }
+import ./sizing { Sizing }
+import ./ticks { Frame, Side, Span, Ticks, max_ticks, max_units, per_unit }
+import ./wrap { Passage, Run }
+
+const offsets_per_line = 32
+
+// Shapes grow in whole units, so they can't be snug around lines that are less than a unit high.
+pub type LineHeight = Int where per_unit <= it <= max_ticks
+
+pub data Job {
+  passage: Passage,
+  line_height: LineHeight,
+  figure: Figure,
+  sizing: Sizing,
+  padding: Ticks,
+}
+
+// Lines that are stacked from top downward.
+pub data Block { top: Ticks, runs: List<Run> }
+
+// The rows that lines can take at one offset. A block may start in any of them, and its line count
+// is however many it then takes.
+type Ruling { top: Ticks, rows: List<Span?> }
+
+// Returns none if the passage doesn't fit even in the largest shape.
+pub fn Job.smallest(self) -> (Frame, Block)? {
+  claim if result is some((frame, block)) {
+    @sizing.allows(frame.width, frame.height) and frame.padding == @padding and @holds(frame, block)
+  }
+
+  // A row that keeps its distance from the waist only gains room as a convex shape is stretched. So
+  // halving the range finds the size that growing a unit at a time would.
+  too_small = max_units.partition_point(below => not @has_room(@frame_at(below + 1)))
+  if too_small == max_units { return none }
+  frame = @frame_at(too_small + 1)
+  (frame, @best_block(frame) else panic("a frame that has room has a best block"))
+}
+
+fn Job.frame_at(self, length: Side) -> Frame {
+  (width, height) = @sizing.size_at(length)
+  Frame { width, height, padding: @padding }
+}
+
+fn Job.has_room(self, frame: Frame) -> Bool {
+  offsets_per_line.any_below(offset => @first_fit(@ruling(frame, offset).rows, 0) is not none)
+}
+
+fn Job.best_block(self, frame: Frame) -> Block? {
+  claim if result is some(block) { @holds(frame, block) }
+
+  var best: Block? = none
+  for offset in 0..offsets_per_line {
+    invariant if best is some(block) { @holds(frame, block) }
+
+    ruling = @ruling(frame, offset)
+    var from: Size = 0
+    while @first_fit(ruling.rows, from) is some((row, runs)) {
+      invariant if best is some(block) { @holds(frame, block) }
+      decreases ruling.rows.size - from
+
+      block = Block { top: ruling.top + row * @line_height, runs }
+      if best is not some(other) or @rank(frame, block) < @rank(frame, other) { best = block }
+      from = row + 1
+    }
+  }
+
+  best
+}
+
+// Among blocks that fit the same frame, the nearest to its middle wins, then the one with fewer
+// lines, and then the higher one.
+fn Job.rank(self, frame: Frame, block: Block) -> (Int, Int, Int) {
+  centered_top = (frame.height * per_unit - block.runs.size * @line_height) / 2
+  ((block.top - centered_top).abs(), block.runs.size, block.top)
+}
+
+// Returns the first row at or after from in which the passage can start, and its lines from there.
+fn Job.first_fit(self, rows: [Span?], from: Size) -> (Size, List<Run>)? {
+  claim if result is some((row, runs)) {
+    from <= row < rows.size and @passage.is_split_into(runs) and wrap.are_within(runs, rows[row..])
+  }
+
+  for row in from..rows.size {
+    match take @passage.wrap(rows[row..]) {
+      :fits(runs) => return (row, runs)
+      :leaves_gap => continue
+      :overflows => break
+    }
+  }
+
+  none
+}
+
+fn Job.ruling(self, frame: Frame, offset: Int) -> Ruling {
+  claim @figure.are_clear(frame, result.rows, result.top, @line_height)
+
+  // The roomiest row is within the padding of the waist. Rows that not even a word to a line would
+  // reach from there are left out, since text that fits in them also fits nearer.
+  waist = @figure.waist(frame)
+  reach = (@passage.words.size + 1) * @line_height + @padding
+  highest = max(waist - reach, @padding)
+  lowest = min(waist + reach, frame.height * per_unit - @padding)
+
+  on_rule = @origin(frame, waist) + offset * @line_height / offsets_per_line
+  top = highest + (on_rule - highest).floor_mod(@line_height)
+  if top > lowest { return Ruling { top: 0, rows: [] } }
+  Ruling { top, rows: @figure.rows(frame, top, @line_height, (lowest - top) / @line_height) }
+}
+
+// Returns the y that offsets are counted from. A fixed height may be just enough for its lines, so
+// then one offset has to put them exactly in the middle, or against the padding.
+fn Job.origin(self, frame: Frame, waist: Int) -> Int {
+  height = frame.height * per_unit
+  is_at_an_end = waist == @padding or waist == height - @padding
+  if @sizing is :height(_) and not is_at_an_end { height / 2 } else { waist }
+}
+
+// The block has the whole passage, and each of its lines is clear of the outline.
+pub spec fn Job.holds(self, frame: Frame, block: Block) -> Bool {
+  @passage.is_split_into(block.runs) and every i, run in block.runs {
+    top = block.top + i * @line_height
+    @figure.is_clear(frame, run.left, run.left + run.width, top, @line_height)
+  }
+}
