@@ -1,4 +1,161 @@
 // Finds a snug ellipse, diamond or other convex outline for a label, wrapping each line to the
 // width that's available at its height.
+//
+// Lengths are in a unit of the caller's choice, such as pixels. Positions are measured from the top
+// left corner of the shape's bounding box, with y pointing down.
 
 pub module
+
+import ./core/figure { Figure }
+import ./core/polygon { Polygon }
+import ./core/search { Block, Job, LineHeight }
+import ./core/sizing as sizes
+import ./core/ticks
+import ./core/wrap { Passage }
+
+// If ends_line is true, a forced break follows the word. A blank line is a word with no text or
+// width.
+pub data Word { text: Text, width: F64, ends_line: Bool = false }
+
+pub data Label { words: List<Word>, space_width: F64, line_height: F64 }
+
+// A polygon's corners are (x, y) on any grid, in order either way round, and at most a million
+// apart. It's stretched to fill the shape's width and height.
+pub type Outline = ellipse | diamond | rectangle | polygon(List<(Int, Int)>)
+
+// One of :proportions(width, height), :width(units) and :height(units).
+pub type Sizing = sizes.Sizing
+
+// A whole number from 1 to 1,000,000.
+pub type Side = ticks.Side
+
+// A line has the label's words in start..end, and its text is theirs with a space between each two.
+// x and y are its rectangle's top left corner.
+pub data Line { text: Text, start: Size, end: Size, x: F64, y: F64, width: F64, height: F64 }
+
+pub data Layout { width: Side, height: Side, lines: List<Line> }
+
+pub type Problem =
+  | bad_word_width(index: Int)
+  | bad_space_width
+  | bad_line_height
+  | bad_padding
+  | not_convex
+  | corners_too_far_apart
+  | does_not_fit
+
+pub Problem is Shown {
+  fn text(self) -> Text {
+    most = ticks.max_units.with_commas()
+    match self {
+      :bad_word_width(index) => "the width of the word at index {index} must be from 0 to {most}"
+      :bad_space_width => "the width of a space must be from 0 to {most}"
+      :bad_line_height => "the line height must be from 1 to {most}"
+      :bad_padding => "the padding must be from 0 to {most}"
+      :not_convex => "the corners must go once round a convex polygon that has an area"
+      :corners_too_far_apart => "corners must be at most {polygon.max_extent.with_commas()} apart"
+      :does_not_fit => "the label doesn't fit, even when the shape has grown to {most} units"
+    }
+  }
+}
+
+// Returns the smallest shape that holds the label, with every line at least the padding away from
+// the outline. A label with no words gets the shape for one blank line.
+pub fn fit(label: Label, outline: Outline, sizing: Sizing, padding: F64 = 0.0) -> Layout
+    fails Problem {
+  claim if succeeds { has_each_word_once(result.lines, label.words) }
+  claim if succeeds { respects_breaks(result.lines, label.words) }
+  claim if succeeds { sizing.allows(result.width, result.height) }
+
+  job = Job {
+    passage: label.passage(),
+    line_height: line_height_of(label) else fail :bad_line_height,
+    figure: outline.figure(),
+    sizing,
+    padding: ticks.from_units(padding) else fail :bad_padding,
+  }
+
+  (frame, block) = job.smallest() else fail :does_not_fit
+  lines = if label.words.is_empty() {
+    List()
+  } else {
+    lines_of(label.words, block, job.line_height)
+  }
+
+  Layout { width: frame.width, height: frame.height, lines }
+}
+
+fn Label.passage(self) -> Passage fails Problem {
+  claim if succeeds {
+    result.words.size == max(@words.size, 1)
+      and every i, word in @words { result.words[i].ends_line == word.ends_line }
+  }
+
+  var words = List<wrap.Word>()
+  for index, word in @words {
+    width = ticks.from_units(word.width) else fail :bad_word_width(index)
+    words.push(wrap.Word { width, ends_line: word.ends_line })
+  }
+
+  if words.is_empty() { words.push(wrap.Word { width: 0 }) }
+  Passage { words, space: ticks.from_units(@space_width) else fail :bad_space_width }
+}
+
+fn line_height_of(label: Label) -> LineHeight? {
+  if label.line_height < 1.0 { none } else { LineHeight(try ticks.from_units(label.line_height)) }
+}
+
+fn Outline.figure(self) -> Figure fails Problem {
+  corners: List<(Int, Int)> = match self {
+    :ellipse => return :ellipse
+    :diamond => [(1, 0), (2, 1), (1, 2), (0, 1)]
+    :rectangle => [(0, 0), (1, 0), (1, 1), (0, 1)]
+    :polygon(given) => given
+  }
+
+  shape = Polygon(corners) catch flaw {
+    match flaw {
+      :not_convex => fail :not_convex
+      :too_large => fail :corners_too_far_apart
+    }
+  }
+
+  :polygon(shape)
+}
+
+fn lines_of(words: [Word], block: Block, line_height: LineHeight) -> List<Line> {
+  claim result.size == block.runs.size
+  claim every i, run in block.runs { result[i].start == run.start and result[i].end == run.end }
+
+  var lines = List<Line>()
+  for at, run in block.runs {
+    lines.push(Line {
+      text: words[run.start..run.end].map(word => word.text).join(" "),
+      start: run.start,
+      end: run.end,
+      x: ticks.to_units(run.left),
+      y: ticks.to_units(block.top + at * line_height),
+      width: ticks.to_units(run.width),
+      height: ticks.to_units(line_height),
+    })
+  }
+
+  lines
+}
+
+// Each line has at least one word and starts where the one above ended, from the first word to the
+// last.
+spec fn has_each_word_once(lines: [Line], words: [Word]) -> Bool {
+  (if lines.size == 0 { 0 } else { lines[lines.size - 1].end }) == words.size
+    and every i, line in lines {
+      line.start == (if i == 0 { 0 } else { lines[i - 1].end }) and line.start < line.end
+    }
+}
+
+spec fn respects_breaks(lines: [Line], words: [Word]) -> Bool {
+  every line in lines {
+    every i, word in words {
+      if word.ends_line and line.start <= i < line.end { line.end == i + 1 }
+    }
+  }
+}

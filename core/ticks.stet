@@ -18,3 +18,12 @@ pub data Span { left: Ticks, right: Ticks }
 // The box that an outline is stretched to fill, and how far text has to stay from that outline.
 // Positions are measured from its top left corner.
 pub data Frame { width: Side, height: Side, padding: Ticks }
+
+// Rounds up, so that text never gets less room than it was measured to need. Returns none for a
+// length that's negative, too long or not a number.
+pub fn from_units(length: F64) -> Ticks? {
+  if length < 0.0 { return none }
+  Ticks.of(try (length * F64(per_unit)).ceil().to_int())
+}
+
+pub fn to_units(length: Ticks) -> F64 { F64(length) / F64(per_unit) }

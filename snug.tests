@@ -1,0 +1,92 @@
+fn label_of(widths: [F64]) -> Label {
+  words = List.filled_by(widths.size, i => Word { text: "w{i}", width: widths[i] })
+  Label { words, space_width: 4.0, line_height: 10.0 }
+}
+
+fn Layout.texts(self) -> List<Text> { @lines.map(line => line.text) }
+
+test "a diamond's middle line holds more words than those at its tips" {
+  layout = fit(label_of([20.0, 18.0, 18.0, 20.0]), :diamond, :proportions(1, 1))
+  expect (layout.width, layout.height) == (50, 50)
+  expect layout.lines == [
+    Line { text: "w0", start: 0, end: 1, x: 15.0, y: 10.0, width: 20.0, height: 10.0 },
+    Line { text: "w1 w2", start: 1, end: 3, x: 5.0, y: 20.0, width: 40.0, height: 10.0 },
+    Line { text: "w3", start: 3, end: 4, x: 15.0, y: 30.0, width: 20.0, height: 10.0 },
+  ]
+}
+
+test "a circle's diameter is a word's diagonal and the padding at both ends" {
+  layout = fit(label_of([24.0]), :ellipse, :proportions(1, 1), padding: 3.0)
+  expect (layout.width, layout.height, layout.lines[0].x, layout.lines[0].y) == (32, 32, 4.0, 11.0)
+}
+
+test "a fixed dimension is kept, and the other grows" {
+  label = label_of([20.0, 20.0, 20.0])
+  tall = fit(label, :rectangle, :width(30), padding: 2.0)
+  expect (tall.width, tall.height, tall.lines.size) == (30, 34, 3)
+  wide = fit(label, :rectangle, :height(30), padding: 2.0)
+  expect (wide.width, wide.height, wide.lines[0].y) == (48, 30, 5.0)
+  expect wide.texts() == ["w0 w1", "w2"]
+}
+
+test "the shorter side of fixed proportions is rounded up" {
+  expect fit(label_of([50.0]), :rectangle, :proportions(16, 9))
+    is Layout { width: 50, height: 29, .. }
+  expect fit(label_of([1.0]), :rectangle, :proportions(1, 3)) is Layout { width: 4, height: 10, .. }
+}
+
+test "a forced break ends its line, and one after the last word adds nothing" {
+  var label = label_of([5.0, 5.0, 5.0])
+  label.words[0].ends_line = true
+  label.words[2].ends_line = true
+  layout = fit(label, :rectangle, :width(100))
+  expect layout.texts() == ["w0", "w1 w2"] and layout.height == 20
+}
+
+test "text sits on a triangle's base" {
+  sizing = each(Sizing.width(90), Sizing.height(47), Sizing.proportions(1, 1))
+  layout = fit(label_of([30.0]), :polygon([(1, 0), (2, 2), (0, 2)]), sizing, padding: 3.0)
+  expect layout.lines[0].y + 10.0 + 3.0 == F64(layout.height)
+}
+
+test "a fixed height that's just enough is used, wherever the outline is widest" {
+  coffin = Outline.polygon([(1, 0), (5, 0), (6, 2), (5, 7), (1, 7), (0, 2)])
+  expect fit(label_of([30.0]), coffin, :height(16), padding: 3.0).lines[0].y == 3.0
+}
+
+test "a label with no words has no lines, and room for a blank one" {
+  layout = fit(label_of([]), :rectangle, :width(20), padding: 2.0)
+  expect layout.lines == [] and layout.height == 14
+}
+
+test "a fixed dimension that's too small is refused" {
+  expect fit(label_of([30.0]), :rectangle, :width(30)).height == 10
+  expect fit(label_of([30.0001]), :rectangle, :width(30)) fails :does_not_fit
+  expect fit(label_of([30.0]), :diamond, :width(30)) fails :does_not_fit
+  expect fit(label_of([30.0]), :rectangle, :height(13), padding: 2.0) fails :does_not_fit
+}
+
+test "a shape can grow to a million units and no further" {
+  expect fit(label_of([1e6]), :rectangle, :height(10)).width == 1_000_000
+  expect fit(label_of([1e6]), :rectangle, :height(20), padding: 0.5) fails :does_not_fit
+}
+
+test "a bad measurement is refused by name" {
+  bad = each(-0.0001, 1_000_000.5, F64.infinity(), 0.0 / 0.0)
+  good = label_of([5.0])
+  expect fit(label_of([5.0, bad]), :ellipse, :width(50)) fails :bad_word_width(1)
+  expect fit(Label { ..good, space_width: bad }, :ellipse, :width(50)) fails :bad_space_width
+  expect fit(Label { ..good, line_height: bad }, :ellipse, :width(50)) fails :bad_line_height
+  expect fit(Label { ..good, line_height: 0.9999 }, :ellipse, :width(50)) fails :bad_line_height
+  expect fit(good, :ellipse, :width(50), padding: bad) fails :bad_padding
+}
+
+test "a bad polygon is refused" {
+  label = label_of([5.0])
+  expect fit(label, :polygon([(0, 0), (2, 1), (4, 0), (2, 4)]), :width(50)) fails :not_convex
+  expect fit(
+    label,
+    :polygon([(0, 0), (2_000_000, 0), (0, 1)]),
+    :width(50),
+  ) fails :corners_too_far_apart
+}
