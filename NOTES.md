@@ -17,3 +17,14 @@
 5. The shape keeps the proportions, the width or the height that was asked for.
 6. No line count or offset that's tried would fit in a smaller shape.
 7. Connectors end on the outline.
+
+## Other rules
+- Offsets are counted from the height at which the outline is widest. If that's its top or bottom,
+  as in a triangle, they're counted from the padding there. Otherwise, with a fixed height, they're
+  counted from the middle.
+- Each line takes as many words as fit, and is centered in the room at its height.
+- Of the layouts that fit the smallest shape, the one nearest its middle wins, then the one with
+  fewer lines, and then the higher one.
+- A forced break after the last word adds no line.
+- A polygon may repeat a corner straight after itself, end on its first corner, or have corners
+  along a straight side.

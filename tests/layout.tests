@@ -1,0 +1,35 @@
+// Checks the floats and text that a caller gets, which the proofs stop short of.
+import math { tau }
+
+import ./cases { Case }
+
+test "a circle of the padding around any corner of any line is inside the outline" (case: Case) {
+  layout = case.layout() else return
+  for line in layout.lines {
+    for x in [line.x, line.x + line.width] {
+      for y in [line.y, line.y + line.height] {
+        for step in 0..48 {
+          angle = F64(step) * tau / 48.0
+          (dx, dy) = (case.margin() * angle.cos(), case.margin() * angle.sin())
+          expect case.overshoot(layout, x + dx, y + dy) <= 1e-9
+        }
+      }
+    }
+  }
+}
+
+test "lines have their words' text and width, and touch the line above" (case: Case) {
+  layout = case.layout() else return
+  label = case.label()
+  expect layout.lines.map(line => line.text).join(" ")
+    == label.words.map(word => word.text).join(" ")
+  for i, line in layout.lines {
+    words = label.words[line.start..line.end]
+    expect line.text.words().count() == words.size
+    var needed = F64(words.size - 1) * label.space_width
+    for word in words { needed += word.width }
+    expect needed - 1e-9 <= line.width < needed + F64(2 * words.size) / 1024.0
+    expect line.height == label.line_height
+    expect line.y == layout.lines[0].y + F64(i) * line.height
+  }
+}
