@@ -6,6 +6,7 @@
 
 pub module
 
+import ./core/border as borders
 import ./core/figure { Figure }
 import ./core/polygon { Polygon }
 import ./core/search { Block, Job, LineHeight }
@@ -33,7 +34,22 @@ pub type Side = ticks.Side
 // x and y are its rectangle's top left corner.
 pub data Line { text: Text, start: Size, end: Size, x: F64, y: F64, width: F64, height: F64 }
 
-pub data Layout { width: Side, height: Side, lines: List<Line> }
+// The outline at its final size, which is :ellipse(center, radius_x, radius_y) or
+// :polygon(center, corners). Its connector_toward finds where a connector meets it at any angle.
+pub type Border = borders.Border
+
+// The points on the outline that are straight above, right of, below and left of its center.
+pub type Connectors = borders.Connectors
+
+pub type Point = borders.Point
+
+pub data Layout {
+  width: Side,
+  height: Side,
+  lines: List<Line>,
+  border: Border,
+  connectors: Connectors,
+}
 
 pub type Problem =
   | bad_word_width(index: Int)
@@ -82,7 +98,9 @@ pub fn fit(label: Label, outline: Outline, sizing: Sizing, padding: F64 = 0.0) -
     lines_of(label.words, block, job.line_height)
   }
 
-  Layout { width: frame.width, height: frame.height, lines }
+  border = borders.of(job.figure, frame)
+  connectors = borders.connectors(border)
+  Layout { width: frame.width, height: frame.height, lines, border, connectors }
 }
 
 fn Label.passage(self) -> Passage fails Problem {
