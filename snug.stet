@@ -103,6 +103,20 @@ pub fn fit(label: Label, outline: Outline, sizing: Sizing, padding: F64 = 0.0) -
   Layout { width: frame.width, height: frame.height, lines, border, connectors }
 }
 
+// Splits text into words at ASCII white space, and measures each with width_of. A newline forces a
+// break, and a blank line is kept.
+pub fn measure(text: Str, width_of: fn(Str) -> F64) -> List<Word> {
+  var words = List<Word>()
+  for line in text.lines() {
+    if not words.is_empty() { words[words.size - 1].ends_line = true }
+    before = words.size
+    for word in line.words() { words.push(Word { text: word, width: width_of(word) }) }
+    if words.size == before { words.push(Word { text: "", width: 0.0 }) }
+  }
+
+  words
+}
+
 fn Label.passage(self) -> Passage fails Problem {
   claim if succeeds {
     result.words.size == max(@words.size, 1)

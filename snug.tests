@@ -90,3 +90,20 @@ test "a bad polygon is refused" {
     :width(50),
   ) fails :corners_too_far_apart
 }
+
+fn by_length(word: Str) -> F64 { F64(word.char_count()) }
+
+test "measure splits at spaces and tabs, and a newline forces a break" {
+  expect measure(" Is  it\t\r\n5\u{a0}kg?\n", by_length) == [
+    Word { text: "Is", width: 2.0 },
+    Word { text: "it", width: 2.0, ends_line: true },
+    Word { text: "5\u{a0}kg?", width: 5.0 },
+  ]
+}
+
+expect measure("", by_length) == []
+
+test "a blank line keeps its place in the layout" {
+  label = Label { words: measure("\na b\n \nc", by_length), space_width: 1.0, line_height: 2.0 }
+  expect fit(label, :rectangle, :width(9)).texts() == ["", "a b", "", "c"]
+}
