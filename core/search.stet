@@ -44,6 +44,9 @@ fn Job.frame_at(self, length: Side) -> Frame {
 }
 
 fn Job.has_room(self, frame: Frame) -> Bool {
+  // A frame that's too narrow may still be very tall, and this saves measuring all its rows.
+  most_room = frame.width * per_unit - 2 * @padding
+  if @passage.words.any(word => word.width > most_room) { return false }
   offsets_per_line.any_below(offset => @first_fit(@ruling(frame, offset).rows, 0) is not none)
 }
 

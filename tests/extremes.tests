@@ -1,0 +1,70 @@
+import math { tau }
+import snug { Label, Outline, Side, Sizing, Word }
+
+fn label_of(count: Size, line_height: F64) -> Label {
+  words = List.filled_by(count, i => Word { text: "w", width: F64(10 + i * 37 % 60) })
+  Label { words, space_width: 4.0, line_height }
+}
+
+test "ten thousand words cover nine tenths of their shape" {
+  (outline, share_of_box) = each((Outline.ellipse, 0.7854), (Outline.diamond, 0.5))
+  layout = snug.fit(label_of(10_000, 16.0), outline, :proportions(3, 2), padding: 5.0)
+  var covered = 0.0
+  for line in layout.lines { covered += line.width * line.height }
+  expect 0.9 < covered / (share_of_box * F64(layout.width * layout.height)) < 1.0
+}
+
+test "a huge padding in a narrow shape is refused without a long search" {
+  expect snug.fit(label_of(1, 1.0), :ellipse, :width(120), padding: 250_000.0) fails :does_not_fit
+}
+
+test "a round polygon with a thousand corners gets the same size and breaks as an ellipse" {
+  circle = List.filled_by(1000, i => {
+    angle = F64(i) * tau / 1000.0
+    (on_grid(angle.cos()), on_grid(angle.sin()))
+  })
+
+  label = label_of(each(1, 4, 10), 16.0)
+  round = snug.fit(label, :polygon(circle), :proportions(3, 2), padding: 5.0)
+  ellipse = snug.fit(label, :ellipse, :proportions(3, 2), padding: 5.0)
+  expect round.width == ellipse.width
+  expect round.lines.map(line => line.end) == ellipse.lines.map(line => line.end)
+}
+
+fn on_grid(value: F64) -> Int {
+  (value * 500_000.0).round().to_int() else panic("it's finite")
+}
+
+test "text hangs from a bowl's level rim" {
+  bowl = Outline.polygon(List.filled_by(1001, i => (i, -(i - 500) * (i - 500))))
+  expect snug.fit(label_of(10, 16.0), bowl, :height(40), padding: 5.0).lines[0].y == 5.0
+}
+
+type Length = Int where 0 <= it <= 1_000_000
+
+test "nothing overflows, however large or thin the shape is" (
+  widths: [Length; 2],
+  line_height: Side,
+  padding_share: u8,
+  triangle: [Length; 6]?,
+  sizing: Sizing,
+) {
+  words = widths.map(width => Word { text: "w", width: F64(width) })
+  label = Label { words, space_width: 1.0, line_height: F64(line_height) }
+  padding = F64(line_height) * F64(padding_share) / 255.0
+  outline: Outline = match triangle {
+    some(at) => :polygon([(at[0], at[1]), (at[2], at[3]), (at[4], at[5])])
+    none => :ellipse
+  }
+
+  layout = snug.fit(label, outline, sizing, padding) catch :does_not_fit | :not_convex { return }
+  for line in layout.lines {
+    expect padding <= line.x and line.x + line.width + padding <= F64(layout.width)
+    expect padding <= line.y and line.y + line.height + padding <= F64(layout.height)
+  }
+
+  ends = layout.connectors
+  for end in [ends.top, ends.right, ends.bottom, ends.left] {
+    expect -1e-6 < end.x < F64(layout.width) + 1e-6 and -1e-6 < end.y < F64(layout.height) + 1e-6
+  }
+}
