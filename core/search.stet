@@ -85,10 +85,14 @@ fn Job.first_fit(self, rows: [Span?], from: Size) -> (Size, List<Run>)? {
     from <= row < rows.size and @passage.is_split_into(runs) and wrap.are_within(runs, rows[row..])
   }
 
-  for row in from..rows.size {
+  var row = from
+  while row < rows.size {
+    decreases rows.size - row
+
     match take @passage.wrap(rows[row..]) {
       :fits(runs) => return (row, runs)
-      :leaves_gap => continue
+      // Starting lower can't end any higher, and a block has at most one line for each word.
+      :leaves_gap(rows_needed) => row += max(rows_needed - @passage.words.size, 1)
       :overflows => break
     }
   }

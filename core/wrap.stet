@@ -9,29 +9,30 @@ pub data Run { start: Size, end: Size, left: Ticks, width: Ticks }
 
 pub type Wrapped =
   | fits(List<Run>)
-  | leaves_gap  // A row was too narrow for its first word, so starting lower down may help.
-  | overflows   // There are too few rows, even if some may stay empty.
+  | leaves_gap(rows_needed: Size)  // The words only fit if some of the rows stay empty.
+  | overflows                      // There are too few rows, even if some may stay empty.
 
 // Puts as many words as will fit in each row, from the first row on. A row is none if it has no
 // room even for a blank line.
 pub fn Passage.wrap(self, rows: [Span?]) -> Wrapped {
   claim if result is :fits(runs) { @is_split_into(runs) and are_within(runs, rows) }
 
-  var runs = List<Run>(), next: Size = 0, has_gap = false
+  var runs = List<Run>(), next: Size = 0, used: Size = 0
   for at, row in rows {
     invariant next <= @words.size and @begins_with(runs, next)
-    invariant has_gap or (runs.size == at and are_within(runs, rows))
+    invariant runs.size <= used and used == at
+    invariant runs.size < used or are_within(runs, rows)
 
     if next == @words.size { break }
+    used += 1
     if row is some(span) and @fill(span, next) is some(run) {
       runs.push(run)
       next = run.end
-    } else {
-      has_gap = true
     }
   }
 
-  if next < @words.size { :overflows } else if has_gap { :leaves_gap } else { :fits(runs) }
+  if next < @words.size { return :overflows }
+  if runs.size < used { :leaves_gap(used) } else { :fits(runs) }
 }
 
 // Returns the longest line that begins with the word at start, centered in the span.

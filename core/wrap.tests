@@ -19,8 +19,8 @@ test "a forced break ends a line that has room for more" {
 }
 
 test "a row can't be left empty" {
-  expect passage([10, 20]).wrap(rows([10, 19, 20])) == :leaves_gap
-  expect passage([0]).wrap([none, Span { left: 5, right: 5 }]) == :leaves_gap
+  expect passage([10, 20]).wrap(rows([10, 19, 20])) == :leaves_gap(3)
+  expect passage([0]).wrap([none, Span { left: 5, right: 5 }]) == :leaves_gap(2)
 }
 
 expect passage([10, 10]).wrap(rows([21])) == :overflows

@@ -18,6 +18,12 @@ test "a huge padding in a narrow shape is refused without a long search" {
   expect snug.fit(label_of(1, 1.0), :ellipse, :width(120), padding: 250_000.0) fails :does_not_fit
 }
 
+test "the many rows that a huge padding leaves without room are passed over" {
+  // The word's corner is 10 / 2 + 1 / 2 from the center, and the padding adds 20,000 * sqrt(2).
+  layout = snug.fit(label_of(1, 1.0), :diamond, :proportions(1, 1), padding: 20_000.0)
+  expect layout.width == 56_580
+}
+
 test "a round polygon with a thousand corners gets the same size and breaks as an ellipse" {
   circle = List.filled_by(1000, i => {
     angle = F64(i) * tau / 1000.0
