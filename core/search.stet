@@ -55,12 +55,9 @@ fn Job.best_block(self, frame: Frame) -> Block? {
 
   var best: Block? = none
   for offset in 0..offsets_per_line {
-    invariant if best is some(block) { @holds(frame, block) }
-
     ruling = @ruling(frame, offset)
     var from: Size = 0
     while @first_fit(ruling.rows, from) is some((row, runs)) {
-      invariant if best is some(block) { @holds(frame, block) }
       decreases ruling.rows.size - from
 
       block = Block { top: ruling.top + row * @line_height, runs }

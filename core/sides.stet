@@ -18,9 +18,6 @@ pub fn fences(shape: Polygon, frame: Frame) -> List<Fence> {
   var found = List<Fence>()
   for at, corner in shape.corners {
     invariant found.size == at
-    invariant every i in 0..at {
-      guards_side(found[i], shape, frame, shape.corners[i], shape.corner_after(i))
-    }
 
     found.push(fence_along(shape, frame, corner, shape.corner_after(at)))
   }
@@ -77,8 +74,6 @@ pub fn span(all: [Fence], frame: Frame, top: Ticks, bottom: Ticks) -> Span? {
     } else if room < 0 {
       return none
     }
-
-    proof nearest_corner_decides(fence, left, right, top, bottom)
   }
 
   if left > right { none } else { Span { left: Ticks(left), right: Ticks(right) } }

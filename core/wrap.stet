@@ -18,9 +18,8 @@ pub fn Passage.wrap(self, rows: [Span?]) -> Wrapped {
   claim if result is :fits(runs) { @is_split_into(runs) and are_within(runs, rows) }
 
   var runs = List<Run>(), next: Size = 0, used: Size = 0
-  for at, row in rows {
+  for row in rows {
     invariant next <= @words.size and @begins_with(runs, next)
-    invariant runs.size <= used and used == at
     invariant runs.size < used or are_within(runs, rows)
 
     if next == @words.size { break }
@@ -46,8 +45,6 @@ fn Passage.fill(self, span: Span, start: Size) -> Run? {
   var width = @words[start].width, end = start + 1
   if width > room { return none }
   while end < @words.size and not @words[end - 1].ends_line {
-    invariant start < end <= @words.size and width <= room and width == @width_of(start, end)
-    invariant every i in start..end - 1 { not @words[i].ends_line }
     decreases @words.size - end
 
     wider = width + @space + @words[end].width

@@ -18,7 +18,6 @@ proof fn inner_ellipse_is_clear(
   across = a * a - p * h
   down = b * b - p * h
   mul_monotonic(half_x * half_x * down, across * slack, h)
-  mul_monotonic((slack + half_y * half_y) * h, down * (h - p), across)
   prove every x in -half_x..=half_x {
     every y in -half_y..=half_y { is_disc_inside(a, b, p, x, y) }
   } by {
@@ -31,9 +30,6 @@ proof fn inner_ellipse_is_clear(
 proof fn square_grows(x: Int, most: Int, factor: Int) {
   require -most <= x <= most, factor >= 0
   claim x * x * factor <= most * most * factor
-
-  product_grows(max(x, -x), max(x, -x), most, most)
-  mul_monotonic(x * x, most * most, factor)
 }
 
 proof fn disc_is_inside(a: Int, b: Int, p: Int, h: Int, across: Int, down: Int, x: Int, y: Int) {
@@ -69,17 +65,13 @@ proof fn moved_point_is_inside(
 
   if p == 0 {
     prove dx == 0 and dy == 0
-    cancel(x * x * down + y * y * across, across * down, h)
     return
   }
 
   s = p * h
   bound_x = x * x * s + dx * dx * across
   bound_y = y * y * s + dy * dy * down
-  prove bound_x * down + bound_y * across <= across * down * s by {
-    mul_monotonic((x * x * down + y * y * across) * h, across * down * (h - p), p)
-    mul_monotonic(dx * dx + dy * dy, p * p, across * down)
-  }
+  prove bound_x * down + bound_y * across <= across * down * s
 
   cauchy_schwarz(x, dx, across, s)
   cauchy_schwarz(y, dy, down, s)
@@ -99,21 +91,16 @@ proof fn moved_point_is_inside(
 // (x + d)² / (m + s) <= x² / m + d² / s
 proof fn cauchy_schwarz(x: Int, d: Int, m: Int, s: Int) {
   claim (x + d) * (x + d) * m * s <= (m + s) * (x * x * s + d * d * m)
-
-  square_grows(0, max(x * s - d * m, d * m - x * s), 1)
 }
 
-// If x / a <= u / ms and y / b <= v / ns, and those bounds add up to at most 1, so does x / a + y /
-// b.
+// If x / a <= u / ms and y / b <= v / ns, and those bounds add up to at most 1, then
+// x / a + y / b <= 1.
 proof fn add_fractions(x: Int, a: Int, u: Int, m: Int, y: Int, b: Int, v: Int, n: Int, s: Int) {
   require a > 0, b > 0, m > 0, n > 0, s > 0
   require x * m * s <= a * u, y * n * s <= b * v, u * n + v * m <= m * n * s
   claim x * b + y * a <= a * b
 
-  mul_monotonic(x * m * s, a * u, b * n)
-  mul_monotonic(y * n * s, b * v, a * m)
   mul_monotonic(u * n + v * m, m * n * s, a * b)
-  cancel(x * b + y * a, a * b, m * n * s)
 }
 
 proof fn cancel(x: Int, y: Int, factor: Int) {

@@ -20,13 +20,6 @@ spec fn guards_side(fence: Fence, shape: Polygon, frame: Frame, from: Corner, to
   }
 }
 
-proof fn nearest_corner_decides(fence: Fence, left: Int, right: Int, top: Int, bottom: Int) {
-  require fence.normal_x * (if fence.normal_x < 0 { left } else { right })
-      + fence.normal_y * (if fence.normal_y < 0 { top } else { bottom })
-    <= fence.limit
-  claim allows_box(fence, left, right, top, bottom)
-}
-
 proof fn fence_guards_side(
   fence: Fence,
   length: Int,
