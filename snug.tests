@@ -54,6 +54,32 @@ test "a fixed height that's just enough is used, wherever the outline is widest"
   expect fit(label_of([30.0]), coffin, :height(16), padding: 3.0).lines[0].y == 3.0
 }
 
+test "a large padding can put the only row with room far from the widest point" {
+  label = Label { ..label_of([28.0]), line_height: 8.0 }
+  layout = fit(label, :polygon([(-9, 5), (-3, -9), (5, 7)]), :proportions(1, 2), padding: 100.0)
+  expect (layout.width, layout.height) == (300, 599)
+}
+
+test "a long label takes as many lines as a fixed dimension needs" {
+  count = each(500, 3000)
+  label = label_of(List.filled(count, 40.0))
+  tall = fit(label, :rectangle, :width(50))
+  expect (tall.width, tall.height, tall.lines.size) == (50, 10 * count, count)
+  wide = fit(label, :rectangle, :height(5 * count))
+  expect (wide.width, wide.height, wide.lines.size) == (84, 5 * count, count / 2)
+}
+
+test "of two layouts that are as near the middle, the one with fewer lines wins" {
+  words = label_of([0.25, 60.5, 34.25, 8.0, 9.0, 15.25]).words
+  label = Label { words, space_width: 0.0, line_height: 16.0 }
+  expect fit(label, :diamond, :width(156), padding: 5.0).lines.size == 2
+}
+
+test "of two layouts that are as near the middle and as long, the higher one wins" {
+  label = Label { words: label_of([44.5, 35.5, 43.25]).words, space_width: 0.0, line_height: 17.5 }
+  expect fit(label, :ellipse, :proportions(4, 2), padding: 30.0).lines[0].y == 31.859375
+}
+
 test "a label with no words has no lines, and room for a blank one" {
   layout = fit(label_of([]), :rectangle, :width(20), padding: 2.0)
   expect layout.lines == [] and layout.height == 14
