@@ -1,5 +1,7 @@
 // Generated calls of fit, and plain geometry in floats that shares nothing with the package's own.
+import arrays
 import math { tau }
+import random
 import snug { Label, Layout, Outline, Sizing, Word }
 
 type Tenths = Int where 0 <= it <= 400
@@ -23,9 +25,12 @@ const ring = [
 ]
 
 pub type Kind = ellipse | diamond | rectangle | leaning(Term) | part_of_ring([Bool; 12])
-pub type Growth = proportions(Term, Term) | width(Fixed) | height(Fixed)
+type Growth = proportions(Term, Term) | width(Fixed) | height(Fixed)
 
-pub data Case {
+pub data Case { label: Label, kind: Kind, sizing: Sizing, margin: F64 }
+
+// A short label with a small padding, for a test to take as its parameter.
+pub type Small {
   words: [(Tenths, Bool); 6],
   word_count: Int,
   space: Tenths,
@@ -35,23 +40,54 @@ pub data Case {
   growth: Growth,
 } where 1 <= word_count <= 6
 
-pub fn Case.label(self) -> Label {
+pub fn Small.case(self) -> Case {
   words = List.filled_by(@word_count, i => {
     (tenths, ends_line) = @words[i]
     Word { text: "w{i}", width: F64(tenths) / 10.0, ends_line }
   })
 
-  Label { words, space_width: F64(@space) / 50.0, line_height: 4.0 + F64(@line_height) / 32.0 }
-}
-
-pub fn Case.margin(self) -> F64 { F64(@padding) / 64.0 }
-
-pub fn Case.sizing(self) -> Sizing {
-  match @growth {
+  line_height = 4.0 + F64(@line_height) / 32.0
+  label = Label { words, space_width: F64(@space) / 50.0, line_height }
+  sizing: Sizing = match @growth {
     :proportions(width, height) => :proportions(width, height)
     :width(width) => :width(width)
     :height(height) => :height(height)
   }
+
+  Case { label, kind: @kind, sizing, margin: F64(@padding) / 64.0 }
+}
+
+// Generated numbers lean toward small ones, so the larger cases are drawn from a seed.
+pub type Stress = large_padding | long_label
+
+pub fn Stress.case(self, seed: u32) -> Case {
+  var rng = random.new(seed)
+  (count, padding) = match self {
+    :large_padding => (1 + rng.below(4), 20 + rng.below(130))
+    :long_label => (7 + rng.below(if rng.below(6) == 0 { 1000 } else { 40 }), rng.below(12))
+  }
+
+  words = List.filled_by(count, i => {
+    Word { text: "w{i}", width: F64(rng.below(600)) / 10.0, ends_line: rng.below(12) == 0 }
+  })
+
+  line_height = 4.0 + F64(rng.below(400)) / 32.0
+  label = Label { words, space_width: F64(rng.below(60)) / 10.0, line_height }
+  kind: Kind = match rng.below(8) {
+    0 => :ellipse
+    1 => :diamond
+    2 => :rectangle
+    3 => :leaning(1 + rng.below(5))
+    else => :part_of_ring(arrays.map([0; 12], _ => rng.below(3) == 0))
+  }
+
+  sizing: Sizing = match rng.below(3) {
+    0 => :proportions(1 + rng.below(5), 1 + rng.below(5))
+    1 => :width(50 + 2 * padding + rng.below(100 + 2 * padding))
+    else => :height(15 + 2 * padding + rng.below(100 + 2 * padding + 15 * count))
+  }
+
+  Case { label, kind, sizing, margin: F64(padding) }
 }
 
 // These go clockwise. An ellipse has none.
@@ -81,7 +117,7 @@ pub fn Case.layout(self) -> Layout? {
     :leaning(_) | :part_of_ring(_) => :polygon(@grid_corners())
   }
 
-  snug.fit(@label(), outline, @sizing(), @margin()) catch :does_not_fit { return none }
+  snug.fit(@label, outline, @sizing, @margin) catch :does_not_fit { return none }
 }
 
 // The outline's corners at a size. For an ellipse, they're many points on it.

@@ -1,6 +1,6 @@
 import snug { Connectors, Label, Layout, Outline, Point, Word }
 
-import ./cases { Case }
+import ./cases { Small }
 
 fn around_a_word(outline: Outline) -> Layout {
   label = Label { words: [Word { text: "yes", width: 30.0 }], space_width: 4.0, line_height: 15.0 }
@@ -36,7 +36,8 @@ test "a target may be inside or very far away, but has to give a direction" {
   expect layout.border.connector_toward(at(1.0, F64.infinity())) is none
 }
 
-test "connectors and corners are on the outline" (case: Case, right: i8, down: i8) {
+test "connectors and corners are on the outline" (small: Small, right: i8, down: i8) {
+  case = small.case()
   layout = case.layout() else return
   center = layout.border.center()
   expect case.overshoot(layout, center.x, center.y) < 0.0

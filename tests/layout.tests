@@ -1,16 +1,31 @@
 // Checks the floats and text that a caller gets, which the proofs stop short of.
 import math { tau }
+import snug { Label, Layout }
 
-import ./cases { Case }
+import ./cases { Case, Small, Stress }
 
-test "a circle of the padding around any corner of any line is inside the outline" (case: Case) {
+test "a short label's lines are clear of the outline, and hold their words" (small: Small) {
+  check_lines(small.case())
+}
+
+test "so are those with a large padding or a long label" (stress: Stress, seed: u32) {
+  check_lines(stress.case(seed))
+}
+
+fn check_lines(case: Case) {
   layout = case.layout() else return
+  expect_clear_of_outline(case, layout)
+  expect_words_in_stacked_lines(case.label, layout)
+}
+
+// A circle of the padding around any corner of any line is inside the outline.
+fn expect_clear_of_outline(case: Case, layout: Layout) {
   for line in layout.lines {
     for x in [line.x, line.x + line.width] {
       for y in [line.y, line.y + line.height] {
         for step in 0..48 {
           angle = F64(step) * tau / 48.0
-          (dx, dy) = (case.margin() * angle.cos(), case.margin() * angle.sin())
+          (dx, dy) = (case.margin * angle.cos(), case.margin * angle.sin())
           expect case.overshoot(layout, x + dx, y + dy) <= 1e-9
         }
       }
@@ -18,9 +33,8 @@ test "a circle of the padding around any corner of any line is inside the outlin
   }
 }
 
-test "lines have their words' text and width, and touch the line above" (case: Case) {
-  layout = case.layout() else return
-  label = case.label()
+// Lines have their words' text and width, and touch the line above.
+fn expect_words_in_stacked_lines(label: Label, layout: Layout) {
   expect layout.lines.map(line => line.text).join(" ")
     == label.words.map(word => word.text).join(" ")
   for i, line in layout.lines {

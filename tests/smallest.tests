@@ -1,27 +1,37 @@
 // Compares fit with a model that tries every way to break the lines, at every offset.
 import snug { Label }
 
-import ./cases { Case }
+import ./cases { Case, Small, Stress }
 
 // The package rounds to 1/1024 of a unit, so the model keeps this much further from slanted and
 // upright sides. The examples in snug.tests check exact fits.
 const rounding = 0.01
 
-// Returns the lines' widths for each way to break the label.
-fn breakings(label: Label) -> List<List<F64>> {
-  var all: List<List<F64>> = [[label.words[0].width]]
-  for i in 1..label.words.size {
-    width = label.words[i].width
-    var longer = all.map(lines => lines + [width])
-    if not label.words[i - 1].ends_line {
-      for edit lines in all { lines[lines.size - 1] += label.space_width + width }
-      longer.append(all)
+// Whether some way to break the label fits some stretch of these rows.
+fn fits_somewhere(label: Label, rooms: [F64]) -> Bool {
+  count = label.words.size
+
+  // can_start[i] says whether this row's line could start with word i.
+  var can_start = List.filled(count + 1, false)
+  for room in rooms {
+    can_start[0] = true
+    var can_follow = List.filled(count + 1, false)
+    for start in 0..count {
+      if not can_start[start] { continue }
+      var width = -label.space_width
+      for at in start..count {
+        width += label.space_width + label.words[at].width
+        if width > room { break }
+        can_follow[at + 1] = true
+        if label.words[at].ends_line { break }
+      }
     }
 
-    all = longer
+    if can_follow[count] { return true }
+    can_start = can_follow
   }
 
-  all
+  false
 }
 
 // Returns how wide a rectangle between top and bottom can be, which is negative if none fits.
@@ -51,19 +61,19 @@ fn origin(case: Case, corners: [(F64, F64)], height: F64) -> F64 {
   levels = corners.map(corner => corner.1).sorted_by(y => y)
   widest = levels.filter(y => room(corners, y, y, 0.0, 0.0) > most - 1e-7)
   waist = (widest[0] + widest[widest.size - 1]) / 2.0
-  if waist == 0.0 { return case.margin() }
-  if waist == height { return height - case.margin() }
-  if case.growth is :height(_) { height / 2.0 } else { waist }
+  if waist == 0.0 { return case.margin }
+  if waist == height { return height - case.margin }
+  if case.sizing is :height(_) { height / 2.0 } else { waist }
 }
 
 fn could_fit(case: Case, length: Int) -> Bool {
-  (width, height) = match case.growth {
+  (width, height) = match case.sizing {
     :width(fixed) => (Int(fixed), length)
     :height(fixed) => (length, Int(fixed))
     :proportions(x, y) => ((length * x).ceil_div(max(x, y)), (length * y).ceil_div(max(x, y)))
   }
 
-  label = case.label()
+  label = case.label
   corners = case.corners(width, height)
   middle = if case.kind is :ellipse {
     F64(height) / 2.0
@@ -71,33 +81,44 @@ fn could_fit(case: Case, length: Int) -> Bool {
     origin(case, corners, F64(height))
   }
 
-  // Twelve lines each way is further than the package looks.
-  rooms = List.filled_by(24 * 32, step => {
-    top = middle + F64(step - 12 * 32) * label.line_height / 32.0
-    bottom = top + label.line_height
-    if top < 0.0 or bottom > F64(height) {
-      -1.0
-    } else {
-      room(corners, top, bottom, case.margin(), rounding)
-    }
-  })
-
-  breakings(label).any(lines => {
-    (rooms.size - 32 * lines.size).any_below(first => {
-      lines.size.all_below(i => lines[i] <= rooms[first + 32 * i])
+  // This is twice as far each way as the package looks, and a frame may be too tall to search.
+  reach = F64(2 * label.words.size + 12) * label.line_height + 2.0 * case.margin
+  steps = (reach / label.line_height).to_int() else panic("it's finite")
+  32.any_below(offset => {
+    tops = List.filled_by(2 * steps, row => {
+      middle + F64((row - steps) * 32 + offset) * label.line_height / 32.0
     })
+
+    rooms = tops.filter(top => 0.0 <= top <= F64(height) - label.line_height).map(top => {
+      room(corners, top, top + label.line_height, case.margin, rounding)
+    })
+
+    fits_somewhere(label, rooms)
   })
 }
 
-test "no way to break the lines fits a smaller shape, at any offset" (case: Case) {
+test "no way to break a short label fits a smaller shape, at any offset" (small: Small) {
   set_time_limit(120s)
+  expect_smallest(small.case())
+}
 
+test "nor with a large padding" (seed: u32) {
+  set_time_limit(120s)
+  expect_smallest(Stress.large_padding.case(seed))
+}
+
+test "nor with a long label" (seed: u32) {
+  set_time_limit(120s)
+  expect_smallest(Stress.long_label.case(seed))
+}
+
+fn expect_smallest(case: Case) {
   layout = case.layout() else {
     expect not [30, 100, 1000, 1_000_000].any(length => could_fit(case, length))
     return
   }
 
-  length = match case.growth {
+  length = match case.sizing {
     :width(_) => layout.height
     :height(_) => layout.width
     :proportions(_, _) => max(layout.width, layout.height)
@@ -106,5 +127,5 @@ test "no way to break the lines fits a smaller shape, at any offset" (case: Case
   for less in [1, 2, 3, 5, 10, 30] { expect less >= length or not could_fit(case, length - less) }
 
   // A model that never found room would pass the checks above.
-  if case.growth is :proportions(_, _) { expect could_fit(case, length + 6) }
+  if case.sizing is :proportions(_, _) { expect could_fit(case, length + 6) }
 }
