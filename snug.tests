@@ -80,6 +80,15 @@ test "of two layouts that are as near the middle and as long, the higher one win
   expect fit(label, :ellipse, :proportions(4, 2), padding: 30.0).lines[0].y == 31.859375
 }
 
+test "text goes as near the middle as it fits, however far that is from the widest point" {
+  house = Outline.polygon([(1, 0), (2, 1), (2, 3), (0, 3), (0, 1)])
+  expect fit(label_of([30.0]), house, :height(300)).lines[0].y == 145.0
+
+  // The triangle is 31 wide, so it has room for the word from 30/31 of the way down.
+  triangle = Outline.polygon([(1, 0), (2, 1), (0, 1)])
+  expect fit(label_of([30.0]), triangle, :height(3100)).lines[0].y == 3000.0
+}
+
 test "a label with no words has no lines, and room for a blank one" {
   layout = fit(label_of([]), :rectangle, :width(20), padding: 2.0)
   expect layout.lines == [] and layout.height == 14

@@ -6,6 +6,14 @@ import ./ticks { Frame, Span, Ticks, per_unit }
 
 pub type Figure = ellipse | polygon(Polygon)
 
+// Returns the room between top and bottom, or none if there isn't any.
+pub fn Figure.span(self, frame: Frame, top: Ticks, bottom: Ticks) -> Span? {
+  match self {
+    :ellipse => ellipse.span(frame, top, bottom)
+    :polygon(shape) => sides.span(sides.fences(shape, frame), frame, top, bottom)
+  }
+}
+
 // Returns the room in each of a stack of rows.
 pub fn Figure.rows(self, frame: Frame, top: Ticks, height: Ticks, count: Size) -> List<Span?> {
   claim @are_clear(frame, result, top, height)

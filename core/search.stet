@@ -47,15 +47,45 @@ fn Job.has_room(self, frame: Frame) -> Bool {
   // A frame that's too narrow may still be very tall, and this saves measuring all its rows.
   most_room = frame.width * per_unit - 2 * @padding
   if @passage.words.any(word => word.width > most_room) { return false }
-  offsets_per_line.any_below(offset => @first_fit(@ruling(frame, offset).rows, 0) is not none)
+  waist = @figure.waist(frame)
+  offsets_per_line.any_below(
+    offset => @first_fit(@ruling(frame, waist, offset).rows, 0) is not none
+  )
 }
 
 fn Job.best_block(self, frame: Frame) -> Block? {
   claim if result is some(block) { @holds(frame, block) }
 
+  // The rows around the waist decide whether the passage fits. But a tall, lopsided shape may have
+  // room that's nearer its middle than any of them.
+  waist = @figure.waist(frame)
+  best = try @best_around(frame, waist)
+  center = @room_nearest_middle(frame, best)
+  if center == waist { return best }
+  other = @best_around(frame, center) else return best
+  if @rank(frame, other) < @rank(frame, best) { other } else { best }
+}
+
+// Goes from the block's widest line toward the frame's middle, for as long as a row has room for
+// the widest word, and returns the y at the center of the last such row.
+fn Job.room_nearest_middle(self, frame: Frame, block: Block) -> Int {
+  needed = @passage.words.map(word => word.width).max() else 0
+  from = block.top + (block.runs.find_max_by(run => run.width) else 0) * @line_height
+  distance = frame.height * per_unit / 2 - @line_height / 2 - from
+  gone = distance.abs().partition_point(gone => {
+    top = from + (gone + 1) * distance.sign()
+    @figure.span(frame, top, top + @line_height) is some(span) and span.right - span.left >= needed
+  })
+
+  from + gone * distance.sign() + @line_height / 2
+}
+
+fn Job.best_around(self, frame: Frame, center: Int) -> Block? {
+  claim if result is some(block) { @holds(frame, block) }
+
   var best: Block? = none
   for offset in 0..offsets_per_line {
-    ruling = @ruling(frame, offset)
+    ruling = @ruling(frame, center, offset)
     var from: Size = 0
     while @first_fit(ruling.rows, from) is some((row, runs)) {
       decreases ruling.rows.size - from
@@ -97,17 +127,17 @@ fn Job.first_fit(self, rows: [Span?], from: Size) -> (Size, List<Run>)? {
   none
 }
 
-fn Job.ruling(self, frame: Frame, offset: Int) -> Ruling {
+// Returns the rows within reach of the center, which is the waist when a size is tried.
+fn Job.ruling(self, frame: Frame, center: Int, offset: Int) -> Ruling {
   claim @figure.are_clear(frame, result.rows, result.top, @line_height)
 
   // The roomiest row is within the padding of the waist. Rows that not even a word to a line would
   // reach from there are left out, since text that fits in them also fits nearer.
-  waist = @figure.waist(frame)
   reach = (@passage.words.size + 1) * @line_height + @padding
-  highest = max(waist - reach, @padding)
-  lowest = min(waist + reach, frame.height * per_unit - @padding)
+  highest = max(center - reach, @padding)
+  lowest = min(center + reach, frame.height * per_unit - @padding)
 
-  on_rule = @origin(frame, waist) + offset * @line_height / offsets_per_line
+  on_rule = @origin(frame) + offset * @line_height / offsets_per_line
   top = highest + (on_rule - highest).floor_mod(@line_height)
   if top > lowest { return Ruling { top: 0, rows: [] } }
   Ruling { top, rows: @figure.rows(frame, top, @line_height, (lowest - top) / @line_height) }
@@ -115,7 +145,8 @@ fn Job.ruling(self, frame: Frame, offset: Int) -> Ruling {
 
 // Returns the y that offsets are counted from. A fixed height may be just enough for its lines, so
 // then one offset has to put them exactly in the middle, or against the padding.
-fn Job.origin(self, frame: Frame, waist: Int) -> Int {
+fn Job.origin(self, frame: Frame) -> Int {
+  waist = @figure.waist(frame)
   height = frame.height * per_unit
   is_at_an_end = waist == @padding or waist == height - @padding
   if @sizing is :height(_) and not is_at_an_end { height / 2 } else { waist }

@@ -2,18 +2,15 @@
 import snug { Label }
 
 import ./cases { Case, Small, Stress }
-
-// The package rounds to 1/1024 of a unit, so the model keeps this much further from slanted and
-// upright sides. The examples in snug.tests check exact fits.
-const rounding = 0.01
+import ./rooms { origin, room, rounding }
 
 // Whether some way to break the label fits some stretch of these rows.
-fn fits_somewhere(label: Label, rooms: [F64]) -> Bool {
+fn fits_somewhere(label: Label, widths: [F64]) -> Bool {
   count = label.words.size
 
   // can_start[i] says whether this row's line could start with word i.
   var can_start = List.filled(count + 1, false)
-  for room in rooms {
+  for most in widths {
     can_start[0] = true
     var can_follow = List.filled(count + 1, false)
     for start in 0..count {
@@ -21,7 +18,7 @@ fn fits_somewhere(label: Label, rooms: [F64]) -> Bool {
       var width = -label.space_width
       for at in start..count {
         width += label.space_width + label.words[at].width
-        if width > room { break }
+        if width > most { break }
         can_follow[at + 1] = true
         if label.words[at].ends_line { break }
       }
@@ -34,38 +31,6 @@ fn fits_somewhere(label: Label, rooms: [F64]) -> Bool {
   false
 }
 
-// Returns how wide a rectangle between top and bottom can be, which is negative if none fits.
-fn room(corners: [(F64, F64)], top: F64, bottom: F64, padding: F64, spare: F64) -> F64 {
-  var left = -F64.infinity(), right = F64.infinity()
-  for i, (ax, ay) in corners {
-    (bx, by) = corners[(i + 1) % corners.size]
-    if ay == by {
-      if (if bx > ax { top - ay } else { ay - bottom }) < padding { return -1.0 }
-      continue
-    }
-
-    inset = (padding + spare) * (bx - ax).hypot(by - ay)
-    for y in [top, bottom] {
-      x = ax + ((bx - ax) * (y - ay) - inset) / (by - ay)
-      if by > ay { right = min(right, x) } else { left = max(left, x) }
-    }
-  }
-
-  right - left
-}
-
-// The y that NOTES.md says offsets are counted from.
-fn origin(case: Case, corners: [(F64, F64)], height: F64) -> F64 {
-  var most = 0.0
-  for (_, y) in corners { most = max(most, room(corners, y, y, 0.0, 0.0)) }
-  levels = corners.map(corner => corner.1).sorted_by(y => y)
-  widest = levels.filter(y => room(corners, y, y, 0.0, 0.0) > most - 1e-7)
-  waist = (widest[0] + widest[widest.size - 1]) / 2.0
-  if waist == 0.0 { return case.margin }
-  if waist == height { return height - case.margin }
-  if case.sizing is :height(_) { height / 2.0 } else { waist }
-}
-
 fn could_fit(case: Case, length: Int) -> Bool {
   (width, height) = match case.sizing {
     :width(fixed) => (Int(fixed), length)
@@ -75,11 +40,7 @@ fn could_fit(case: Case, length: Int) -> Bool {
 
   label = case.label
   corners = case.corners(width, height)
-  middle = if case.kind is :ellipse {
-    F64(height) / 2.0
-  } else {
-    origin(case, corners, F64(height))
-  }
+  middle = origin(case, corners, F64(height))
 
   // This is twice as far each way as the package looks, and a frame may be too tall to search.
   reach = F64(2 * label.words.size + 12) * label.line_height + 2.0 * case.margin
@@ -89,11 +50,11 @@ fn could_fit(case: Case, length: Int) -> Bool {
       middle + F64((row - steps) * 32 + offset) * label.line_height / 32.0
     })
 
-    rooms = tops.filter(top => 0.0 <= top <= F64(height) - label.line_height).map(top => {
-      room(corners, top, top + label.line_height, case.margin, rounding)
+    widths = tops.filter(top => 0.0 <= top <= F64(height) - label.line_height).map(top => {
+      room(corners, top, top + label.line_height, case.margin, rounding).width()
     })
 
-    fits_somewhere(label, rooms)
+    fits_somewhere(label, widths)
   })
 }
 

@@ -1,0 +1,116 @@
+// Checks the rules in NOTES.md that say where the lines go, once the shape's size is known.
+import snug { Label, Layout }
+
+import ./cases { Case, Small, Stress }
+import ./rooms { Room, origin, room, rounding }
+
+// A case's outline at its final size. Rounding may put the package's rooms anywhere between the
+// inner and the outer ones.
+type Shape { corners: List<(F64, F64)>, line_height: F64, padding: F64, error: F64 }
+
+fn shape_of(case: Case, layout: Layout) -> Shape {
+  // The polygon that stands in for an ellipse falls short of it by 0.0003 of a radius.
+  shortfall = if case.kind is :ellipse {
+    0.00016 * F64(max(layout.width, layout.height))
+  } else {
+    0.0
+  }
+
+  Shape {
+    corners: case.corners(layout.width, layout.height),
+    line_height: case.label.line_height,
+    padding: case.margin,
+    error: rounding + shortfall,
+  }
+}
+
+fn Shape.inner(self, top: F64) -> Room {
+  room(@corners, top, top + @line_height, @padding, rounding)
+}
+
+fn Shape.outer(self, top: F64) -> Room {
+  room(@corners, top, top + @line_height, @padding, -@error)
+}
+
+// Returns the end of the longest line that begins at start, if each length is rounded up by this.
+fn line_end(label: Label, start: Size, most: F64, round_up: F64) -> Size {
+  var width = -label.space_width - round_up
+  for at in start..label.words.size {
+    width += label.space_width + label.words[at].width + 2.0 * round_up
+    if width > most { return at }
+    if label.words[at].ends_line { return at + 1 }
+  }
+
+  label.words.size
+}
+
+// Returns the least and the most that rounding could make the end of a full line.
+fn Shape.line_ends(self, label: Label, start: Size, top: F64) -> (Size, Size) {
+  least = line_end(label, start, @inner(top).width(), 1.0 / 1024.0)
+  (least, line_end(label, start, @outer(top).width(), 0.0))
+}
+
+// Returns how many full lines the label takes from top. It's none if the label doesn't fit there,
+// or if rounding could change a break.
+fn Shape.line_count(self, label: Label, top: F64) -> Int? {
+  var start: Size = 0, count = 0
+  while start < label.words.size {
+    (least, most) = @line_ends(label, start, top + F64(count) * @line_height)
+    if least == start or least != most { return none }
+    start = least
+    count += 1
+  }
+
+  count
+}
+
+fn expect_full_centered_lines(shape: Shape, label: Label, layout: Layout) {
+  for line in layout.lines {
+    (least, most) = shape.line_ends(label, line.start, line.y)
+    expect least <= line.end <= most
+    (inner, outer) = (shape.inner(line.y), shape.outer(line.y))
+    expect outer.left + inner.right <= 2.0 * line.x + line.width <= inner.left + outer.right
+  }
+}
+
+// The cases' line heights are multiples of 1/32, so every offset here is exact.
+fn expect_nearest_to_middle(shape: Shape, label: Label, layout: Layout) {
+  (height, step) = (F64(layout.height), label.line_height / 32.0)
+  chosen = rank(height, label, layout.lines[0].y, layout.lines.size)
+
+  // A block that starts above this is further from the middle, even with a word to a line.
+  highest = max(height / 2.0 - chosen.0 - F64(label.words.size) * label.line_height / 2.0, 0.0)
+  var top = layout.lines[0].y - ((layout.lines[0].y - highest) / step).floor() * step
+  while top <= height / 2.0 + chosen.0 {
+    if shape.line_count(label, top) is some(count) {
+      expect chosen <= rank(height, label, top, count)
+    }
+
+    top += step
+  }
+}
+
+fn rank(height: F64, label: Label, top: F64, count: Int) -> (F64, Int, F64) {
+  bottom = top + F64(count) * label.line_height
+  (((top + bottom) / 2.0 - height / 2.0).abs(), count, top)
+}
+
+fn check_placement(case: Case) {
+  layout = case.layout() else return
+  shape = shape_of(case, layout)
+  step = case.label.line_height / 32.0
+  steps = (layout.lines[0].y - origin(case, shape.corners, F64(layout.height))) / step
+  expect (steps - steps.round()).abs() * step <= 1.0 / 1024.0
+  expect_full_centered_lines(shape, case.label, layout)
+  expect_nearest_to_middle(shape, case.label, layout)
+}
+
+test "full lines are centered in their rows, at the offset nearest the middle" (small: Small) {
+  set_time_limit(120s)
+  check_placement(small.case())
+}
+
+test "so they are with a large padding or a long label" (stress: Stress, seed: u32) {
+  set_time_limit(120s)
+  check_placement(stress.case(seed))
+}
