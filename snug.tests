@@ -54,6 +54,12 @@ test "a fixed height that's just enough is used, wherever the outline is widest"
   expect fit(label_of([30.0]), coffin, :height(16), padding: 3.0).lines[0].y == 3.0
 }
 
+test "a fixed height's offsets start from the middle, even if the padding ends at the waist" {
+  kite = Outline.polygon([(1, 0), (2, 1), (1, 4), (0, 1)])
+  layout = fit(Label { ..label_of([19.0]), line_height: 17.0 }, kite, :height(40), padding: 10.0)
+  expect (layout.width, layout.lines[0].y) == (310, 20.0 - 17.0 * 17.0 / 32.0)
+}
+
 test "a large padding can put the only row with room far from the widest point" {
   label = Label { ..label_of([28.0]), line_height: 8.0 }
   layout = fit(label, :polygon([(-9, 5), (-3, -9), (5, 7)]), :proportions(1, 2), padding: 100.0)

@@ -44,6 +44,11 @@ pub fn Figure.waist(self, frame: Frame) -> Int {
   height * (first + last) / (2 * shape.height)
 }
 
+// Whether the outline is widest along its top or its bottom, and nowhere else.
+pub fn Figure.is_widest_at_an_end(self) -> Bool {
+  self is :polygon(shape) and (shape.widest.1 == 0 or shape.widest.0 == shape.height)
+}
+
 pub spec fn Figure.are_clear(self, frame: Frame, rows: [Span?], top: Int, height: Int) -> Bool {
   every i, row in rows {
     if row is some(span) {

@@ -146,10 +146,8 @@ fn Job.ruling(self, frame: Frame, center: Int, offset: Int) -> Ruling {
 // Returns the y that offsets are counted from. A fixed height may be just enough for its lines, so
 // then one offset has to put them exactly in the middle, or against the padding.
 fn Job.origin(self, frame: Frame) -> Int {
-  waist = @figure.waist(frame)
-  height = frame.height * per_unit
-  is_at_an_end = waist == @padding or waist == height - @padding
-  if @sizing is :height(_) and not is_at_an_end { height / 2 } else { waist }
+  is_from_middle = @sizing is :height(_) and not @figure.is_widest_at_an_end()
+  if is_from_middle { frame.height * per_unit / 2 } else { @figure.waist(frame) }
 }
 
 // The block has the whole passage, and each of its lines is clear of the outline.
