@@ -12,7 +12,9 @@ import ./core/polygon { Polygon }
 import ./core/search { Block, Job, LineHeight }
 import ./core/sizing as sizes
 import ./core/ticks
-import ./core/wrap { Passage }
+import ./core/wrap { Passage, Run }
+
+part promises
 
 // If ends_line is true, a forced break follows the word. A blank line is a word with no text or
 // width.
@@ -81,16 +83,22 @@ pub fn fit(label: Label, outline: Outline, sizing: Sizing, padding: F64 = 0.0) -
     fails Problem {
   claim if succeeds { has_each_word_once(result.lines, label.words) }
   claim if succeeds { respects_breaks(result.lines, label.words) }
+  claim if succeeds { have_their_words_text(result.lines, label.words) }
+  claim if succeeds { are_as_large_as_their_words(result.lines, label) }
+  claim if succeeds { are_stacked(result.lines) }
   claim if succeeds { sizing.allows(result.width, result.height) }
 
-  job = Job {
-    passage: label.passage(),
-    line_height: line_height_of(label) else fail :bad_line_height,
-    figure: outline.figure(),
-    sizing,
-    padding: ticks.from_units(padding) else fail :bad_padding,
+  // A bad measurement is always refused, and a good one is never blamed.
+  claim if succeeds { label.is_valid() and ticks.is_length(padding) }
+  claim if fails :bad_word_width(i) {
+    0 <= i < label.words.size and not ticks.is_length(label.words[i].width)
   }
 
+  claim if fails :bad_space_width { not ticks.is_length(label.space_width) }
+  claim if fails :bad_line_height { not 1.0 <= label.line_height <= 1e6 }
+  claim if fails :bad_padding { not ticks.is_length(padding) }
+
+  job = job_for(label, outline, sizing, padding)
   (frame, block) = job.smallest() else fail :does_not_fit
   lines = if label.words.is_empty() {
     List()
@@ -117,11 +125,25 @@ pub fn measure(text: Str, width_of: fn(Str) -> F64) -> List<Word> {
   words
 }
 
-fn Label.passage(self) -> Passage fails Problem {
+fn job_for(label: Label, outline: Outline, sizing: Sizing, padding: F64) -> Job fails Problem {
   claim if succeeds {
-    result.words.size == max(@words.size, 1)
-      and every i, word in @words { result.words[i].ends_line == word.ends_line }
+    label.is_measured_by(result.passage) and result.sizing == sizing
   }
+
+  claim if succeeds { result.line_height == ticks.rounded_up(label.line_height) }
+  claim if succeeds { result.padding == ticks.rounded_up(padding) }
+
+  Job {
+    passage: label.passage(),
+    line_height: line_height_of(label) else fail :bad_line_height,
+    figure: outline.figure(),
+    sizing,
+    padding: ticks.from_units(padding) else fail :bad_padding,
+  }
+}
+
+fn Label.passage(self) -> Passage fails Problem {
+  claim if succeeds { @is_measured_by(result) }
 
   var words = List<wrap.Word>()
   for index, word in @words {
@@ -156,8 +178,10 @@ fn Outline.figure(self) -> Figure fails Problem {
 }
 
 fn lines_of(words: [Word], block: Block, line_height: LineHeight) -> List<Line> {
-  claim result.size == block.runs.size
-  claim every i, run in block.runs { result[i].start == run.start and result[i].end == run.end }
+  claim result.size == block.runs.size and have_their_words_text(result, words)
+  claim every i, run in block.runs {
+    result[i].shows(run, block.top + i * line_height, line_height)
+  }
 
   var lines = List<Line>()
   for at, run in block.runs {
@@ -173,21 +197,4 @@ fn lines_of(words: [Word], block: Block, line_height: LineHeight) -> List<Line> 
   }
 
   lines
-}
-
-// Each line has at least one word and starts where the one above ended, from the first word to the
-// last.
-spec fn has_each_word_once(lines: [Line], words: [Word]) -> Bool {
-  (if lines.size == 0 { 0 } else { lines[lines.size - 1].end }) == words.size
-    and every i, line in lines {
-      line.start == (if i == 0 { 0 } else { lines[i - 1].end }) and line.start < line.end
-    }
-}
-
-spec fn respects_breaks(lines: [Line], words: [Word]) -> Bool {
-  every line in lines {
-    every i, word in words {
-      if word.ends_line and line.start <= i < line.end { line.end == i + 1 }
-    }
-  }
 }

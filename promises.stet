@@ -1,0 +1,82 @@
+// The terms that fit's claims are written in. Lengths here are in ticks, of 1/1024 of a unit.
+part of snug
+
+// Each line has at least one word and starts where the one above ended, from the first word to the
+// last.
+spec fn has_each_word_once(lines: [Line], words: [Word]) -> Bool {
+  (if lines.size == 0 { 0 } else { lines[lines.size - 1].end }) == words.size
+    and every i, line in lines {
+      line.start == (if i == 0 { 0 } else { lines[i - 1].end }) and line.start < line.end
+    }
+}
+
+spec fn respects_breaks(lines: [Line], words: [Word]) -> Bool {
+  every line in lines {
+    every i, word in words {
+      if word.ends_line and line.start <= i < line.end { line.end == i + 1 }
+    }
+  }
+}
+
+spec fn have_their_words_text(lines: [Line], words: [Word]) -> Bool {
+  every line in lines {
+    line.start <= line.end <= words.size
+      and line.text == words[line.start..line.end].map(word => word.text).join(" ")
+  }
+}
+
+spec fn are_as_large_as_their_words(lines: [Line], label: Label) -> Bool {
+  every line in lines {
+    line.start < line.end <= label.words.size
+      and line.is_on_grid()
+      and ticks.nearest(line.width) == label.width_of(line.start, line.end)
+      and ticks.nearest(line.height) == ticks.rounded_up(label.line_height)
+  }
+}
+
+spec fn are_stacked(lines: [Line]) -> Bool {
+  every i in 1..lines.size {
+    ticks.nearest(lines[i].y) == ticks.nearest(lines[i - 1].y) + ticks.nearest(lines[i - 1].height)
+  }
+}
+
+spec fn Line.is_on_grid(self) -> Bool {
+  ticks.is_on_grid(@x)
+    and ticks.is_on_grid(@y)
+    and ticks.is_on_grid(@width)
+    and ticks.is_on_grid(@height)
+}
+
+spec fn Label.is_valid(self) -> Bool {
+  (every word in @words { ticks.is_length(word.width) })
+    and ticks.is_length(@space_width)
+    and 1.0 <= @line_height <= 1e6
+}
+
+spec fn Label.width_of(self, start: Int, end: Int) -> Int {
+  require 0 <= start < end <= @words.size
+
+  @words[start..end].sum(word => ticks.rounded_up(word.width))
+    + (end - start - 1) * ticks.rounded_up(@space_width)
+}
+
+// The passage is the label in ticks, or one blank word if the label has none.
+spec fn Label.is_measured_by(self, passage: Passage) -> Bool {
+  passage.space == ticks.rounded_up(@space_width)
+    and passage.words.size == max(@words.size, 1)
+    and (@words.size > 0 or passage.words[0].width == 0)
+    and every i, word in @words {
+      passage.words[i].width == ticks.rounded_up(word.width)
+        and passage.words[i].ends_line == word.ends_line
+    }
+}
+
+spec fn Line.shows(self, run: Run, top: Int, height: Int) -> Bool {
+  @start == run.start
+    and @end == run.end
+    and @is_on_grid()
+    and ticks.nearest(@x) == run.left
+    and ticks.nearest(@y) == top
+    and ticks.nearest(@width) == run.width
+    and ticks.nearest(@height) == height
+}
