@@ -1,5 +1,7 @@
 // A convex polygon on a grid of its own, before it's stretched to any size.
 
+part lemmas/polygon
+
 // A side's equation multiplies two grid lengths by a shape's size, and that has to fit in an Int.
 pub const max_extent = 1_000_000
 
@@ -19,25 +21,52 @@ pub type Flaw = not_convex | too_large
 
 // The points may go either way round, repeat the one before, or lie along a side.
 pub fn Polygon.new(points: [(Int, Int)]) -> Polygon fails Flaw {
+  claim if succeeds { result.traces(points) }
+
   (xs, width) = spread(points.map(point => point.0))
   (ys, height) = spread(points.map(point => point.1))
-  var corners = List.filled_by(points.size, i => Corner { x: xs[i], y: ys[i] })
-  corners.dedup()
-  if corners.first() == corners.last() { _ = corners.pop() }
+  all = List.filled_by(points.size, i => Corner { x: xs[i], y: ys[i] })
+  var corners = without_repeats(all)
+  spec forward = corners
   if not is_clockwise_and_convex(corners) { corners.reverse() }
   if not is_clockwise_and_convex(corners) { fail :not_convex }
   first_widest = height.partition_point(y => widening_below(corners, y) > 0)
   last_widest = height.partition_point(y => widening_below(corners, y) >= 0)
-  Polygon { corners, width, height, widest: (first_widest, last_widest) }
+  shape = Polygon { corners, width, height, widest: (first_widest, last_widest) }
+  proof shape_traces(shape, points, all, forward)
+  shape
+}
+
+fn without_repeats(all: [Corner]) -> List<Corner> {
+  claim has_sides_of(result, all)
+
+  var corners = copy all
+  corners.dedup()
+  proof dedup_keeps_steps(all)
+  spec deduped = corners
+  prove has_sides_of(deduped, all)
+  if corners.first() == corners.last() { _ = corners.pop() }
+  prove every i in 0..all.size { has_side(corners, all[i], all[after(i, all.size)]) } by {
+    if corners.size < deduped.size { pop_keeps_side(deduped, all[i], all[after(i, all.size)]) }
+  }
+
+  corners
 }
 
 // Moves coordinates to start at 0, and enlarges them as far as the grid allows, so that rounding a
 // side's length up wastes next to nothing. Also returns the largest.
 fn spread(values: [Int]) -> (List<Coordinate>, Extent) fails Flaw {
+  claim if succeeds {
+    extent(values) > 0 and result.0.size == values.size and every i, value in values {
+      result.0[i] * extent(values) == (value - least(values)) * result.1
+    }
+  }
+
   low = values.min() else fail :not_convex
   high = values.max() else fail :not_convex
   if low == high { fail :not_convex }
   if i128(high) - low > max_extent { fail :too_large }
+  prove low == least(values) and high == greatest(values)
   factor = max_extent / (high - low)
   (values.map(value => Coordinate((value - low) * factor)), (high - low) * factor)
 }
@@ -74,4 +103,55 @@ pub fn Polygon.corner_after(self, at: Size) -> Corner {
   require at < @corners.size
 
   @corners[if at + 1 < @corners.size { at + 1 } else { 0 }]
+}
+
+// The polygon has each side of the loop through these points, and they all go the same way round.
+pub spec fn Polygon.traces(self, points: [(Int, Int)]) -> Bool {
+  box = box_around(points)
+  box.width > 0
+    and box.height > 0
+    and ((every i, point in points { @joins(box, point, points[after(i, points.size)]) })
+      or every i, point in points { @joins(box, points[after(i, points.size)], point) })
+}
+
+pub spec fn Polygon.joins(self, box: Bounds, from: (Int, Int), to: (Int, Int)) -> Bool {
+  from == to or any i, corner in @corners {
+    @is_at(box, corner, from) and @is_at(box, @corners[after(i, @corners.size)], to)
+  }
+}
+
+// The corner is as far across and down the polygon's grid as the point is in its box.
+pub spec fn Polygon.is_at(self, box: Bounds, corner: Corner, point: (Int, Int)) -> Bool {
+  corner.x * box.width == (point.0 - box.left) * @width
+    and corner.y * box.height == (point.1 - box.top) * @height
+}
+
+pub spec data Bounds { left: Int, top: Int, width: Int, height: Int }
+
+pub spec fn box_around(points: [(Int, Int)]) -> Bounds {
+  xs = points.map(point => point.0)
+  ys = points.map(point => point.1)
+  Bounds { left: least(xs), top: least(ys), width: extent(xs), height: extent(ys) }
+}
+
+spec fn extent(values: [Int]) -> Int { greatest(values) - least(values) }
+
+pub spec fn least(values: [Int]) -> Int {
+  claim values.size == 0 or values.has(result)
+  claim every value in values { result <= value }
+
+  last = values.last() else return 0
+  if values.size == 1 { last } else { min(least(values[..values.size - 1]), last) }
+}
+
+pub spec fn greatest(values: [Int]) -> Int {
+  claim values.size == 0 or values.has(result)
+  claim every value in values { value <= result }
+
+  last = values.last() else return 0
+  if values.size == 1 { last } else { max(greatest(values[..values.size - 1]), last) }
+}
+
+pub spec fn after(at: Int, count: Int) -> Int {
+  if at + 1 < count { at + 1 } else { 0 }
 }
