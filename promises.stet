@@ -1,6 +1,75 @@
 // The terms that fit's claims are written in. Lengths here are in ticks, of 1/1024 of a unit.
 part of snug
 
+// Every point within the padding of a line's rectangle is in the shape's box, and in its outline.
+spec fn keeps_clear_of(layout: Layout, outline: Outline, padding: Int) -> Bool {
+  every line in layout.lines {
+    line.keeps_clear_of(outline, layout.width * 1024, layout.height * 1024, padding)
+  }
+}
+
+spec fn Line.keeps_clear_of(self, outline: Outline, width: Int, height: Int, padding: Int) -> Bool {
+  (left, top) = (ticks.nearest(@x), ticks.nearest(@y))
+  (right, bottom) = (left + ticks.nearest(@width), top + ticks.nearest(@height))
+  padding <= left <= right <= width - padding
+    and padding <= top <= bottom <= height - padding
+    and every x in left..=right {
+      every y in top..=bottom { outline.has_disc(width, height, x, y, padding) }
+    }
+}
+
+spec fn Outline.has_disc(self, width: Int, height: Int, x: Int, y: Int, radius: Int) -> Bool {
+  opaque
+
+  every dx: Int {
+    every dy: Int {
+      if dx * dx + dy * dy <= radius * radius { @has_point(width, height, x + dx, y + dy) }
+    }
+  }
+}
+
+// The point is inside or on the outline, when that's stretched to this width and height.
+spec fn Outline.has_point(self, width: Int, height: Int, x: Int, y: Int) -> Bool {
+  opaque
+
+  // These are the point's distances from the middle, scaled so that the box's sides are at `edge`.
+  across = (2 * x - width).abs() * height
+  down = (2 * y - height).abs() * width
+  edge = width * height
+  match self {
+    :ellipse => across * across + down * down <= edge * edge
+    :diamond => across + down <= edge
+    :rectangle => across <= edge and down <= edge
+    :polygon(corners) => is_encircled(corners, width, height, x, y)
+  }
+}
+
+// Someone who walks round the stretched corners always has the point on the same hand.
+spec fn is_encircled(corners: [(Int, Int)], width: Int, height: Int, x: Int, y: Int) -> Bool {
+  box = polygon.box_around(corners)
+  (every i, from in corners {
+    how_far_right(box, from, corners[polygon.after(i, corners.size)], width, height, x, y) >= 0
+  })
+    or every i, from in corners {
+      how_far_right(box, from, corners[polygon.after(i, corners.size)], width, height, x, y) <= 0
+    }
+}
+
+// The cross product of a stretched side with the way from its start to the point. It's multiplied
+// by the box's width and height, so that there's no division.
+spec fn how_far_right(
+  box: Bounds,
+  from: (Int, Int),
+  to: (Int, Int),
+  width: Int,
+  height: Int,
+  x: Int,
+  y: Int,
+) -> Int {
+  (to.0 - from.0) * width * (y * box.height - (from.1 - box.top) * height)
+    - (to.1 - from.1) * height * (x * box.width - (from.0 - box.left) * width)
+}
+
 // Each line has at least one word and starts where the one above ended, from the first word to the
 // last.
 spec fn has_each_word_once(lines: [Line], words: [Word]) -> Bool {

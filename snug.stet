@@ -7,14 +7,16 @@
 pub module
 
 import ./core/border as borders
+import ./core/ellipse
 import ./core/figure { Figure }
-import ./core/polygon { Polygon }
+import ./core/polygon { Bounds, Corner, Polygon }
 import ./core/search { Block, Job, LineHeight }
+import ./core/sides
 import ./core/sizing as sizes
-import ./core/ticks
+import ./core/ticks { Frame }
 import ./core/wrap { Passage, Run }
 
-part promises
+part promises, core/lemmas/snug
 
 // If ends_line is true, a forced break follows the word. A blank line is a word with no text or
 // width.
@@ -81,6 +83,7 @@ pub Problem is Shown {
 // the outline. A label with no words gets the shape for one blank line.
 pub fn fit(label: Label, outline: Outline, sizing: Sizing, padding: F64 = 0.0) -> Layout
     fails Problem {
+  claim if succeeds { keeps_clear_of(result, outline, ticks.rounded_up(padding)) }
   claim if succeeds { has_each_word_once(result.lines, label.words) }
   claim if succeeds { respects_breaks(result.lines, label.words) }
   claim if succeeds { have_their_words_text(result.lines, label.words) }
@@ -108,7 +111,9 @@ pub fn fit(label: Label, outline: Outline, sizing: Sizing, padding: F64 = 0.0) -
 
   border = borders.of(job.figure, frame)
   connectors = borders.connectors(border)
-  Layout { width: frame.width, height: frame.height, lines, border, connectors }
+  layout = Layout { width: frame.width, height: frame.height, lines, border, connectors }
+  proof layout_keeps_clear(layout, outline, job, frame, block)
+  layout
 }
 
 // Splits text into words at ASCII white space, and measures each with width_of. A newline forces a
@@ -131,6 +136,7 @@ fn job_for(label: Label, outline: Outline, sizing: Sizing, padding: F64) -> Job 
   }
 
   claim if succeeds { result.line_height == ticks.rounded_up(label.line_height) }
+  claim if succeeds { outline.is_drawn_by(result.figure) }
   claim if succeeds { result.padding == ticks.rounded_up(padding) }
 
   Job {
@@ -160,6 +166,8 @@ fn line_height_of(label: Label) -> LineHeight? {
 }
 
 fn Outline.figure(self) -> Figure fails Problem {
+  claim if succeeds { @is_drawn_by(result) }
+
   corners: List<(Int, Int)> = match self {
     :ellipse => return :ellipse
     :diamond => [(1, 0), (2, 1), (1, 2), (0, 1)]

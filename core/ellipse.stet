@@ -14,6 +14,10 @@ part lemmas/ellipse
 // Returns the room between top and bottom, or none if there isn't any.
 pub fn span(frame: Frame, top: Ticks, bottom: Ticks) -> Span? {
   claim if result is some(found) {
+    frame.has_within_padding(found.left, found.right, top, bottom)
+  }
+
+  claim if result is some(found) {
     every x in found.left..=found.right {
       every y in top..=bottom { is_clear(frame, x, y) }
     }
@@ -23,6 +27,7 @@ pub fn span(frame: Frame, top: Ticks, bottom: Ticks) -> Span? {
   b = frame.height * per_unit / 2
   farthest = max((top - b).abs(), (bottom - b).abs())
   half = try half_width(a, b, frame.padding, farthest, best_reach(a, b, frame.padding, farthest))
+  proof disc_is_in_box(a, b, frame.padding, half, farthest)
   Span { left: a - half, right: a + half }
 }
 
@@ -76,7 +81,7 @@ spec fn is_box_clear(a: Int, b: Int, padding: Int, half_x: Int, half_y: Int) -> 
   }
 }
 
-spec fn is_disc_inside(a: Int, b: Int, radius: Int, x: Int, y: Int) -> Bool {
+pub spec fn is_disc_inside(a: Int, b: Int, radius: Int, x: Int, y: Int) -> Bool {
   opaque
 
   every dx: Int {
@@ -86,7 +91,7 @@ spec fn is_disc_inside(a: Int, b: Int, radius: Int, x: Int, y: Int) -> Bool {
   }
 }
 
-spec fn is_inside(a: Int, b: Int, x: Int, y: Int) -> Bool {
+pub spec fn is_inside(a: Int, b: Int, x: Int, y: Int) -> Bool {
   opaque
 
   x * x * b * b + y * y * a * a <= a * a * b * b

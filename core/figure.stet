@@ -57,7 +57,7 @@ pub spec fn Figure.are_clear(self, frame: Frame, rows: [Span?], top: Int, height
   }
 }
 
-// Everything within the padding of this rectangle is inside the outline.
+// Everything within the padding of this rectangle is inside the frame and the outline.
 pub spec fn Figure.is_clear(
   self,
   frame: Frame,
@@ -66,12 +66,14 @@ pub spec fn Figure.is_clear(
   top: Int,
   height: Int,
 ) -> Bool {
-  every x in left..=right {
-    every y in top..=top + height {
-      match self {
-        :ellipse => ellipse.is_clear(frame, x, y)
-        :polygon(shape) => sides.is_clear(shape, frame, x, y)
-      }
-    }
+  frame.has_within_padding(left, right, top, top + height) and every x in left..=right {
+    every y in top..=top + height { @is_point_clear(frame, x, y) }
+  }
+}
+
+pub spec fn Figure.is_point_clear(self, frame: Frame, x: Int, y: Int) -> Bool {
+  match self {
+    :ellipse => ellipse.is_clear(frame, x, y)
+    :polygon(shape) => sides.is_clear(shape, frame, x, y)
   }
 }

@@ -56,12 +56,17 @@ fn root_rounded_up(square: i128) -> i128 {
 // Returns the room between top and bottom, or none if there isn't any.
 pub fn span(all: [Fence], frame: Frame, top: Ticks, bottom: Ticks) -> Span? {
   claim if result is some(found) {
+    frame.has_within_padding(found.left, found.right, top, bottom)
+  }
+
+  claim if result is some(found) {
     every x in found.left..=found.right {
       every y in top..=bottom { all_allow(all, x, y) }
     }
   }
 
-  var left: i128 = 0, right: i128 = frame.width * per_unit
+  if top < frame.padding or bottom > frame.height * per_unit - frame.padding { return none }
+  var left: i128 = frame.padding, right: i128 = frame.width * per_unit - frame.padding
   for at, fence in all {
     invariant every i in 0..at { allows_box(all[i], left, right, top, bottom) }
 
@@ -86,7 +91,7 @@ pub spec fn is_clear(shape: Polygon, frame: Frame, x: Int, y: Int) -> Bool {
   }
 }
 
-spec fn clears_side(
+pub spec fn clears_side(
   shape: Polygon,
   frame: Frame,
   from: Corner,
@@ -107,7 +112,14 @@ spec fn clears_side(
 
 // A point is on the right of someone who walks along a side, or on the side itself. A stretched
 // corner is at x * width / shape.width, and both halves are multiplied up to avoid that division.
-spec fn is_inside(shape: Polygon, frame: Frame, from: Corner, to: Corner, x: Int, y: Int) -> Bool {
+pub spec fn is_inside(
+  shape: Polygon,
+  frame: Frame,
+  from: Corner,
+  to: Corner,
+  x: Int,
+  y: Int,
+) -> Bool {
   opaque
 
   width = frame.width * per_unit

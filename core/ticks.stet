@@ -19,6 +19,12 @@ pub data Span { left: Ticks, right: Ticks }
 // Positions are measured from its top left corner.
 pub data Frame { width: Side, height: Side, padding: Ticks }
 
+pub spec fn Frame.has_within_padding(self, left: Int, right: Int, top: Int, bottom: Int) -> Bool {
+  @padding <= left <= right <= @width * per_unit - @padding
+    and @padding <= top
+    and bottom <= @height * per_unit - @padding
+}
+
 // Rounds up, so that text never gets less room than it was measured to need. Returns none for a
 // length that's negative, too long or not a number.
 pub fn from_units(length: F64) -> Ticks? {
