@@ -112,15 +112,29 @@ fn Job.first_fit(self, rows: [Span?], from: Size) -> (Size, List<Run>)? {
     from <= row < rows.size and @passage.is_split_into(runs) and wrap.are_within(runs, rows[row..])
   }
 
+  claim if result is some((row, runs)) { @passage.are_full(runs, rows, row) }
+  claim every skipped in from..(if result is some((row, _)) { row } else { rows.size }) {
+    not @passage.can_start(rows, skipped)
+  }
+
   var row = from
   while row < rows.size {
+    invariant from <= row
+      and every skipped in from..min(row, rows.size) { not @passage.can_start(rows, skipped) }
     decreases rows.size - row
 
+    proof wrap.rest_wraps_alike(@passage, rows, row)
     match take @passage.wrap(rows[row..]) {
       :fits(runs) => return (row, runs)
       // Starting lower can't end any higher, and a block has at most one line for each word.
-      :leaves_gap(rows_needed) => row += max(rows_needed - @passage.words.size, 1)
-      :overflows => break
+      :leaves_gap(rows_needed) => {
+        proof wrap.skipped_rows_cannot_start(@passage, rows, row, row + rows_needed - 1)
+        row += max(rows_needed - @passage.words.size, 1)
+      }
+      :overflows => {
+        proof wrap.skipped_rows_cannot_start(@passage, rows, row, rows.size)
+        break
+      }
     }
   }
 

@@ -1,6 +1,8 @@
 // Breaks words into lines, where each line has a width of its own to fill.
 import ./ticks { Span, Ticks }
 
+part lemmas/wrap
+
 pub data Word { width: Ticks, ends_line: Bool = false }
 pub data Passage { words: List<Word>, space: Ticks }
 
@@ -16,9 +18,20 @@ pub type Wrapped =
 // room even for a blank line.
 pub fn Passage.wrap(self, rows: [Span?]) -> Wrapped {
   claim if result is :fits(runs) { @is_split_into(runs) and are_within(runs, rows) }
+  claim if result is :fits(runs) { @are_full(runs, rows, 0) }
+  claim (result is :overflows) == (@placed(rows, 0, rows.size) < @words.size)
+  claim if result is :leaves_gap(needed) {
+    0 < needed <= rows.size
+      and @placed(rows, 0, needed - 1) < @words.size
+      and not @can_start(rows, 0)
+  }
 
   var runs = List<Run>(), next: Size = 0, used: Size = 0
-  for row in rows {
+  for at, row in rows {
+    invariant used == at and runs.size <= used and next == @placed(rows, 0, used)
+    invariant used == 0 or @placed(rows, 0, used - 1) < @words.size
+    invariant runs.size < used or @are_full(runs, rows, 0)
+    invariant runs.size == used or any i in 0..used { @is_gap(rows, 0, i) }
     invariant next <= @words.size and @begins_with(runs, next)
     invariant runs.size < used or are_within(runs, rows)
 
@@ -30,6 +43,7 @@ pub fn Passage.wrap(self, rows: [Span?]) -> Wrapped {
     }
   }
 
+  proof placed_grows(self, rows, 0, used, rows.size)
   if next < @words.size { return :overflows }
   if runs.size < used { :leaves_gap(used) } else { :fits(runs) }
 }
@@ -37,6 +51,12 @@ pub fn Passage.wrap(self, rows: [Span?]) -> Wrapped {
 // Returns the longest line that begins with the word at start, centered in the span.
 fn Passage.fill(self, span: Span, start: Size) -> Run? {
   require start < @words.size
+  claim @line_end(start, span.right - span.left)
+    == if result is some(run) { run.end } else { start }
+  claim if result is some(run) {
+    0 <= (span.right - run.left - run.width) - (run.left - span.left) <= 1
+  }
+
   claim if result is some(run) {
     run.start == start and @is_line(run) and is_within(run, span)
   }
@@ -45,6 +65,8 @@ fn Passage.fill(self, span: Span, start: Size) -> Run? {
   var width = @words[start].width, end = start + 1
   if width > room { return none }
   while end < @words.size and not @words[end - 1].ends_line {
+    invariant @line_end(start, room)
+      == if @words[end - 1].ends_line { end } else { @line_end(end, room - width - @space) }
     decreases @words.size - end
 
     wider = width + @space + @words[end].width
@@ -87,4 +109,44 @@ pub spec fn are_within(runs: [Run], rows: [Span?]) -> Bool {
 
 spec fn is_within(run: Run, span: Span) -> Bool {
   span.left <= run.left and run.left + run.width <= span.right
+}
+
+// This is less than the width of any word if the row has no room at all.
+pub spec fn room_in(row: Span?) -> Int {
+  if row is some(span) { span.right - span.left } else { -1 }
+}
+
+// The end of the longest line that begins at start and fits the room. It's start if none fits.
+pub spec fn Passage.line_end(self, start: Int, room: Int) -> Int {
+  decreases @words.size - start
+  claim start <= result and (result == start or result <= @words.size)
+
+  if not 0 <= start < @words.size or @words[start].width > room { return start }
+  word = @words[start]
+  if word.ends_line { start + 1 } else { @line_end(start + 1, room - word.width - @space) }
+}
+
+// Each line has as many words as fit its row, where the first line is in the row at from.
+pub spec fn Passage.are_full(self, runs: [Run], rows: [Span?], from: Int) -> Bool {
+  0 <= from <= rows.size - runs.size
+    and every i, run in runs { run.end == @line_end(run.start, room_in(rows[from + i])) }
+}
+
+// How many words the rows in from..to take, if each takes all that it can and may stay empty.
+pub spec fn Passage.placed(self, rows: [Span?], from: Int, to: Int) -> Int {
+  decreases to - from
+  claim 0 <= result <= @words.size
+
+  if not 0 <= from < to <= rows.size { return 0 }
+  @line_end(@placed(rows, from, to - 1), room_in(rows[to - 1]))
+}
+
+// Full lines from this row on take every word, and leave no row empty on the way.
+pub spec fn Passage.can_start(self, rows: [Span?], from: Int) -> Bool {
+  @placed(rows, from, rows.size) == @words.size
+    and every row in from..rows.size { not @is_gap(rows, from, row) }
+}
+
+pub spec fn Passage.is_gap(self, rows: [Span?], from: Int, row: Int) -> Bool {
+  @placed(rows, from, row) == @placed(rows, from, row + 1) < @words.size
 }
