@@ -91,6 +91,15 @@ pub fn fit(label: Label, outline: Outline, sizing: Sizing, padding: F64 = 0.0) -
   claim if succeeds { are_stacked(result.lines) }
   claim if succeeds { sizing.allows(result.width, result.height) }
 
+  // The size before this one was too small, and a label is only refused if the largest is too.
+  claim if job_for(label, outline, sizing, padding) returns asked {
+    if succeeds {
+      asked.is_too_small(sizing.length_of(result.width, result.height) - 1)
+    } else {
+      fails :does_not_fit and asked.is_too_small(1_000_000)
+    }
+  }
+
   // A bad measurement is always refused, and a good one is never blamed.
   claim if succeeds { label.is_valid() and ticks.is_length(padding) }
   claim if fails :bad_word_width(i) {

@@ -2,12 +2,17 @@
 import ./ellipse
 import ./polygon { Polygon }
 import ./sides
-import ./ticks { Frame, Span, Ticks, per_unit }
+import ./ticks { Frame, Span, Ticks, max_ticks, per_unit }
+import ./wrap
 
 pub type Figure = ellipse | polygon(Polygon)
 
 // Returns the room between top and bottom, or none if there isn't any.
 pub fn Figure.span(self, frame: Frame, top: Ticks, bottom: Ticks) -> Span? {
+  claim if result is some(found) {
+    frame.has_within_padding(found.left, found.right, top, bottom)
+  }
+
   match self {
     :ellipse => ellipse.span(frame, top, bottom)
     :polygon(shape) => sides.span(sides.fences(shape, frame), frame, top, bottom)
@@ -16,12 +21,14 @@ pub fn Figure.span(self, frame: Frame, top: Ticks, bottom: Ticks) -> Span? {
 
 // Returns the room in each of a stack of rows.
 pub fn Figure.rows(self, frame: Frame, top: Ticks, height: Ticks, count: Size) -> List<Span?> {
-  claim @are_clear(frame, result, top, height)
+  claim @are_clear(frame, result, top, height) and result.size == count
+  claim every i, row in result { wrap.room_in(row) == @room(frame, top + i * height, height) }
 
   fences = if self is :polygon(shape) { sides.fences(shape, frame) } else { List() }
   var rows = List<Span?>()
   for at in 0..count {
     invariant rows.size == at and @are_clear(frame, rows, top, height)
+    invariant every i, row in rows { wrap.room_in(row) == @room(frame, top + i * height, height) }
 
     y = top + at * height
     rows.push(match self {
@@ -47,6 +54,19 @@ pub fn Figure.waist(self, frame: Frame) -> Int {
 // Whether the outline is widest along its top or its bottom, and nowhere else.
 pub fn Figure.is_widest_at_an_end(self) -> Bool {
   self is :polygon(shape) and (shape.widest.1 == 0 or shape.widest.0 == shape.height)
+}
+
+// How wide a line can be in this row, or -1 if there's no room even for a blank one.
+pub spec fn Figure.room(self, frame: Frame, top: Int, height: Int) -> Int {
+  opaque
+
+  claim result >= -1
+  claim if result >= 0 {
+    frame.has_within_padding(frame.padding, frame.padding + result, top, top + height)
+  }
+
+  if not 0 <= top <= top + height <= max_ticks { return -1 }
+  wrap.room_in(@span(frame, top, top + height))
 }
 
 pub spec fn Figure.are_clear(self, frame: Frame, rows: [Span?], top: Int, height: Int) -> Bool {

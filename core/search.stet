@@ -4,6 +4,8 @@ import ./sizing { Sizing }
 import ./ticks { Frame, Side, Span, Ticks, max_ticks, max_units, per_unit }
 import ./wrap { Passage, Run }
 
+part trials, lemmas/search
+
 const offsets_per_line = 32
 
 // Shapes grow in whole units, so they can't be snug around lines that are less than a unit high.
@@ -30,6 +32,14 @@ pub fn Job.smallest(self) -> (Frame, Block)? {
     @sizing.allows(frame.width, frame.height) and frame.padding == @padding and @holds(frame, block)
   }
 
+  claim @is_too_small(
+    if result is some((frame, _)) {
+      @sizing.length_of(frame.width, frame.height) - 1
+    } else {
+      max_units
+    }
+  )
+
   // A row that keeps its distance from the waist only gains room as a convex shape is stretched. So
   // halving the range finds the size that growing a unit at a time would.
   too_small = max_units.partition_point(below => not @has_room(@frame_at(below + 1)))
@@ -44,16 +54,36 @@ fn Job.frame_at(self, length: Side) -> Frame {
 }
 
 fn Job.has_room(self, frame: Frame) -> Bool {
+  proved require frame.padding == @padding
+  claim result or @has_no_fit_in_reach(frame)
+
   // A frame that's too narrow may still be very tall, and this saves measuring all its rows.
   most_room = frame.width * per_unit - 2 * @padding
-  if @passage.words.any(word => word.width > most_room) { return false }
+  if @passage.words.any(word => word.width > most_room) {
+    proof wide_word_cannot_fit(self, frame)
+    return false
+  }
+
   waist = @figure.waist(frame)
-  offsets_per_line.any_below(
-    offset => @first_fit(@ruling(frame, waist, offset).rows, 0) is not none
-  )
+  for offset in 0..offsets_per_line {
+    invariant every trial: Trial {
+      if trial.first.offset < offset { not @is_tried(frame, waist, trial) }
+    }
+
+    ruling = @ruling(frame, waist, offset)
+    if @first_fit(ruling.rows, 0) is not none { return true }
+    prove every trial: Trial {
+      if trial.first.offset == offset { not @is_tried(frame, waist, trial) }
+    } by {
+      if @is_tried(frame, waist, trial) { trial_can_start(self, frame, waist, ruling, trial) }
+    }
+  }
+
+  false
 }
 
 fn Job.best_block(self, frame: Frame) -> Block? {
+  proved require frame.padding == @padding
   claim if result is some(block) { @holds(frame, block) }
 
   // The rows around the waist decide whether the passage fits. But a tall, lopsided shape may have
@@ -81,6 +111,7 @@ fn Job.room_nearest_middle(self, frame: Frame, block: Block) -> Int {
 }
 
 fn Job.best_around(self, frame: Frame, center: Int) -> Block? {
+  proved require frame.padding == @padding
   claim if result is some(block) { @holds(frame, block) }
 
   var best: Block? = none
@@ -143,6 +174,8 @@ fn Job.first_fit(self, rows: [Span?], from: Size) -> (Size, List<Run>)? {
 
 // Returns the rows within reach of the center, which is the waist when a size is tried.
 fn Job.ruling(self, frame: Frame, center: Int, offset: Int) -> Ruling {
+  proved require frame.padding == @padding
+  claim @lists_rows(frame, center, offset, result)
   claim @figure.are_clear(frame, result.rows, result.top, @line_height)
 
   // The roomiest row is within the padding of the waist. Rows that not even a word to a line would
@@ -153,8 +186,18 @@ fn Job.ruling(self, frame: Frame, center: Int, offset: Int) -> Ruling {
 
   on_rule = @origin(frame) + offset * @line_height / offsets_per_line
   top = highest + (on_rule - highest).floor_mod(@line_height)
-  if top > lowest { return Ruling { top: 0, rows: [] } }
-  Ruling { top, rows: @figure.rows(frame, top, @line_height, (lowest - top) / @line_height) }
+  if top > lowest {
+    proof band_is_empty(self, frame, center, offset, highest, lowest, top)
+    return Ruling { top: 0, rows: [] }
+  }
+
+  ruling = Ruling {
+    top,
+    rows: @figure.rows(frame, top, @line_height, (lowest - top) / @line_height),
+  }
+
+  proof band_is_listed(self, frame, center, offset, ruling, highest, lowest)
+  ruling
 }
 
 // Returns the y that offsets are counted from. A fixed height may be just enough for its lines, so

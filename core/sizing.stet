@@ -8,7 +8,7 @@ pub type Sizing =
 
 // Returns the width and height when the side that grows has reached this length.
 pub fn Sizing.size_at(self, length: Side) -> (Side, Side) {
-  claim @allows(result.0, result.1)
+  claim @allows(result.0, result.1) and @length_of(result.0, result.1) == length
 
   match self {
     :width(width) => (width, length)
@@ -24,5 +24,14 @@ pub spec fn Sizing.allows(self, width: Int, height: Int) -> Bool {
     :height(fixed) => height == fixed
     :proportions(across, down) if across >= down => 0 <= height * across - width * down < across
     :proportions(across, down) => 0 <= width * down - height * across < down
+  }
+}
+
+// The length of the side that grows.
+pub spec fn Sizing.length_of(self, width: Int, height: Int) -> Int {
+  match self {
+    :width(_) => height
+    :height(_) => width
+    :proportions(_, _) => max(width, height)
   }
 }

@@ -97,3 +97,55 @@ pub proof fn rest_wraps_alike(passage: Passage, rows: [Span?], from: Int) {
     }
   }
 }
+
+proof fn full_lines_place(passage: Passage, runs: [Run], rows: [Span?], from: Int, count: Int) {
+  require passage.is_split_into(runs), passage.are_full(runs, rows, from), 0 <= count <= runs.size
+  decreases count
+  claim passage.placed(rows, from, from + count) == words_before(runs, count)
+
+  if count > 0 { full_lines_place(passage, runs, rows, from, count - 1) }
+}
+
+pub proof fn full_lines_can_start(passage: Passage, runs: [Run], rows: [Span?], from: Int) {
+  require passage.is_split_into(runs), passage.are_full(runs, rows, from)
+  claim passage.can_start(rows, from)
+
+  full_lines_place(passage, runs, rows, from, runs.size)
+  placed_grows(passage, rows, from, from + runs.size, rows.size)
+  prove every row in from..rows.size { not passage.is_gap(rows, from, row) } by {
+    if row < from + runs.size {
+      full_lines_place(passage, runs, rows, from, row - from)
+      full_lines_place(passage, runs, rows, from, row - from + 1)
+    } else {
+      placed_grows(passage, rows, from, from + runs.size, row)
+    }
+  }
+}
+
+pub proof fn words_are_no_wider_than_lines(passage: Passage, runs: [Run], most: Int) {
+  require passage.is_split_into(runs), every run in runs { run.width <= most }
+  claim every word in passage.words { word.width <= most }
+
+  first_words_are_no_wider(passage, runs, most, runs.size)
+}
+
+proof fn first_words_are_no_wider(passage: Passage, runs: [Run], most: Int, count: Int) {
+  require passage.is_split_into(runs),
+    every run in runs { run.width <= most },
+    0 <= count <= runs.size
+  decreases count
+  claim every i in 0..words_before(runs, count) { passage.words[i].width <= most }
+
+  if count > 0 {
+    first_words_are_no_wider(passage, runs, most, count - 1)
+    run = runs[count - 1]
+    prove every i in run.start..run.end { passage.words[i].width <= run.width } by {
+      word_is_no_wider(passage, run.start, run.end, i)
+    }
+  }
+}
+
+proof fn word_is_no_wider(passage: Passage, start: Int, end: Int, at: Int) {
+  require 0 <= start <= at < end <= passage.words.size
+  claim passage.words[at].width <= passage.width_of(start, end)
+}
