@@ -43,6 +43,7 @@ pub fn Job.smallest(self) -> (Frame, Block)? {
   // A row that keeps its distance from the waist only gains room as a convex shape is stretched. So
   // halving the range finds the size that growing a unit at a time would.
   too_small = max_units.partition_point(below => not @has_room(@frame_at(below + 1)))
+  proof shorter_is_too_small(self, too_small)
   if too_small == max_units { return none }
   frame = @frame_at(too_small + 1)
   (frame, @best_block(frame) else panic("a frame that has room has a best block"))
@@ -55,7 +56,7 @@ fn Job.frame_at(self, length: Side) -> Frame {
 
 fn Job.has_room(self, frame: Frame) -> Bool {
   proved require frame.padding == @padding
-  claim result or @has_no_fit_in_reach(frame)
+  claim result or every trial: Trial { @rules_out(frame, trial) }
 
   // A frame that's too narrow may still be very tall, and this saves measuring all its rows.
   most_room = frame.width * per_unit - 2 * @padding
@@ -67,16 +68,12 @@ fn Job.has_room(self, frame: Frame) -> Bool {
   waist = @figure.waist(frame)
   for offset in 0..offsets_per_line {
     invariant every trial: Trial {
-      if trial.first.offset < offset { not @is_tried(frame, waist, trial) }
+      if trial.first.offset < offset { @rules_out(frame, trial) }
     }
 
     ruling = @ruling(frame, waist, offset)
     if @first_fit(ruling.rows, 0) is not none { return true }
-    prove every trial: Trial {
-      if trial.first.offset == offset { not @is_tried(frame, waist, trial) }
-    } by {
-      if @is_tried(frame, waist, trial) { trial_can_start(self, frame, waist, ruling, trial) }
-    }
+    proof offset_is_ruled_out(self, frame, offset, ruling)
   }
 
   false

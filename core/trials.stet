@@ -46,11 +46,61 @@ spec fn Job.is_in_reach(self, frame: Frame, center: Int, row: Row) -> Bool {
   center - reach <= @top_of(frame, row) <= center + reach - @line_height
 }
 
-spec fn Job.has_no_fit_in_reach(self, frame: Frame) -> Bool {
-  every trial: Trial { not @is_tried(frame, @figure.waist(frame), trial) }
+// Nothing that the search tries fits. If the rows' room is as a convex shape's should be, then
+// nor does any other way to break the lines, however far from the waist.
+spec fn Job.rules_out(self, frame: Frame, trial: Trial) -> Bool {
+  not @is_tried(frame, @figure.waist(frame), trial)
+    and not (@narrows_from_waist(frame) and @fits(frame, trial))
 }
 
-// The passage doesn't fit when the side that grows has this length.
+// The passage doesn't fit when the side that grows has this length, or any shorter one.
 pub spec fn Job.is_too_small(self, length: Int) -> Bool {
-  length < 1 or (length <= max_units and @has_no_fit_in_reach(@frame_at(length)))
+  if length < 1 { return true }
+  if length > max_units { return false }
+  frame = @frame_at(length)
+  (every trial: Trial { @rules_out(frame, trial) }) and every shorter in 1..length {
+    if @narrows_from_waist(frame) and @gains_room(@frame_at(shorter), frame) {
+      every trial: Trial { not @fits(@frame_at(shorter), trial) }
+    }
+  }
+}
+
+// The next two are true of any convex shape, but rounding can make either false by a tick or so.
+// So they're conditions in the claims, and search.tests checks them.
+
+// No row has less room than both one above it and one below it. Beyond the padding's distance from
+// the waist, the next row out has no more.
+spec fn Job.narrows_from_waist(self, frame: Frame) -> Bool {
+  opaque
+
+  waist = @figure.waist(frame)
+  every row: Row {
+    if 0 <= row.offset < 32 {
+      (top, room) = (@top_of(frame, row), @room(frame, row))
+      not @is_dip(frame, row)
+        and (top < waist + @padding or @room(frame, row.below(1)) <= room)
+        and (top + @line_height > waist - @padding or @room(frame, row.below(-1)) <= room)
+    }
+  }
+}
+
+spec fn Job.is_dip(self, frame: Frame, row: Row) -> Bool {
+  opaque
+
+  room = @room(frame, row)
+  (any above: Row {
+    above.offset == row.offset and above.index < row.index and @room(frame, above) > room
+  })
+    and any below: Row {
+      below.offset == row.offset and below.index > row.index and @room(frame, below) > room
+    }
+}
+
+// No row loses room as the shape grows.
+spec fn Job.gains_room(self, smaller: Frame, larger: Frame) -> Bool {
+  opaque
+
+  every row: Row {
+    if 0 <= row.offset < 32 { @room(smaller, row) <= @room(larger, row) }
+  }
 }

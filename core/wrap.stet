@@ -150,3 +150,16 @@ pub spec fn Passage.can_start(self, rows: [Span?], from: Int) -> Bool {
 pub spec fn Passage.is_gap(self, rows: [Span?], from: Int, row: Int) -> Bool {
   @placed(rows, from, row) == @placed(rows, from, row + 1) < @words.size
 }
+
+// No row has less room than both one above it and one below it.
+pub spec fn has_no_dips(rows: [Span?]) -> Bool {
+  opaque
+
+  every below in 0..rows.size {
+    every row in 0..below {
+      every above in 0..row {
+        room_in(rows[row]) >= min(room_in(rows[above]), room_in(rows[below]))
+      }
+    }
+  }
+}

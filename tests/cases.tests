@@ -91,7 +91,7 @@ pub fn Stress.case(self, seed: u32) -> Case {
 }
 
 // These go clockwise. An ellipse has none.
-fn Case.grid_corners(self) -> List<(Int, Int)> {
+pub fn Case.grid_corners(self) -> List<(Int, Int)> {
   match @kind {
     :ellipse => []
     :diamond => [(0, 5), (5, 0), (10, 5), (5, 10)]

@@ -114,3 +114,150 @@ proof fn wide_word_cannot_fit(job: Job, frame: Frame) {
     }
   }
 }
+
+proof fn offset_is_ruled_out(job: Job, frame: Frame, offset: Int, ruling: Ruling) {
+  require job.lists_rows(frame, job.figure.waist(frame), offset, ruling)
+  require every row in 0..ruling.rows.size { not job.passage.can_start(ruling.rows, row) }
+  claim every trial: Trial {
+    if trial.first.offset == offset { job.rules_out(frame, trial) }
+  } by {
+    waist = job.figure.waist(frame)
+    if job.is_tried(frame, waist, trial) { trial_can_start(job, frame, waist, ruling, trial) }
+    if job.narrows_from_waist(frame) and job.fits(frame, trial) {
+      wrap.lines_have_words(job.passage, trial.runs, trial.runs.size)
+      nearer = moved_into_reach(job, frame, trial)
+      trial_is_placed(job, frame, waist, ruling, nearer)
+      ruling_has_no_dips(job, frame, waist, offset, ruling)
+      wrap.gaps_can_be_closed(job.passage, ruling.rows, 0)
+    }
+  }
+}
+
+// Text that fits far from the waist also fits a row nearer.
+spec fn moved_into_reach(job: Job, frame: Frame, trial: Trial) -> Trial {
+  require job.narrows_from_waist(frame), job.fits(frame, trial)
+  require trial.runs.size <= job.passage.words.size
+  decreases max(max(job.overshoot_down(frame, trial), job.overshoot_up(frame, trial)), 0)
+  claim result.first.offset == trial.first.offset and job.fits(frame, result)
+  claim every i in 0..result.runs.size {
+    job.is_in_reach(frame, job.figure.waist(frame), result.first.below(i))
+  }
+
+  if job.overshoot_down(frame, trial) > 0 {
+    proof fits_a_row_higher(job, frame, trial)
+    moved_into_reach(job, frame, trial.moved(-1))
+  } else if job.overshoot_up(frame, trial) > 0 {
+    proof fits_a_row_lower(job, frame, trial)
+    moved_into_reach(job, frame, trial.moved(1))
+  } else {
+    proof near_trial_is_in_reach(job, frame, trial)
+    trial
+  }
+}
+
+spec fn Trial.moved(self, rows: Int) -> Trial { Trial { first: @first.below(rows), runs: @runs } }
+
+// This is positive if a row higher would still start beyond the padding below the waist.
+spec fn Job.overshoot_down(self, frame: Frame, trial: Trial) -> Int {
+  @top_of(frame, trial.first.below(-1)) + 1 - @figure.waist(frame) - @padding
+}
+
+spec fn Job.overshoot_up(self, frame: Frame, trial: Trial) -> Int {
+  @figure.waist(frame) - @padding + 1 - @top_of(frame, trial.first.below(trial.runs.size + 1))
+}
+
+proof fn fits_a_row_higher(job: Job, frame: Frame, trial: Trial) {
+  require job.narrows_from_waist(frame),
+    job.fits(frame, trial),
+    job.overshoot_down(frame, trial) > 0
+  claim job.fits(frame, trial.moved(-1)) and job.overshoot_up(frame, trial.moved(-1)) <= 0
+
+  prove every i, run in trial.runs {
+    run.width <= job.room(frame, trial.moved(-1).first.below(i))
+  } by {
+    row = trial.moved(-1).first.below(i)
+    prove job.top_of(frame, row) >= job.figure.waist(frame) + job.padding
+    prove row.below(1) == trial.first.below(i)
+  }
+}
+
+proof fn fits_a_row_lower(job: Job, frame: Frame, trial: Trial) {
+  require job.narrows_from_waist(frame), job.fits(frame, trial), job.overshoot_up(frame, trial) > 0
+  claim job.fits(frame, trial.moved(1)) and job.overshoot_down(frame, trial.moved(1)) <= 0
+
+  prove every i, run in trial.runs {
+    run.width <= job.room(frame, trial.moved(1).first.below(i))
+  } by {
+    row = trial.moved(1).first.below(i)
+    mul_monotonic(i + 1, trial.runs.size, job.line_height)
+    prove job.top_of(frame, row) + job.line_height <= job.figure.waist(frame) - job.padding
+    prove row.below(-1) == trial.first.below(i)
+  }
+}
+
+proof fn near_trial_is_in_reach(job: Job, frame: Frame, trial: Trial) {
+  require job.overshoot_down(frame, trial) <= 0, job.overshoot_up(frame, trial) <= 0
+  require trial.runs.size <= job.passage.words.size
+  claim every i in 0..trial.runs.size {
+    job.is_in_reach(frame, job.figure.waist(frame), trial.first.below(i))
+  } by {
+    mul_monotonic(i + 1, job.passage.words.size, job.line_height)
+    mul_monotonic(trial.runs.size - i, job.passage.words.size, job.line_height)
+  }
+}
+
+proof fn trial_is_placed(job: Job, frame: Frame, center: Int, ruling: Ruling, trial: Trial) {
+  require job.lists_rows(frame, center, trial.first.offset, ruling), job.fits(frame, trial)
+  require every i in 0..trial.runs.size { job.is_in_reach(frame, center, trial.first.below(i)) }
+  claim job.passage.placed(ruling.rows, 0, ruling.rows.size) == job.passage.words.size
+
+  first = job.first_row(frame, trial.first.offset, ruling)
+  from = trial.first.index - first.index
+  prove every i, run in trial.runs {
+    0 <= from + i < ruling.rows.size and run.width <= wrap.room_in(ruling.rows[from + i])
+  } by {
+    prove job.is_in_reach(frame, center, trial.first.below(i))
+      and job.room(frame, trial.first.below(i)) >= 0
+    prove trial.first.below(i) == first.below(from + i)
+  }
+
+  prove 0 <= from + 0 and from + (trial.runs.size - 1) < ruling.rows.size
+  wrap.any_lines_are_placed(job.passage, trial.runs, ruling.rows, from)
+}
+
+proof fn ruling_has_no_dips(job: Job, frame: Frame, center: Int, offset: Int, ruling: Ruling) {
+  require job.lists_rows(frame, center, offset, ruling),
+    job.narrows_from_waist(frame),
+    0 <= offset < 32
+  claim wrap.has_no_dips(ruling.rows)
+
+  first = job.first_row(frame, offset, ruling)
+  rows = ruling.rows
+  prove every below in 0..rows.size {
+    every row in 0..below {
+      every above in 0..row {
+        wrap.room_in(rows[row]) >= min(wrap.room_in(rows[above]), wrap.room_in(rows[below]))
+      }
+    }
+  } by {
+    prove not job.is_dip(frame, first.below(row))
+    prove job.room(frame, first.below(row))
+      >= min(job.room(frame, first.below(above)), job.room(frame, first.below(below)))
+  }
+}
+
+proof fn shorter_is_too_small(job: Job, length: Int) {
+  require 0 <= length <= max_units
+  require length == 0 or every trial: Trial { job.rules_out(job.frame_at(length), trial) }
+  claim job.is_too_small(length)
+
+  if length == 0 { return }
+  frame = job.frame_at(length)
+  prove every shorter in 1..length {
+    every trial: Trial {
+      if job.gains_room(job.frame_at(shorter), frame) and job.fits(job.frame_at(shorter), trial) {
+        job.fits(frame, trial)
+      }
+    }
+  }
+}

@@ -149,3 +149,129 @@ proof fn word_is_no_wider(passage: Passage, start: Int, end: Int, at: Int) {
   require 0 <= start <= at < end <= passage.words.size
   claim passage.words[at].width <= passage.width_of(start, end)
 }
+
+pub proof fn lines_have_words(passage: Passage, runs: [Run], count: Int) {
+  require passage.is_split_into(runs), 0 <= count <= runs.size
+  decreases count
+  claim count <= words_before(runs, count)
+
+  if count > 0 { lines_have_words(passage, runs, count - 1) }
+}
+
+// No line that fits is longer than a full one.
+proof fn full_line_is_longest(passage: Passage, start: Int, end: Int, room: Int) {
+  require 0 <= start < end <= passage.words.size, passage.width_of(start, end) <= room
+  require every i in start..end - 1 { not passage.words[i].ends_line }
+  decreases end - start
+  claim end <= passage.line_end(start, room)
+
+  word_is_no_wider(passage, start, end, start)
+  if start + 1 < end {
+    used = passage.words[start].width + passage.space
+    prove passage.width_of(start, end) == used + passage.width_of(start + 1, end)
+    full_line_is_longest(passage, start + 1, end, room - used)
+  }
+}
+
+// If any way to break the lines fits, then full lines take every word, though they may leave gaps.
+pub proof fn any_lines_are_placed(passage: Passage, runs: [Run], rows: [Span?], from: Int) {
+  require passage.is_split_into(runs), 0 <= from <= rows.size - runs.size
+  require every i, run in runs { run.width <= room_in(rows[from + i]) }
+  claim passage.placed(rows, 0, rows.size) == passage.words.size
+
+  full_lines_keep_ahead(passage, runs, rows, from, runs.size)
+  placed_grows(passage, rows, 0, from + runs.size, rows.size)
+}
+
+proof fn full_lines_keep_ahead(
+  passage: Passage,
+  runs: [Run],
+  rows: [Span?],
+  from: Int,
+  count: Int,
+) {
+  require passage.is_split_into(runs), 0 <= from <= rows.size - runs.size, 0 <= count <= runs.size
+  require every i, run in runs { run.width <= room_in(rows[from + i]) }
+  decreases count
+  claim words_before(runs, count) <= passage.placed(rows, 0, from + count)
+
+  if count > 0 {
+    full_lines_keep_ahead(passage, runs, rows, from, count - 1)
+    (run, room) = (runs[count - 1], room_in(rows[from + (count - 1)]))
+    full_line_is_longest(passage, run.start, run.end, room)
+    line_end_grows(passage, run.start, room, passage.placed(rows, 0, from + count - 1), room)
+  }
+}
+
+// A gap comes before a word that needs a roomier row. With no dips, the rows above it only get
+// roomier on the way down, so their words also fit a row lower, and that leaves one gap fewer.
+pub proof fn gaps_can_be_closed(passage: Passage, rows: [Span?], from: Int) {
+  require has_no_dips(rows), 0 <= from <= rows.size
+  require passage.placed(rows, from, rows.size) == passage.words.size > 0
+  decreases rows.size - from
+  claim any row in from..rows.size { passage.can_start(rows, row) }
+
+  if passage.can_start(rows, from) { return }
+  prove every gap in from..rows.size {
+    if passage.is_gap(rows, from, gap) {
+      passage.placed(rows, from + 1, rows.size) == passage.words.size
+    }
+  } by {
+    roomier_row_follows(passage, rows, from, gap, rows.size)
+    prove every row in from..gap { room_in(rows[row]) <= room_in(rows[row + 1]) } by {
+      rows_widen_toward(rows, row, gap)
+    }
+
+    lower_rows_place_more(passage, rows, from, gap)
+    lead_is_kept(passage, rows, from, from + 1, gap + 1, rows.size)
+  }
+
+  gaps_can_be_closed(passage, rows, from + 1)
+}
+
+proof fn roomier_row_follows(passage: Passage, rows: [Span?], from: Int, gap: Int, to: Int) {
+  require 0 <= from <= gap < to <= rows.size, passage.is_gap(rows, from, gap)
+  decreases to - gap
+  claim passage.placed(rows, from, to) == passage.placed(rows, from, gap)
+    or any row in gap + 1..to { room_in(rows[row]) > room_in(rows[gap]) }
+
+  if gap + 1 < to {
+    roomier_row_follows(passage, rows, from, gap, to - 1)
+    next = passage.placed(rows, from, gap)
+    if room_in(rows[to - 1]) <= room_in(rows[gap]) {
+      line_end_grows(passage, next, room_in(rows[to - 1]), next, room_in(rows[gap]))
+    }
+  }
+}
+
+proof fn rows_widen_toward(rows: [Span?], row: Int, gap: Int) {
+  require has_no_dips(rows), 0 <= row < gap < rows.size
+  require any below in gap + 1..rows.size { room_in(rows[below]) > room_in(rows[gap]) }
+  claim room_in(rows[row]) <= room_in(rows[row + 1])
+}
+
+proof fn lower_rows_place_more(passage: Passage, rows: [Span?], from: Int, to: Int) {
+  require 0 <= from <= to < rows.size
+  require every row in from..to { room_in(rows[row]) <= room_in(rows[row + 1]) }
+  decreases to - from
+  claim passage.placed(rows, from, to) <= passage.placed(rows, from + 1, to + 1)
+
+  if from < to {
+    lower_rows_place_more(passage, rows, from, to - 1)
+    (start, later) = (passage.placed(rows, from, to - 1), passage.placed(rows, from + 1, to))
+    line_end_grows(passage, start, room_in(rows[to - 1]), later, room_in(rows[to]))
+  }
+}
+
+proof fn lead_is_kept(passage: Passage, rows: [Span?], behind: Int, ahead: Int, at: Int, to: Int) {
+  require 0 <= behind <= at, 0 <= ahead <= at, at <= to <= rows.size
+  require passage.placed(rows, behind, at) <= passage.placed(rows, ahead, at)
+  decreases to - at
+  claim passage.placed(rows, behind, to) <= passage.placed(rows, ahead, to)
+
+  if at < to {
+    lead_is_kept(passage, rows, behind, ahead, at, to - 1)
+    (start, later) = (passage.placed(rows, behind, to - 1), passage.placed(rows, ahead, to - 1))
+    line_end_grows(passage, start, room_in(rows[to - 1]), later, room_in(rows[to - 1]))
+  }
+}
