@@ -109,6 +109,17 @@ spec fn are_stacked(lines: [Line]) -> Bool {
   }
 }
 
+spec fn is_best_for(layout: Layout, job: Job) -> Bool {
+  frame = Frame { width: layout.width, height: layout.height, padding: job.padding }
+  any block: Block {
+    job.is_best(frame, job.figure.waist(frame), block)
+      and layout.lines.size == block.runs.size
+      and every i, run in block.runs {
+        layout.lines[i].shows(run, block.top + i * job.line_height, job.line_height)
+      }
+  }
+}
+
 spec fn Line.is_on_grid(self) -> Bool {
   ticks.is_on_grid(@x)
     and ticks.is_on_grid(@y)

@@ -100,6 +100,11 @@ pub fn fit(label: Label, outline: Outline, sizing: Sizing, padding: F64 = 0.0) -
     }
   }
 
+  // Of the layouts that are tried at this size, the lines are those of the best.
+  claim if succeeds and job_for(label, outline, sizing, padding) returns asked {
+    label.words.is_empty() or is_best_for(result, asked)
+  }
+
   // A bad measurement is always refused, and a good one is never blamed.
   claim if succeeds { label.is_valid() and ticks.is_length(padding) }
   claim if fails :bad_word_width(i) {

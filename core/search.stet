@@ -32,6 +32,7 @@ pub fn Job.smallest(self) -> (Frame, Block)? {
     @sizing.allows(frame.width, frame.height) and frame.padding == @padding and @holds(frame, block)
   }
 
+  claim if result is some((frame, block)) { @is_best(frame, @figure.waist(frame), block) }
   claim @is_too_small(
     if result is some((frame, _)) {
       @sizing.length_of(frame.width, frame.height) - 1
@@ -82,6 +83,7 @@ fn Job.has_room(self, frame: Frame) -> Bool {
 fn Job.best_block(self, frame: Frame) -> Block? {
   proved require frame.padding == @padding
   claim if result is some(block) { @holds(frame, block) }
+  claim if result is some(block) { @is_best(frame, @figure.waist(frame), block) }
 
   // The rows around the waist decide whether the passage fits. But a tall, lopsided shape may have
   // room that's nearer its middle than any of them.
@@ -109,19 +111,44 @@ fn Job.room_nearest_middle(self, frame: Frame, block: Block) -> Int {
 
 fn Job.best_around(self, frame: Frame, center: Int) -> Block? {
   proved require frame.padding == @padding
-  claim if result is some(block) { @holds(frame, block) }
+  claim if result is some(block) { @holds(frame, block) and @is_best(frame, center, block) }
 
   var best: Block? = none
   for offset in 0..offsets_per_line {
+    invariant if best is some(block) {
+      @holds(frame, block) and @is_full_at_an_offset(frame, block)
+    }
+
+    invariant every trial: Trial {
+      if trial.first.offset < offset and @is_tried(frame, center, trial) {
+        @beats(frame, best, trial)
+      }
+    }
+
     ruling = @ruling(frame, center, offset)
+    spec first = @first_row(frame, offset, ruling)
     var from: Size = 0
     while @first_fit(ruling.rows, from) is some((row, runs)) {
+      invariant if best is some(block) {
+        @holds(frame, block) and @is_full_at_an_offset(frame, block)
+      }
+
+      invariant every trial: Trial {
+        is_seen = trial.first.offset < offset
+          or (trial.first.offset == offset and trial.first.index < first.index + from)
+        if is_seen and @is_tried(frame, center, trial) { @beats(frame, best, trial) }
+      }
+
       decreases ruling.rows.size - from
 
       block = Block { top: ruling.top + row * @line_height, runs }
+      proof trials_can_start(self, frame, center, offset, ruling)
+      proof block_stands_for_its_row(self, frame, center, offset, ruling, row, block)
       if best is not some(other) or @rank(frame, block) < @rank(frame, other) { best = block }
       from = row + 1
     }
+
+    proof trials_can_start(self, frame, center, offset, ruling)
   }
 
   best
@@ -130,8 +157,8 @@ fn Job.best_around(self, frame: Frame, center: Int) -> Block? {
 // Among blocks that fit the same frame, the nearest to its middle wins, then the one with fewer
 // lines, and then the higher one.
 fn Job.rank(self, frame: Frame, block: Block) -> (Int, Int, Int) {
-  centered_top = (frame.height * per_unit - block.runs.size * @line_height) / 2
-  ((block.top - centered_top).abs(), block.runs.size, block.top)
+  below = frame.height * per_unit - block.top - block.runs.size * @line_height
+  ((block.top - below).abs(), block.runs.size, block.top)
 }
 
 // Returns the first row at or after from in which the passage can start, and its lines from there.

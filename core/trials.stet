@@ -65,6 +65,39 @@ pub spec fn Job.is_too_small(self, length: Int) -> Bool {
   }
 }
 
+// The block is one of the kind that's tried, and none that's in reach of the center comes before
+// it.
+pub spec fn Job.is_best(self, frame: Frame, center: Int, block: Block) -> Bool {
+  @is_full_at_an_offset(frame, block) and every trial: Trial {
+    if @is_tried(frame, center, trial) { @beats(frame, block, trial) }
+  }
+}
+
+spec fn Job.is_full_at_an_offset(self, frame: Frame, block: Block) -> Bool {
+  opaque
+
+  any first: Row {
+    0 <= first.offset < 32 and block.top == @top_of(frame, first) and every i, run in block.runs {
+      run.end == @passage.line_end(run.start, @room(frame, first.below(i)))
+    }
+  }
+}
+
+// The block is nearer the frame's middle, or as near with fewer lines, or as long and no lower.
+spec fn Job.beats(self, frame: Frame, best: Block?, trial: Trial) -> Bool {
+  block = best else return false
+  top = @top_of(frame, trial.first)
+  ours = @twice_distance_from_middle(frame, block.top, block.runs.size)
+  theirs = @twice_distance_from_middle(frame, top, trial.runs.size)
+  if ours != theirs { return ours < theirs }
+  if block.runs.size != trial.runs.size { return block.runs.size < trial.runs.size }
+  block.top <= top
+}
+
+spec fn Job.twice_distance_from_middle(self, frame: Frame, top: Int, line_count: Int) -> Int {
+  (2 * top + line_count * @line_height - frame.height * per_unit).abs()
+}
+
 // The next two are true of any convex shape, but rounding can make either false by a tick or so.
 // So they're conditions in the claims, and search.tests checks them.
 

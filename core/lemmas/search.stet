@@ -261,3 +261,59 @@ proof fn shorter_is_too_small(job: Job, length: Int) {
     }
   }
 }
+
+proof fn trials_can_start(job: Job, frame: Frame, center: Int, offset: Int, ruling: Ruling) {
+  require job.lists_rows(frame, center, offset, ruling)
+  claim every trial: Trial {
+    from = trial.first.index - job.first_row(frame, offset, ruling).index
+    if trial.first.offset == offset and job.is_tried(frame, center, trial) {
+      0 <= from < ruling.rows.size and job.passage.can_start(ruling.rows, from)
+    }
+  } by {
+    if trial.first.offset == offset and job.is_tried(frame, center, trial) {
+      trial_can_start(job, frame, center, ruling, trial)
+    }
+  }
+}
+
+// A trial that starts in the same row as the block has as many lines.
+proof fn block_stands_for_its_row(
+  job: Job,
+  frame: Frame,
+  center: Int,
+  offset: Int,
+  ruling: Ruling,
+  row: Int,
+  block: Block,
+) {
+  require job.lists_rows(frame, center, offset, ruling),
+    0 <= offset < 32,
+    0 <= row < ruling.rows.size
+  require block.top == ruling.top + row * job.line_height
+  require job.passage.is_split_into(block.runs), job.passage.are_full(block.runs, ruling.rows, row)
+
+  spec first = job.first_row(frame, offset, ruling).below(row)
+  claim job.is_full_at_an_offset(frame, block)
+  claim every trial: Trial {
+    if trial.first == first and job.is_tried(frame, center, trial) {
+      job.top_of(frame, trial.first) == block.top and trial.runs.size == block.runs.size
+    }
+  }
+
+  prove block.top == job.top_of(frame, first)
+  prove every i, run in block.runs {
+    run.end == job.passage.line_end(run.start, job.room(frame, first.below(i)))
+  } by {
+    prove first.below(i) == job.first_row(frame, offset, ruling).below(row + i)
+  }
+
+  prove every trial: Trial {
+    if trial.first == first and job.is_tried(frame, center, trial) {
+      trial.runs.size == block.runs.size
+    }
+  } by {
+    trial_can_start(job, frame, center, ruling, trial)
+    wrap.full_lines_are_no_more(job.passage, trial.runs, block.runs, ruling.rows, row)
+    wrap.full_lines_are_no_more(job.passage, block.runs, trial.runs, ruling.rows, row)
+  }
+}

@@ -275,3 +275,21 @@ proof fn lead_is_kept(passage: Passage, rows: [Span?], behind: Int, ahead: Int, 
     line_end_grows(passage, start, room_in(rows[to - 1]), later, room_in(rows[to - 1]))
   }
 }
+
+pub proof fn full_lines_are_no_more(
+  passage: Passage,
+  runs: [Run],
+  other: [Run],
+  rows: [Span?],
+  from: Int,
+) {
+  require passage.is_split_into(runs), passage.are_full(runs, rows, from)
+  require passage.is_split_into(other), passage.are_full(other, rows, from)
+  claim runs.size <= other.size
+
+  if other.size < runs.size {
+    full_lines_place(passage, runs, rows, from, other.size)
+    full_lines_place(passage, other, rows, from, other.size)
+    prove runs[other.size].start < passage.words.size
+  }
+}
