@@ -41,6 +41,8 @@ fn half_width(a: Ticks, b: Ticks, padding: Ticks, y: Ticks, reach: Ticks) -> Int
   if across <= 0 or down <= 0 { return none }
   slack = down - y * y + (-i128(padding) * down).floor_div(reach)
   if slack < 0 { return none }
+  proof mul_monotonic(slack, down, across)
+  prove across * slack / down <= across
   x = Int(across * slack / down).isqrt()
   prove x * x * down <= across * slack
   prove x <= a by {

@@ -9,6 +9,9 @@ pub type Figure = ellipse | polygon(Polygon)
 
 // Returns the room between top and bottom, or none if there isn't any.
 pub fn Figure.span(self, frame: Frame, top: Ticks, bottom: Ticks) -> Span? {
+  // Claims call this for rows and sizes that the search never gets to.
+  claim never panics
+  claim terminates
   claim if result is some(found) {
     frame.has_within_padding(found.left, found.right, top, bottom)
   }

@@ -16,6 +16,7 @@ pub type Polygon {
   pub readonly height: Extent,
   pub readonly widest: (Coordinate, Coordinate),  // The first and last y at which it's widest.
 }
+  claim has_no_repeats(@corners)
 
 pub type Flaw = not_convex | too_large
 
@@ -38,7 +39,7 @@ pub fn Polygon.new(points: [(Int, Int)]) -> Polygon fails Flaw {
 }
 
 fn without_repeats(all: [Corner]) -> List<Corner> {
-  claim has_sides_of(result, all)
+  claim has_sides_of(result, all) and has_no_repeats(result)
 
   var corners = copy all
   corners.dedup()
@@ -154,4 +155,9 @@ pub spec fn greatest(values: [Int]) -> Int {
 
 pub spec fn after(at: Int, count: Int) -> Int {
   if at + 1 < count { at + 1 } else { 0 }
+}
+
+// No side has a length of 0.
+spec fn has_no_repeats(corners: [Corner]) -> Bool {
+  every i, corner in corners { corner != corners[after(i, corners.size)] }
 }

@@ -1,12 +1,18 @@
 // How much room a row has between the sides of a polygon that's stretched to fill a frame.
-import ./polygon { Corner, Polygon }
-import ./ticks { Frame, Span, Ticks, per_unit }
+import ./polygon { Corner, Polygon, max_extent }
+import ./ticks { Frame, Span, Ticks, max_units, per_unit }
 
 part lemmas/sides
 
 // A side that has been moved inward by the padding. It allows the points for which
 // normal_x * x + normal_y * y <= limit.
-pub type Fence { normal_x: Int, normal_y: Int, limit: i128 }
+pub type Fence { normal_x: Normal, normal_y: Normal, limit: Limit }
+
+// Two grid lengths times a shape's side.
+const max_normal = max_extent * max_extent * max_units
+
+type Normal = Int where -max_normal <= it <= max_normal
+type Limit = i128 where -(1 << 100) <= it <= 1 << 100
 
 pub fn fences(shape: Polygon, frame: Frame) -> List<Fence> {
   claim every x: Int {
@@ -26,31 +32,50 @@ pub fn fences(shape: Polygon, frame: Frame) -> List<Fence> {
 }
 
 fn fence_along(shape: Polygon, frame: Frame, from: Corner, to: Corner) -> Fence {
+  proved require from != to
   claim guards_side(result, shape, frame, from, to)
 
   normal_x = (to.y - from.y) * frame.height * shape.width
   normal_y = (from.x - to.x) * frame.width * shape.height
   on_side = i128(from.x * to.y - from.y * to.x) * frame.width * frame.height * per_unit
-  length = root_rounded_up(i128(normal_x) * normal_x + i128(normal_y) * normal_y)
+  length = length_rounded_up(normal_x, normal_y)
   fence = Fence { normal_x, normal_y, limit: on_side - length * frame.padding }
   proof fence_guards_side(fence, length, shape, frame, from, to)
   fence
 }
 
-fn root_rounded_up(square: i128) -> i128 {
-  require square > 0
-  claim result >= 0 and result * result >= square
+fn length_rounded_up(x: Normal, y: Normal) -> i128 {
+  require x != 0 or y != 0
+  claim 0 <= result <= 8 * max_normal and result * result >= x * x + y * y
 
   // A float only has the first 53 bits, and one step of Newton's method finds the rest.
-  guess = F64(square).sqrt().to_int(low: 1) else panic("a normal's length fits in an Int")
+  longer = max(x.abs(), y.abs())
+  guess = rough_length(longer, min(x.abs(), y.abs()))
+  square = i128(x) * x + i128(y) * y
+  prove 0 < square <= 2 * longer * longer
+  prove square <= 8 * longer * guess
+  prove square / guess <= 8 * longer
   var root = (guess + square / guess) / 2
   while root * root < square {
+    invariant 0 <= root <= 8 * max_normal
     decreases square - root
 
     root += 1
   }
 
   root
+}
+
+fn rough_length(longer: Normal, shorter: Normal) -> Int {
+  require 0 <= shorter <= longer, longer > 0
+  claim longer <= 4 * result and result <= 2 * max_normal
+
+  root = (F64(longer) * F64(longer) + F64(shorter) * F64(shorter)).sqrt()
+  prove root >= 0.9 * F64(longer)
+  whole = root.to_int(low: 1) else panic("a normal's length fits in an Int")
+  prove F64(whole) >= 0.4 * root
+  prove F64(whole) >= 0.3 * F64(longer)
+  whole
 }
 
 // Returns the room between top and bottom, or none if there isn't any.
