@@ -58,13 +58,14 @@ pub fn Small.case(self) -> Case {
 }
 
 // Generated numbers lean toward small ones, so the larger cases are drawn from a seed.
-pub type Stress = large_padding | long_label
+pub type Stress = large_padding | long_label | tall_shape
 
 pub fn Stress.case(self, seed: u32) -> Case {
   var rng = random.new(seed)
   (count, padding) = match self {
     :large_padding => (1 + rng.below(4), 20 + rng.below(130))
     :long_label => (7 + rng.below(if rng.below(6) == 0 { 1000 } else { 40 }), rng.below(12))
+    :tall_shape => (1 + rng.below(6), rng.below(12))
   }
 
   words = List.filled_by(count, i => {
@@ -82,6 +83,7 @@ pub fn Stress.case(self, seed: u32) -> Case {
   }
 
   sizing: Sizing = match rng.below(3) {
+    _ if self == :tall_shape => :height(200 + rng.below(3000))
     0 => :proportions(1 + rng.below(5), 1 + rng.below(5))
     1 => :width(50 + 2 * padding + rng.below(100 + 2 * padding))
     else => :height(15 + 2 * padding + rng.below(100 + 2 * padding + 15 * count))

@@ -8,7 +8,7 @@ test "a short label's lines are clear of the outline, and hold their words" (sma
   check_lines(small.case())
 }
 
-test "so are those with a large padding or a long label" (stress: Stress, seed: u32) {
+test "so are those of larger labels and shapes" (stress: Stress, seed: u32) {
   check_lines(stress.case(seed))
 }
 

@@ -110,7 +110,12 @@ test "full lines are centered in their rows, at the offset nearest the middle" (
   check_placement(small.case())
 }
 
-test "so they are with a large padding or a long label" (stress: Stress, seed: u32) {
+test "so they are with a large padding or a long label" (seed: u32) {
   set_time_limit(120s)
-  check_placement(stress.case(seed))
+  check_placement(each(Stress.large_padding, Stress.long_label).case(seed))
+}
+
+test "so they are when a shape is much taller than its label" (seed: u32) {
+  set_time_limit(120s)
+  check_placement(Stress.tall_shape.case(seed))
 }

@@ -73,6 +73,11 @@ test "nor with a long label" (seed: u32) {
   expect_smallest(Stress.long_label.case(seed))
 }
 
+test "nor in a shape that's much taller than its label" (seed: u32) {
+  set_time_limit(120s)
+  expect_smallest(Stress.tall_shape.case(seed))
+}
+
 fn expect_smallest(case: Case) {
   layout = case.layout() else {
     expect not [30, 100, 1000, 1_000_000].any(length => could_fit(case, length))
