@@ -98,6 +98,7 @@ test "text goes as near the middle as it fits, however far that is from the wide
 test "a label with no words has no lines, and room for a blank one" {
   layout = fit(label_of([]), :rectangle, :width(20), padding: 2.0)
   expect layout.lines == [] and layout.height == 14
+  expect fit(label_of([]), :rectangle, :height(14), padding: 2.0).width == 4
 }
 
 test "a fixed dimension that's too small is refused" {
@@ -130,6 +131,15 @@ test "a bad polygon is refused" {
     :polygon([(0, 0), (2_000_000, 0), (0, 1)]),
     :width(50),
   ) fails :corners_too_far_apart
+}
+
+test "a problem's message gives the limit that was broken" {
+  expect "{Problem.bad_word_width(3)}"
+    == "the width of the word at index 3 must be from 0 to 1,000,000"
+  expect "{Problem.bad_space_width}" == "the width of a space must be from 0 to 1,000,000"
+  expect "{Problem.bad_line_height}" == "the line height must be from 1 to 1,000,000"
+  expect "{Problem.bad_padding}" == "the padding must be from 0 to 1,000,000"
+  expect "{Problem.corners_too_far_apart}" == "corners must be at most 1,000,000 apart"
 }
 
 fn by_length(word: Str) -> F64 { F64(word.char_count()) }

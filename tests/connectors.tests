@@ -1,6 +1,7 @@
 import snug { Connectors, Label, Layout, Outline, Point, Word }
 
 import ./cases { Small }
+import ./rooms { room }
 
 fn around_a_word(outline: Outline) -> Layout {
   label = Label { words: [Word { text: "yes", width: 30.0 }], space_width: 4.0, line_height: 15.0 }
@@ -44,6 +45,7 @@ test "connectors and corners are on the outline" (small: Small, right: i8, down:
 
   ends = layout.connectors
   expect ends.top.y < center.y < ends.bottom.y and ends.left.x < center.x < ends.right.x
+  expect ends.top.x == center.x == ends.bottom.x and ends.left.y == center.y == ends.right.y
   var points: List<Point> = [ends.top, ends.right, ends.bottom, ends.left]
   if layout.border is :polygon(_, corners) { points.extend(corners) }
 
@@ -56,4 +58,46 @@ test "connectors and corners are on the outline" (small: Small, right: i8, down:
   }
 
   for point in points { expect case.overshoot(layout, point.x, point.y).abs() < 1e-9 }
+}
+
+test "the border is the outline that was asked for, at the shape's size" (small: Small) {
+  case = small.case()
+  layout = case.layout() else return
+  (width, height) = (F64(layout.width), F64(layout.height))
+  if case.kind is :ellipse {
+    expect layout.border == :ellipse(at(width / 2.0, height / 2.0), width / 2.0, height / 2.0)
+    return
+  }
+
+  :polygon(_, corners) = layout.border else panic("a polygon's border is a polygon")
+  asked = case.corners(layout.width, layout.height)
+  expect corners.size == asked.size
+  expect corners.size.any_below(turn => asked.size.all_below(i => {
+    corner = corners[(i + turn) % corners.size]
+    (corner.x - asked[i].0).hypot(corner.y - asked[i].1) < 1e-9
+  }))
+}
+
+test "a polygon's center is that of its area" (small: Small) {
+  case = small.case()
+  if case.kind is :ellipse { return }
+  layout = case.layout() else return
+  corners = case.corners(layout.width, layout.height)
+
+  // Between two corners' levels, a slice's ends move in straight lines, so Simpson's rule is exact.
+  levels = corners.map(corner => corner.1).sorted_by(y => y)
+  var area = 0.0, sum_x = 0.0, sum_y = 0.0
+  for i in 1..levels.size {
+    (top, bottom) = (levels[i - 1], levels[i])
+    for (y, weight) in [(top, 1.0), ((top + bottom) / 2.0, 4.0), (bottom, 1.0)] {
+      slice = room(corners, y, y, 0.0, 0.0)
+      share = slice.width() * (bottom - top) * weight / 6.0
+      area += share
+      sum_x += share * (slice.left + slice.right) / 2.0
+      sum_y += share * y
+    }
+  }
+
+  center = layout.border.center()
+  expect (center.x - sum_x / area).hypot(center.y - sum_y / area) < 1e-6
 }
