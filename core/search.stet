@@ -89,6 +89,7 @@ fn Job.best_block(self, frame: Frame) -> Block? {
   // room that's nearer its middle than any of them.
   waist = @figure.waist(frame)
   best = try @best_around(frame, waist)
+  if @reach() >= frame.height * per_unit { return best }
   center = @room_nearest_middle(frame, best)
   if center == waist { return best }
   other = @best_around(frame, center) else return best
@@ -202,9 +203,7 @@ fn Job.ruling(self, frame: Frame, center: Int, offset: Int) -> Ruling {
   claim @lists_rows(frame, center, offset, result)
   claim @figure.are_clear(frame, result.rows, result.top, @line_height)
 
-  // The roomiest row is within the padding of the waist. Rows that not even a word to a line would
-  // reach from there are left out, since text that fits in them also fits nearer.
-  reach = (@passage.words.size + 1) * @line_height + @padding
+  reach = @reach()
   highest = max(center - reach, @padding)
   lowest = min(center + reach, frame.height * per_unit - @padding)
 
@@ -223,6 +222,10 @@ fn Job.ruling(self, frame: Frame, center: Int, offset: Int) -> Ruling {
   proof band_is_listed(self, frame, center, offset, ruling, highest, lowest)
   ruling
 }
+
+// The roomiest row is within the padding of the waist. Rows that not even a word to a line would
+// reach from there are left out, since text that fits in them also fits nearer.
+fn Job.reach(self) -> Int { (@passage.words.size + 1) * @line_height + @padding }
 
 // Returns the y that offsets are counted from. A fixed height may be just enough for its lines, so
 // then one offset has to put them exactly in the middle, or against the padding.
