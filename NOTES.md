@@ -21,7 +21,8 @@
 ## Other rules
 - Offsets are counted from the height at which the outline is widest. If that's its top or bottom,
   as in a triangle, they're counted from the padding there. Otherwise, with a fixed height, they're
-  counted from the middle.
+  counted from the middle. If parallel sides make it widest all along a stretch, that stretch's
+  middle counts as the widest height.
 - Each line takes as many words as fit, and is centered in the room at its height.
 - Of the layouts that fit the smallest shape, the one nearest its middle wins, then the one with
   fewer lines, and then the higher one.

@@ -70,19 +70,51 @@ proportions, and seconds if a fixed dimension spreads them over thousands of lin
 
 ## What's proved
 
+The proofs work on a grid of 1/1024 of a unit. They start from your measurements, rounded up to that
+grid, and end at the floats that `fit` returns, which lie on it. The claims are on `fit`, and their
+terms are in promises.stet and core/trials.stet.
+
 These hold whenever `fit` returns a layout:
 
-- The lines' ranges have every word exactly once, in order, and a forced break ends its line.
+- Every grid point within the padding of a line's rectangle is inside the shape's bounding box, and
+  inside the outline that you gave, stretched to that box.
+- The lines have every word exactly once, in order, and a forced break ends its line.
+- A line's text is its words joined by spaces. It's as wide as its words and spaces, has the label's
+  line height, and touches the line above.
 - The shape has the proportions, the width or the height that was asked for.
-- On the grid of 1/1024 of a unit that the search works in, every point within the padding of a
-  line's rectangle is inside the outline, and each line is as wide as its words and spaces.
+
+A bad measurement is always refused, and a good one is never named as the problem. Measuring a row's
+room never overflows.
+
+### The smallest shape
+
+These take each row's room as the package measures it, and count offsets from where it finds the
+outline's waist, the height at which it's widest. That those two are right is only tested.
+
+A layout is *tried* if each of its lines takes as many words as fit, it's at one of the 32 offsets,
+and it's near the waist: within the padding, plus a line for each word and one more.
+
+- No layout that's tried fits the size just below the one that's returned. If `fit` fails with
+  `:does_not_fit`, none fits the largest size.
+- No other way to break the lines fits that size or any smaller one, at those offsets, however far
+  from the waist. **This supposes** that rows only get narrower away from the roomiest, which is
+  near the waist, and that no row has less room at that size than at the smaller one. A convex shape
+  is like that, but rounding can make either false by a step or so of the grid, and it usually does
+  between slanted parallel sides. Then only the point above is proved.
+- The lines that are returned each take as many words as fit, and are at one of the offsets. No
+  layout that's tried at that size comes before them by the rule for ties in NOTES.md.
 
 ## What's only tested
 
-- That a layout is found if there is one, and that no smaller shape would do. Tests compare `fit`
-  with a search of every way to break short labels at every offset, which allows 0.01 of a unit for
-  rounding.
-- Converting measurements to that grid and positions back from it, and joining a line's text.
-- Checking that a polygon is convex, and turning its corners into sides.
+- That no room is wasted, and that the waist is found. A model in plain geometry tries every way to
+  break the lines, at every offset, in a sample of smaller sizes. It takes up to a thousand words and
+  paddings of up to 150, and allows 0.01 of a unit for rounding. It draws an ellipse with 128 sides,
+  which allows a further 0.03% of its radius.
+- The two things that are supposed above: exactly for diamonds and rectangles, and to within
+  rounding for other outlines.
+- That a line is centered in its row, and that the rule for ties also holds for rows far from the
+  waist.
+- That a convex polygon is accepted, and any other is refused.
 - The border and the connectors, which are worked out in floats, and `measure`.
-- That nothing overflows at the largest sizes. That's also checked at run time.
+- That the search doesn't overflow at the largest sizes, and that it finds the lines again once it
+  has chosen a size. Both are also checked at run time.
