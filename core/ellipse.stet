@@ -44,12 +44,7 @@ fn half_width(a: Ticks, b: Ticks, padding: Ticks, y: Ticks, reach: Ticks) -> Int
   proof mul_monotonic(slack, down, across)
   prove across * slack / down <= across
   x = Int(across * slack / down).isqrt()
-  prove x * x * down <= across * slack
-  prove x <= a by {
-    mul_monotonic(slack, down, across)
-    cancel(x * x, across, down)
-    product_grows(a, a, x, x)
-  }
+  prove x <= a by { cancel(x * x, across, down) }
 
   proof inner_ellipse_is_clear(a, b, padding, reach, slack, x, y)
   x

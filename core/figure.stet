@@ -31,7 +31,6 @@ pub fn Figure.rows(self, frame: Frame, top: Ticks, height: Ticks, count: Size) -
   var rows = List<Span?>()
   for at in 0..count {
     invariant rows.size == at and @are_clear(frame, rows, top, height)
-    invariant every i, row in rows { wrap.room_in(row) == @room(frame, top + i * height, height) }
 
     y = top + at * height
     rows.push(match self {

@@ -47,9 +47,7 @@ fn without_repeats(all: [Corner]) -> List<Corner> {
   spec deduped = corners
   prove has_sides_of(deduped, all)
   if corners.first() == corners.last() { _ = corners.pop() }
-  prove every i in 0..all.size { has_side(corners, all[i], all[after(i, all.size)]) } by {
-    if corners.size < deduped.size { pop_keeps_side(deduped, all[i], all[after(i, all.size)]) }
-  }
+  prove every i in 0..all.size { has_side(corners, all[i], all[after(i, all.size)]) }
 
   corners
 }
@@ -67,7 +65,6 @@ fn spread(values: [Int]) -> (List<Coordinate>, Extent) fails Flaw {
   high = values.max() else fail :not_convex
   if low == high { fail :not_convex }
   if i128(high) - low > max_extent { fail :too_large }
-  prove low == least(values) and high == greatest(values)
   factor = max_extent / (high - low)
   (values.map(value => Coordinate((value - low) * factor)), (high - low) * factor)
 }

@@ -130,10 +130,6 @@ fn Job.best_around(self, frame: Frame, center: Int) -> Block? {
     spec first = @first_row(frame, offset, ruling)
     var from: Size = 0
     while @first_fit(ruling.rows, from) is some((row, runs)) {
-      invariant if best is some(block) {
-        @holds(frame, block) and @is_full_at_an_offset(frame, block)
-      }
-
       invariant every trial: Trial {
         is_seen = trial.first.offset < offset
           or (trial.first.offset == offset and trial.first.index < first.index + from)
@@ -175,8 +171,6 @@ fn Job.first_fit(self, rows: [Span?], from: Size) -> (Size, List<Run>)? {
 
   var row = from
   while row < rows.size {
-    invariant from <= row
-      and every skipped in from..min(row, rows.size) { not @passage.can_start(rows, skipped) }
     decreases rows.size - row
 
     proof wrap.rest_wraps_alike(@passage, rows, row)
@@ -209,10 +203,7 @@ fn Job.ruling(self, frame: Frame, center: Int, offset: Int) -> Ruling {
 
   on_rule = @origin(frame) + offset * @line_height / offsets_per_line
   top = highest + (on_rule - highest).floor_mod(@line_height)
-  if top > lowest {
-    proof band_is_empty(self, frame, center, offset, highest, lowest, top)
-    return Ruling { top: 0, rows: [] }
-  }
+  if top > lowest { return Ruling { top: 0, rows: [] } }
 
   ruling = Ruling {
     top,

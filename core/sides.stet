@@ -54,7 +54,6 @@ fn length_rounded_up(x: Normal, y: Normal) -> i128 {
   square = i128(x) * x + i128(y) * y
   prove 0 < square <= 2 * longer * longer
   prove square <= 8 * longer * guess
-  prove square / guess <= 8 * longer
   var root = (guess + square / guess) / 2
   while root * root < square {
     invariant 0 <= root <= 8 * max_normal

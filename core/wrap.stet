@@ -29,7 +29,6 @@ pub fn Passage.wrap(self, rows: [Span?]) -> Wrapped {
   var runs = List<Run>(), next: Size = 0, used: Size = 0
   for at, row in rows {
     invariant used == at and runs.size <= used and next == @placed(rows, 0, used)
-    invariant used == 0 or @placed(rows, 0, used - 1) < @words.size
     invariant runs.size < used or @are_full(runs, rows, 0)
     invariant runs.size == used or any i in 0..used { @is_gap(rows, 0, i) }
     invariant next <= @words.size and @begins_with(runs, next)

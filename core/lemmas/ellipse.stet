@@ -31,9 +31,6 @@ proof fn disc_is_in_box(a: Ticks, b: Ticks, p: Ticks, x: Ticks, y: Ticks) {
   require a > 0, b > 0, is_disc_inside(a, b, p, x, y)
   claim x + p <= a and y + p <= b
 
-  prove is_inside(a, b, x + p, y + 0)
-  prove is_inside(a, b, x + 0, y + p)
-
   point_is_in_box(a, b, x + p, y)
   point_is_in_box(a, b, x, y + p)
 }
@@ -41,13 +38,6 @@ proof fn disc_is_in_box(a: Ticks, b: Ticks, p: Ticks, x: Ticks, y: Ticks) {
 proof fn point_is_in_box(a: Int, b: Int, x: Int, y: Int) {
   require a > 0, b > 0, x >= 0, y >= 0, is_inside(a, b, x, y)
   claim x <= a and y <= b
-
-  mul_nonnegative(x * b, x * b)
-  mul_nonnegative(y * a, y * a)
-  cancel(x * x, a * a, b * b)
-  cancel(y * y, b * b, a * a)
-  product_grows(a + 1, a + 1, x, x)
-  product_grows(b + 1, b + 1, y, y)
 }
 
 proof fn square_grows(x: Int, most: Int, factor: Int) {

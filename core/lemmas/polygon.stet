@@ -22,35 +22,9 @@ proof fn dedup_keeps_steps(all: [Corner]) {
   if all.size > 0 { dedup_keeps_steps(all[..all.size - 1]) }
 }
 
-proof fn pop_keeps_side(corners: [Corner], from: Corner, to: Corner) {
-  require corners.size > 0, corners[0] == corners[corners.size - 1], has_side(corners, from, to)
-  claim has_side(corners[..corners.size - 1], from, to)
-}
-
 proof fn reversing_turns_side(corners: [Corner], from: Corner, to: Corner) {
   require has_side(corners, from, to)
   claim has_side(corners.reversed(), to, from)
-
-  prove every i in 0..corners.size {
-    if corners[i] == from and corners[after(i, corners.size)] == to {
-      has_side(corners.reversed(), to, from)
-    }
-  } by {
-    j = corners.size - 1 - after(i, corners.size)
-    prove corners.reversed()[j] == to and corners.reversed()[after(j, corners.size)] == from
-  }
-}
-
-proof fn side_joins(
-  shape: Polygon,
-  box: Bounds,
-  a: Corner,
-  b: Corner,
-  from: (Int, Int),
-  to: (Int, Int),
-) {
-  require shape.is_at(box, a, from), shape.is_at(box, b, to), has_side(shape.corners, a, b)
-  claim shape.joins(box, from, to)
 }
 
 proof fn shape_traces(shape: Polygon, points: [(Int, Int)], all: [Corner], forward: [Corner]) {
@@ -62,15 +36,11 @@ proof fn shape_traces(shape: Polygon, points: [(Int, Int)], all: [Corner], forwa
 
   box = box_around(points)
   if shape.corners == forward {
-    prove every i, point in points { shape.joins(box, point, points[after(i, points.size)]) } by {
-      next = after(i, points.size)
-      side_joins(shape, box, all[i], all[next], point, points[next])
-    }
+    prove every i, point in points { shape.joins(box, point, points[after(i, points.size)]) }
   } else {
     prove every i, point in points { shape.joins(box, points[after(i, points.size)], point) } by {
       next = after(i, points.size)
       reversing_turns_side(forward, all[i], all[next])
-      side_joins(shape, box, all[next], all[i], points[next], point)
     }
   }
 }

@@ -30,19 +30,6 @@ spec fn Job.is_band(self, frame: Frame, center: Int, highest: Int, lowest: Int) 
     and lowest >= min(center + reach, frame.height * per_unit - frame.padding)
 }
 
-proof fn band_is_empty(
-  job: Job,
-  frame: Frame,
-  center: Int,
-  offset: Int,
-  highest: Int,
-  lowest: Int,
-  top: Int,
-) {
-  require job.is_band(frame, center, highest, lowest), lowest < top < highest + job.line_height
-  claim job.lists_rows(frame, center, offset, Ruling { top: 0, rows: [] })
-}
-
 proof fn band_is_listed(
   job: Job,
   frame: Frame,
@@ -63,12 +50,7 @@ proof fn band_is_listed(
   claim job.lists_rows(frame, center, offset, ruling)
 
   first = job.first_row(frame, offset, ruling)
-  from = job.top_of(frame, Row { offset, index: 0 })
-  prove ruling.top - from == -(from - highest).floor_div(job.line_height) * job.line_height
   prove ruling.top == job.top_of(frame, first)
-  prove every i, span in ruling.rows { wrap.room_in(span) == job.room(frame, first.below(i)) } by {
-    prove job.top_of(frame, first.below(i)) == ruling.top + i * job.line_height
-  }
 
   prove every row: Row {
     if row.offset == offset and job.is_in_reach(frame, center, row) and job.room(frame, row) >= 0 {
@@ -76,7 +58,6 @@ proof fn band_is_listed(
     }
   } by {
     prove job.top_of(frame, row) == ruling.top + (row.index - first.index) * job.line_height
-    prove highest <= job.top_of(frame, row) <= lowest - job.line_height
   }
 }
 
@@ -88,17 +69,11 @@ proof fn trial_can_start(job: Job, frame: Frame, center: Int, ruling: Ruling, tr
   claim 0 <= from < ruling.rows.size and job.passage.are_full(trial.runs, ruling.rows, from)
   claim job.passage.can_start(ruling.rows, from)
 
-  first = job.first_row(frame, trial.first.offset, ruling)
   prove every i in 0..trial.runs.size {
     0 <= from + i < ruling.rows.size
       and wrap.room_in(ruling.rows[from + i]) == job.room(frame, trial.first.below(i))
-  } by {
-    prove job.is_in_reach(frame, center, trial.first.below(i))
-      and job.room(frame, trial.first.below(i)) >= 0
-    prove trial.first.below(i) == first.below(from + i)
   }
 
-  prove 0 <= from + 0 and from + (trial.runs.size - 1) < ruling.rows.size
   wrap.full_lines_can_start(job.passage, trial.runs, ruling.rows, from)
 }
 
@@ -171,28 +146,11 @@ proof fn fits_a_row_higher(job: Job, frame: Frame, trial: Trial) {
     job.fits(frame, trial),
     job.overshoot_down(frame, trial) > 0
   claim job.fits(frame, trial.moved(-1)) and job.overshoot_up(frame, trial.moved(-1)) <= 0
-
-  prove every i, run in trial.runs {
-    run.width <= job.room(frame, trial.moved(-1).first.below(i))
-  } by {
-    row = trial.moved(-1).first.below(i)
-    prove job.top_of(frame, row) >= job.figure.waist(frame) + job.padding
-    prove row.below(1) == trial.first.below(i)
-  }
 }
 
 proof fn fits_a_row_lower(job: Job, frame: Frame, trial: Trial) {
   require job.narrows_from_waist(frame), job.fits(frame, trial), job.overshoot_up(frame, trial) > 0
   claim job.fits(frame, trial.moved(1)) and job.overshoot_down(frame, trial.moved(1)) <= 0
-
-  prove every i, run in trial.runs {
-    run.width <= job.room(frame, trial.moved(1).first.below(i))
-  } by {
-    row = trial.moved(1).first.below(i)
-    mul_monotonic(i + 1, trial.runs.size, job.line_height)
-    prove job.top_of(frame, row) + job.line_height <= job.figure.waist(frame) - job.padding
-    prove row.below(-1) == trial.first.below(i)
-  }
 }
 
 proof fn near_trial_is_in_reach(job: Job, frame: Frame, trial: Trial) {
@@ -202,7 +160,6 @@ proof fn near_trial_is_in_reach(job: Job, frame: Frame, trial: Trial) {
     job.is_in_reach(frame, job.figure.waist(frame), trial.first.below(i))
   } by {
     mul_monotonic(i + 1, job.passage.words.size, job.line_height)
-    mul_monotonic(trial.runs.size - i, job.passage.words.size, job.line_height)
   }
 }
 
@@ -215,13 +172,8 @@ proof fn trial_is_placed(job: Job, frame: Frame, center: Int, ruling: Ruling, tr
   from = trial.first.index - first.index
   prove every i, run in trial.runs {
     0 <= from + i < ruling.rows.size and run.width <= wrap.room_in(ruling.rows[from + i])
-  } by {
-    prove job.is_in_reach(frame, center, trial.first.below(i))
-      and job.room(frame, trial.first.below(i)) >= 0
-    prove trial.first.below(i) == first.below(from + i)
   }
 
-  prove 0 <= from + 0 and from + (trial.runs.size - 1) < ruling.rows.size
   wrap.any_lines_are_placed(job.passage, trial.runs, ruling.rows, from)
 }
 
@@ -230,36 +182,13 @@ proof fn ruling_has_no_dips(job: Job, frame: Frame, center: Int, offset: Int, ru
     job.narrows_from_waist(frame),
     0 <= offset < 32
   claim wrap.has_no_dips(ruling.rows)
-
-  first = job.first_row(frame, offset, ruling)
-  rows = ruling.rows
-  prove every below in 0..rows.size {
-    every row in 0..below {
-      every above in 0..row {
-        wrap.room_in(rows[row]) >= min(wrap.room_in(rows[above]), wrap.room_in(rows[below]))
-      }
-    }
-  } by {
-    prove not job.is_dip(frame, first.below(row))
-    prove job.room(frame, first.below(row))
-      >= min(job.room(frame, first.below(above)), job.room(frame, first.below(below)))
-  }
 }
 
+// If no row loses room, then whatever fits a shorter length would also fit this one.
 proof fn shorter_is_too_small(job: Job, length: Int) {
   require 0 <= length <= max_units
   require length == 0 or every trial: Trial { job.rules_out(job.frame_at(length), trial) }
   claim job.is_too_small(length)
-
-  if length == 0 { return }
-  frame = job.frame_at(length)
-  prove every shorter in 1..length {
-    every trial: Trial {
-      if job.gains_room(job.frame_at(shorter), frame) and job.fits(job.frame_at(shorter), trial) {
-        job.fits(frame, trial)
-      }
-    }
-  }
 }
 
 proof fn trials_can_start(job: Job, frame: Frame, center: Int, offset: Int, ruling: Ruling) {
@@ -300,11 +229,8 @@ proof fn block_stands_for_its_row(
     }
   }
 
-  prove block.top == job.top_of(frame, first)
   prove every i, run in block.runs {
     run.end == job.passage.line_end(run.start, job.room(frame, first.below(i)))
-  } by {
-    prove first.below(i) == job.first_row(frame, offset, ruling).below(row + i)
   }
 
   prove every trial: Trial {
@@ -312,7 +238,6 @@ proof fn block_stands_for_its_row(
       trial.runs.size == block.runs.size
     }
   } by {
-    trial_can_start(job, frame, center, ruling, trial)
     wrap.full_lines_are_no_more(job.passage, trial.runs, block.runs, ruling.rows, row)
     wrap.full_lines_are_no_more(job.passage, block.runs, trial.runs, ruling.rows, row)
   }

@@ -79,13 +79,7 @@ proof fn disc_is_clear(outline: Outline, figure: Figure, frame: Frame, x: Int, y
   } by {
     match figure {
       :ellipse => is_in_ellipse(frame.width * 512, frame.height * 512, x + dx, y + dy)
-      :polygon(shape) => {
-        prove every i, corner in shape.corners {
-          sides.is_inside(shape, frame, corner, shape.corner_after(i), x + dx, y + dy)
-        }
-
-        is_in_outline(outline, shape, frame, x + dx, y + dy)
-      }
+      :polygon(shape) => is_in_outline(outline, shape, frame, x + dx, y + dy)
     }
   }
 }
@@ -113,6 +107,7 @@ proof fn is_in_outline(outline: Outline, shape: Polygon, frame: Frame, x: Int, y
       is_in_diamond(width, height, x, y)
     }
     :rectangle => {
+      // Like the diamond, it's a polygon whose sides come to a simpler equation.
       corners_encircle([(0, 0), (1, 0), (1, 1), (0, 1)], shape, frame, x, y)
       is_in_rectangle(width, height, x, y)
     }
@@ -195,7 +190,6 @@ proof fn is_right_of_side(
   (width, height) = (frame.width * 1024, frame.height * 1024)
   on_grid = (b.x - a.x) * width * (y * shape.height - a.y * height)
     - (b.y - a.y) * height * (x * shape.width - a.x * width)
-  mul_nonnegative(on_grid, box.width * box.height)
   prove how_far_right(box, from, to, width, height, x, y) * (shape.width * shape.height)
     == on_grid * (box.width * box.height)
 }

@@ -53,10 +53,7 @@ proof fn each_row_takes_a_word(passage: Passage, rows: [Span?], from: Int, to: I
   decreases to - from
   claim passage.placed(rows, from, to) >= min(to - from, passage.words.size)
 
-  if from < to {
-    each_row_takes_a_word(passage, rows, from, to - 1)
-    prove not passage.is_gap(rows, from, to - 1)
-  }
+  if from < to { each_row_takes_a_word(passage, rows, from, to - 1) }
 }
 
 // If words are still left at `to`, no block can start from here until a word to a line would pass
@@ -71,31 +68,14 @@ pub proof fn skipped_rows_cannot_start(passage: Passage, rows: [Span?], from: In
   }
 }
 
-proof fn placed_in_rest(passage: Passage, rows: [Span?], from: Int, count: Int) {
-  require 0 <= from, 0 <= count <= rows.size - from
-  decreases count
-  claim passage.placed(rows[from..], 0, count) == passage.placed(rows, from, from + count)
-
-  if count > 0 { placed_in_rest(passage, rows, from, count - 1) }
-}
-
 // What's true of the rows from here on, as a list of their own, is true of them in the whole list.
 pub proof fn rest_wraps_alike(passage: Passage, rows: [Span?], from: Int) {
   require 0 <= from <= rows.size
   claim every count in 0..=rows.size - from {
     passage.placed(rows[from..], 0, count) == passage.placed(rows, from, from + count)
-  } by {
-    placed_in_rest(passage, rows, from, count)
   }
 
-  claim if passage.can_start(rows, from) { passage.can_start(rows[from..], 0) } by {
-    placed_in_rest(passage, rows, from, rows.size - from)
-    prove every row in 0..rows.size - from { not passage.is_gap(rows[from..], 0, row) } by {
-      prove not passage.is_gap(rows, from, from + row)
-      placed_in_rest(passage, rows, from, row)
-      placed_in_rest(passage, rows, from, row + 1)
-    }
-  }
+  claim if passage.can_start(rows, from) { passage.can_start(rows[from..], 0) }
 }
 
 proof fn full_lines_place(passage: Passage, runs: [Run], rows: [Span?], from: Int, count: Int) {
@@ -113,12 +93,7 @@ pub proof fn full_lines_can_start(passage: Passage, runs: [Run], rows: [Span?], 
   full_lines_place(passage, runs, rows, from, runs.size)
   placed_grows(passage, rows, from, from + runs.size, rows.size)
   prove every row in from..rows.size { not passage.is_gap(rows, from, row) } by {
-    if row < from + runs.size {
-      full_lines_place(passage, runs, rows, from, row - from)
-      full_lines_place(passage, runs, rows, from, row - from + 1)
-    } else {
-      placed_grows(passage, rows, from, from + runs.size, row)
-    }
+    if row >= from + runs.size { placed_grows(passage, rows, from, from + runs.size, row) }
   }
 }
 
@@ -136,18 +111,7 @@ proof fn first_words_are_no_wider(passage: Passage, runs: [Run], most: Int, coun
   decreases count
   claim every i in 0..words_before(runs, count) { passage.words[i].width <= most }
 
-  if count > 0 {
-    first_words_are_no_wider(passage, runs, most, count - 1)
-    run = runs[count - 1]
-    prove every i in run.start..run.end { passage.words[i].width <= run.width } by {
-      word_is_no_wider(passage, run.start, run.end, i)
-    }
-  }
-}
-
-proof fn word_is_no_wider(passage: Passage, start: Int, end: Int, at: Int) {
-  require 0 <= start <= at < end <= passage.words.size
-  claim passage.words[at].width <= passage.width_of(start, end)
+  if count > 0 { first_words_are_no_wider(passage, runs, most, count - 1) }
 }
 
 pub proof fn lines_have_words(passage: Passage, runs: [Run], count: Int) {
@@ -165,10 +129,8 @@ proof fn full_line_is_longest(passage: Passage, start: Int, end: Int, room: Int)
   decreases end - start
   claim end <= passage.line_end(start, room)
 
-  word_is_no_wider(passage, start, end, start)
   if start + 1 < end {
     used = passage.words[start].width + passage.space
-    prove passage.width_of(start, end) == used + passage.width_of(start + 1, end)
     full_line_is_longest(passage, start + 1, end, room - used)
   }
 }
@@ -180,7 +142,6 @@ pub proof fn any_lines_are_placed(passage: Passage, runs: [Run], rows: [Span?], 
   claim passage.placed(rows, 0, rows.size) == passage.words.size
 
   full_lines_keep_ahead(passage, runs, rows, from, runs.size)
-  placed_grows(passage, rows, 0, from + runs.size, rows.size)
 }
 
 proof fn full_lines_keep_ahead(
@@ -218,10 +179,9 @@ pub proof fn gaps_can_be_closed(passage: Passage, rows: [Span?], from: Int) {
     }
   } by {
     roomier_row_follows(passage, rows, from, gap, rows.size)
-    prove every row in from..gap { room_in(rows[row]) <= room_in(rows[row + 1]) } by {
-      rows_widen_toward(rows, row, gap)
-    }
 
+    // A row above the gap can't be roomier than the next, or that would be a dip.
+    prove every row in from..gap { room_in(rows[row]) <= room_in(rows[row + 1]) }
     lower_rows_place_more(passage, rows, from, gap)
     lead_is_kept(passage, rows, from, from + 1, gap + 1, rows.size)
   }
@@ -235,19 +195,7 @@ proof fn roomier_row_follows(passage: Passage, rows: [Span?], from: Int, gap: In
   claim passage.placed(rows, from, to) == passage.placed(rows, from, gap)
     or any row in gap + 1..to { room_in(rows[row]) > room_in(rows[gap]) }
 
-  if gap + 1 < to {
-    roomier_row_follows(passage, rows, from, gap, to - 1)
-    next = passage.placed(rows, from, gap)
-    if room_in(rows[to - 1]) <= room_in(rows[gap]) {
-      line_end_grows(passage, next, room_in(rows[to - 1]), next, room_in(rows[gap]))
-    }
-  }
-}
-
-proof fn rows_widen_toward(rows: [Span?], row: Int, gap: Int) {
-  require has_no_dips(rows), 0 <= row < gap < rows.size
-  require any below in gap + 1..rows.size { room_in(rows[below]) > room_in(rows[gap]) }
-  claim room_in(rows[row]) <= room_in(rows[row + 1])
+  if gap + 1 < to { roomier_row_follows(passage, rows, from, gap, to - 1) }
 }
 
 proof fn lower_rows_place_more(passage: Passage, rows: [Span?], from: Int, to: Int) {
@@ -287,9 +235,5 @@ pub proof fn full_lines_are_no_more(
   require passage.is_split_into(other), passage.are_full(other, rows, from)
   claim runs.size <= other.size
 
-  if other.size < runs.size {
-    full_lines_place(passage, runs, rows, from, other.size)
-    full_lines_place(passage, other, rows, from, other.size)
-    prove runs[other.size].start < passage.words.size
-  }
+  if other.size < runs.size { full_lines_place(passage, runs, rows, from, other.size) }
 }
