@@ -107,9 +107,9 @@ and it's near the waist: within the padding, plus a line for each word and one m
 ## What's only tested
 
 - That no room is wasted, and that the waist is found. A model in plain geometry tries every way to
-  break the lines, at every offset, in a sample of smaller sizes. It takes up to a thousand words and
-  paddings of up to 150, and allows 0.01 of a unit for rounding. It draws an ellipse with 128 sides,
-  which allows a further 0.03% of its radius.
+  break the lines, at every offset, in a sample of smaller sizes. It takes up to a thousand words,
+  or a padding of up to 150, and allows 0.01 of a unit for rounding. It draws an ellipse with 128
+  sides, which allows a further 0.03% of its radius.
 - The two things that are supposed above: exactly for diamonds and rectangles, and to within
   rounding for other outlines.
 - That a line is centered in its row, and that the rule for ties also holds for rows far from the
