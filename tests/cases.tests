@@ -1,5 +1,4 @@
 // Generated calls of fit, and plain geometry in floats that shares nothing with the package's own.
-import arrays
 import math { tau }
 import random
 import snug { Label, Layout, Outline, Sizing, Word }
@@ -79,7 +78,11 @@ pub fn Stress.case(self, seed: u32) -> Case {
     1 => :diamond
     2 => :rectangle
     3 => :leaning(1 + rng.below(5))
-    else => :part_of_ring(arrays.map([0; 12], _ => rng.below(3) == 0))
+    else => {
+      var is_kept = [false; 12]
+      for edit flag in is_kept { flag = rng.below(3) == 0 }
+      :part_of_ring(is_kept)
+    }
   }
 
   sizing: Sizing = match rng.below(3) {
