@@ -95,6 +95,13 @@ test "text goes as near the middle as it fits, however far that is from the wide
   expect fit(label_of([30.0]), triangle, :height(3100)).lines[0].y == 3000.0
 }
 
+test "so it does between slanted parallel sides, where it only just fits" {
+  // From y = 720 down, each row has room for exactly 40. Only a third of them start on the grid.
+  blade = Outline.polygon([(0, 3), (3, 0), (3, 2), (2, 3)])
+  layout = fit(Label { ..label_of([40.0, 24.0]), line_height: 12.0 }, blade, :width(61))
+  expect (layout.height, layout.lines[0].y) == (1098, 720.0)
+}
+
 test "a label with no words has no lines, and room for a blank one" {
   layout = fit(label_of([]), :rectangle, :width(20), padding: 2.0)
   expect layout.lines == [] and layout.height == 14
