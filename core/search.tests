@@ -1,3 +1,5 @@
+import random
+
 import /tests/cases { Case, Small, Stress }
 import ./polygon { Polygon }
 import ./wrap { Word }
@@ -23,6 +25,67 @@ test "text moves off center if that allows a smaller shape" {
 
 expect job([30], :ellipse, :width(30)).smallest() is none
 expect job([30], :ellipse, :height(10)).smallest() is none
+
+// The rule for ties is only proved near the waist, and the model in tests/ passes over rows in
+// which rounding decides the fit. What follows ranks every row of a frame, by the package's own
+// rooms.
+
+// A lopsided polygon that may lean. Two of its sides are parallel, or very nearly so.
+fn draw_band(edit rng: random.Rng) -> Figure {
+  (width, top) = (1000 * rng.between(1, 4), rng.below(5))
+  bottom = top + rng.between(1, 4)
+  upright: List<(Int, Int)> = [
+    (rng.below(width / 2), 0),
+    (width - rng.below(3) / 2, top),
+    (width, bottom),
+    (rng.below(width), bottom + rng.below(5)),
+    (0, bottom),
+    (0, top),
+  ]
+
+  lean = 500 * rng.between(-2, 2)
+  :polygon(Polygon(upright.map(((x, y)) => (x + lean * y, y))))
+}
+
+// A short label in a tall shape. Some of its words fill the room at the waist, to within a tick.
+fn draw_tight_job(edit rng: random.Rng) -> Job {
+  figure = draw_band(edit rng)
+  (line_height, padding) = (rng.between(8, 20) * per_unit, rng.below(3) * 2 * per_unit)
+  frame = Frame { width: rng.between(30, 120), height: rng.between(200, 1200), padding }
+  top = figure.waist(frame) - line_height
+  room = figure.span(frame, top, top + line_height).map(span => span.right - span.left) else 0
+  most = if rng.below(10) == 0 { 0 } else { room }
+
+  var words = List<Word>()
+  for at in 0..rng.between(1, 4) {
+    spare = if at == 0 or rng.below(2) == 0 { rng.below(2) } else { rng.below(most + 1) }
+    words.push(Word { width: max(most - spare, 0), ends_line: rng.below(4) == 0 })
+  }
+
+  rng.shuffle(edit words)
+  passage = Passage { words, space: 4 * per_unit }
+  Job { passage, line_height, figure, sizing: :height(frame.height), padding }
+}
+
+test "no row of the frame is a better place for words that only just fit" (seed: u32) {
+  var rng = random.new(seed)
+  asked = draw_tight_job(edit rng)
+  (frame, chosen) = asked.smallest() else return
+  (height, line_height) = (frame.height * per_unit, asked.line_height)
+
+  var places = List<(Int, Int, Int)>()
+  for offset in 0..32 {
+    first = (asked.origin(frame) + offset * line_height / 32).floor_mod(line_height)
+    rows = asked.figure.rows(frame, first, line_height, (height - first) / line_height)
+    for row in 0..rows.size {
+      :fits(runs) = asked.passage.wrap(rows[row..]) else continue
+      top = first + row * line_height
+      places.push(((2 * top + runs.size * line_height - height).abs(), runs.size, top))
+    }
+  }
+
+  expect places.min() is some((_, count, top)) and (chosen.runs.size, chosen.top) == (count, top)
+}
 
 // The proof that no smaller shape fits supposes narrows_from_waist and gains_room. What follows
 // measures by how many ticks each is false.
