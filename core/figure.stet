@@ -22,6 +22,20 @@ pub fn Figure.span(self, frame: Frame, top: Ticks, bottom: Ticks) -> Span? {
   }
 }
 
+// This is only false if the row would be too narrow even without rounding, and then so is every row
+// further from the roomiest. A span can't tell that, since it may be a tick short in one row and
+// not in the next. An ellipse needs no allowance, since it's roomiest at its middle.
+pub fn Figure.might_hold(self, frame: Frame, top: Ticks, bottom: Ticks, width: Ticks) -> Bool {
+  room = match self {
+    :ellipse => ellipse.span(frame, top, bottom)
+    :polygon(shape) => {
+      sides.span(sides.fences(shape, frame).map(fence => fence.loosened()), frame, top, bottom)
+    }
+  }
+
+  room is some(span) and span.right - span.left >= width
+}
+
 // Returns the room in each of a stack of rows.
 pub fn Figure.rows(self, frame: Frame, top: Ticks, height: Ticks, count: Size) -> List<Span?> {
   claim @are_clear(frame, result, top, height) and result.size == count

@@ -88,23 +88,37 @@ fn Job.best_block(self, frame: Frame) -> Block? {
   // The rows around the waist decide whether the passage fits. But a tall, lopsided shape may have
   // room that's nearer its middle than any of them.
   waist = @figure.waist(frame)
-  best = try @best_around(frame, waist)
-  if @reach() >= frame.height * per_unit { return best }
-  center = @room_nearest_middle(frame, best)
-  if center == waist { return best }
-  other = @best_around(frame, center) else return best
-  if @rank(frame, other) < @rank(frame, best) { other } else { best }
+  var best = try @best_around(frame, waist)
+  (reach, height) = (@reach(), frame.height * per_unit)
+  if reach >= height { return best }
+
+  // Between parallel sides, rounding may leave few rows with room. So this works outward until no
+  // block that's left could win. Each step covers those centered within half a reach of it.
+  nearest = @room_nearest_middle(frame, best)
+  var gone = 0
+  while (2 * nearest - height).abs() + 2 * gone - reach <= @rank(frame, best).0 {
+    centers: List<Int> = if gone == 0 { [nearest] } else { [nearest - gone, nearest + gone] }
+    for center in centers {
+      if center == waist { continue }
+      other = @best_around(frame, center) else continue
+      if @rank(frame, other) < @rank(frame, best) { best = other }
+    }
+
+    gone += reach
+  }
+
+  best
 }
 
-// Goes from the block's widest line toward the frame's middle, for as long as a row has room for
-// the widest word, and returns the y at the center of the last such row.
+// Goes from the block's widest line toward the frame's middle, and returns the y at the center of a
+// row beyond which none has room for the widest word.
 fn Job.room_nearest_middle(self, frame: Frame, block: Block) -> Int {
   needed = @passage.words.map(word => word.width).max() else 0
   from = block.top + (block.runs.find_max_by(run => run.width) else 0) * @line_height
   distance = frame.height * per_unit / 2 - @line_height / 2 - from
   gone = distance.abs().partition_point(gone => {
     top = from + (gone + 1) * distance.sign()
-    @figure.span(frame, top, top + @line_height) is some(span) and span.right - span.left >= needed
+    @figure.might_hold(frame, top, top + @line_height, needed)
   })
 
   from + gone * distance.sign() + @line_height / 2

@@ -44,6 +44,9 @@ fn fence_along(shape: Polygon, frame: Frame, from: Corner, to: Corner) -> Fence 
   fence
 }
 
+// Moves the fence a tick outward along its rows, which is more than rounding takes from them.
+pub fn Fence.loosened(self) -> Fence { Fence { ..self, limit: @limit + @normal_x.abs() } }
+
 fn length_rounded_up(x: Normal, y: Normal) -> i128 {
   require x != 0 or y != 0
   claim 0 <= result <= 8 * max_normal and result * result >= x * x + y * y
