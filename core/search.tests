@@ -43,8 +43,8 @@ fn draw_band(edit rng: random.Rng) -> Figure {
     (0, top),
   ]
 
-  lean = 500 * rng.between(-2, 2)
-  :polygon(Polygon(upright.map(((x, y)) => (x + lean * y, y))))
+  (lean, flip) = (500 * rng.between(-2, 2), if rng.below(2) == 0 { 1 } else { -1 })
+  :polygon(Polygon(upright.map(((x, y)) => (x + lean * y, flip * y))))
 }
 
 // A short label in a tall shape. Some of its words fill the room at the waist, to within a tick.
@@ -52,7 +52,7 @@ fn draw_tight_job(edit rng: random.Rng) -> Job {
   figure = draw_band(edit rng)
   (line_height, padding) = (rng.between(8, 20) * per_unit, rng.below(3) * 2 * per_unit)
   frame = Frame { width: rng.between(30, 120), height: rng.between(200, 1200), padding }
-  top = figure.waist(frame) - line_height
+  top = max(figure.waist(frame) - line_height, padding)
   room = figure.span(frame, top, top + line_height).map(span => span.right - span.left) else 0
   most = if rng.below(10) == 0 { 0 } else { room }
 
@@ -68,8 +68,14 @@ fn draw_tight_job(edit rng: random.Rng) -> Job {
 }
 
 test "no row of the frame is a better place for words that only just fit" (seed: u32) {
+  set_time_limit(120s)
   var rng = random.new(seed)
-  asked = draw_tight_job(edit rng)
+
+  // Few jobs have their best row far from the first that might have room.
+  for _ in 0..30 { expect_best_row(draw_tight_job(edit rng)) }
+}
+
+fn expect_best_row(asked: Job) {
   (frame, chosen) = asked.smallest() else return
   (height, line_height) = (frame.height * per_unit, asked.line_height)
 
