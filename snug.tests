@@ -165,3 +165,9 @@ test "a blank line keeps its place in the layout" {
   label = Label { words: measure("\na b\n \nc", by_length), space_width: 1.0, line_height: 2.0 }
   expect fit(label, :rectangle, :width(9)).texts() == ["", "a b", "", "c"]
 }
+
+test "a title that's measured in a font of its own keeps its newline" {
+  words = measure("Title\n", word => 2.0 * by_length(word)) + measure("the body", by_length)
+  label = Label { words, space_width: 1.0, line_height: 2.0 }
+  expect fit(label, :rectangle, :width(50)).texts() == ["Title", "the body"]
+}
