@@ -171,3 +171,23 @@ test "a title that's measured in a font of its own keeps its newline" {
   label = Label { words, space_width: 1.0, line_height: 2.0 }
   expect fit(label, :rectangle, :width(50)).texts() == ["Title", "the body"]
 }
+
+table Piece | characters: Str {
+  letter    | "a"
+  space     | " "
+  tab       | "\t"
+  lf        | "\n"
+  cr_lf     | "\r\n"
+  lone_cr   | "\r"
+}
+
+test "measure gives back every word and every newline, in order" (pieces: List<Piece>) {
+  text = pieces.map(piece => piece.characters).join("")
+  var found = List<Text>()
+  for word in measure(text, by_length) {
+    if not word.text.is_empty() { found.push(word.text) }
+    if word.ends_line { found.push("NEWLINE") }
+  }
+
+  expect found.join(" ") == text.replace("\n", " NEWLINE ").words().list().join(" ")
+}
