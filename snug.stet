@@ -141,6 +141,8 @@ pub fn measure(text: Str, width_of: fn(Str) -> F64) -> List<Word> {
     if words.size == before { words.push(Word { text: "", width: 0.0 }) }
   }
 
+  // The caller may go on with more words, such as those in another font.
+  if text.ends_with("\n") { words[words.size - 1].ends_line = true }
   words
 }
 

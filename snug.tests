@@ -155,7 +155,7 @@ test "measure splits at spaces and tabs, and a newline forces a break" {
   expect measure(" Is  it\t\r\n5\u{a0}kg?\n", by_length) == [
     Word { text: "Is", width: 2.0 },
     Word { text: "it", width: 2.0, ends_line: true },
-    Word { text: "5\u{a0}kg?", width: 5.0 },
+    Word { text: "5\u{a0}kg?", width: 5.0, ends_line: true },
   ]
 }
 
