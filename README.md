@@ -41,14 +41,15 @@ demo/main.stet draws a whole flowchart:
 | Argument | What it is |
 |-|-|
 | `label` | The words, a space's width and a line's height. A `Word` has `text`, a `width`, and `ends_line` for a forced break after it. `measure` makes words from text, with a forced break at each newline. |
-| `outline` | `:ellipse`, `:diamond`, `:rectangle`, or any convex polygon, such as the triangle `:polygon([(1, 0), (2, 1), (0, 1)])`. Its corners are whole numbers on any grid, in order either way round, and it's stretched to the shape's size. For another curve, give many corners. |
+| `outline` | `:ellipse`, `:diamond`, `:rectangle`, or any convex polygon, such as the triangle `:polygon([(1, 0), (2, 1), (0, 1)])`. Its corners are whole numbers on any grid, in order either way round, and it's stretched to the shape's size. For another curve, give many corners on a grid about a million across, since rounding them to a coarse one makes dents, which are refused. |
 | `sizing` | `:proportions(3, 2)`, `:width(120)` or `:height(60)`. With proportions, the shorter side is rounded up to a whole unit. |
 | `padding` | The least distance from any line's rectangle to the outline. It's 0 if you leave it out. |
 
 Shapes grow in whole units, so use a small unit such as pixels. Measurements may have fractions,
 which are rounded up to 1/1024. A line is at least 1 unit high, and no length is over 1,000,000,
 which keeps the arithmetic exact. A sizing's numbers have the type `Side`, from 1 to 1,000,000, so
-check one that comes from outside with `Side.of(n)`.
+check one that comes from outside with `Side.of(n)`. Leave room for the rounding in a fixed
+dimension: five lines of 14.4 need a height of 73, and not 72.
 
 `fit` fails with a `Problem` that names a bad measurement or polygon. Words are never split, so it
 fails with `:does_not_fit` if a fixed dimension is too small. If it's only just large enough, the
@@ -60,13 +61,18 @@ Positions are measured from the top left corner of the shape's bounding box, wit
 
 | Field | What it is |
 |-|-|
-| `width`, `height` | The smallest size that fits, over every line count and vertical offsets of 1/32 of a line. |
+| `width`, `height` | The smallest size that fits, over every line count and vertical offsets of 1/32 of a line. Rounding can make it larger, mostly where a fixed dimension is barely enough. |
 | `lines` | Each line's `text`, the range `start..end` of its words, and its rectangle: `x`, `y`, `width` and `height`. A label with no words has no lines, and room for a blank one. |
 | `connectors` | The outline's points straight above, right of, below and left of the center of its area: `top`, `right`, `bottom` and `left`. |
 | `border` | What to draw: `:ellipse(center, radius_x, radius_y)` or `:polygon(center, corners)`. `border.connector_toward(point)` is where a connector from `border.center()` toward that point meets the outline. |
 
-A label of ten words takes under a millisecond. Ten thousand words take about 30 ms with fixed
-proportions, and seconds if a fixed dimension spreads them over thousands of lines.
+A label of ten words takes under a millisecond, or about 10 ms in a polygon with a thousand corners.
+Ten thousand words take about 30 ms with fixed proportions. These take seconds, or longer:
+
+- Thousands of lines. In a shape that's much taller than its text, the time grows with the square of
+  the number of words, to 45 s for 20,000 words in a height of 1,000,000.
+- A padding of tens of thousands of lines' height.
+- A hairline polygon that's hundreds of thousands of lines high.
 
 ## What's proved
 
@@ -88,8 +94,9 @@ room never overflows.
 
 ### The smallest shape
 
-These take each row's room as the package measures it, and count offsets from where it finds the
-outline's waist, the height at which it's widest. That those two are right is only tested.
+These take three things as the package works them out: each row's room, the outline's waist (the
+height at which it's widest), and where offsets are counted from. That those are right is only
+tested.
 
 A layout is *tried* if each of its lines takes as many words as fit, it's at one of the 32 offsets,
 and it's near the waist: within the padding, plus a line for each word and one more.
@@ -100,7 +107,8 @@ and it's near the waist: within the padding, plus a line for each word and one m
   from the waist. **This supposes** that rows only get narrower away from the roomiest, which is
   near the waist, and that no row has less room at that size than at the smaller one. A convex shape
   is like that, but rounding can make either false by a step or so of the grid, and it usually does
-  between slanted parallel sides. Then only the point above is proved.
+  between slanted parallel sides. Then only the point above is proved, and a smaller size may really
+  fit. NOTES.md has an example.
 - The lines that are returned each take as many words as fit, and are at one of the offsets. No
   layout that's tried at that size comes before them by the rule for ties in NOTES.md.
 
@@ -113,7 +121,8 @@ and it's near the waist: within the padding, plus a line for each word and one m
 - The two things that are supposed above: exactly for diamonds and rectangles, and to within
   rounding for other outlines.
 - That a line is centered in its row, and that the rule for ties also holds for rows far from the
-  waist.
+  waist, even where a word fits by a step of the grid.
+- That a label with no words gets room for a blank line.
 - That a convex polygon is accepted, and any other is refused.
 - The border and the connectors, which are worked out in floats, and `measure`.
 - That the search doesn't overflow at the largest sizes, and that it finds the lines again once it
