@@ -41,9 +41,9 @@ demo/main.stet draws a whole flowchart:
 | Argument | What it is |
 |-|-|
 | `label` | The words, a space's width and a line's height. A `Word` has `text`, a `width`, and `ends_line` for a forced break after it. `measure` makes words from text, with a forced break at each newline. |
-| `outline` | `:ellipse`, `:diamond`, `:rectangle`, or any convex polygon, such as the triangle `:polygon([(1, 0), (2, 1), (0, 1)])`. Its corners are whole numbers on any grid, in order either way round, and it's stretched to the shape's size. For another curve, give many corners on a grid about a million across, since rounding them to a coarse one makes dents, which are refused. |
+| `outline` | `:ellipse`, `:diamond`, `:rectangle`, or any convex polygon, such as the triangle `:polygon([(1, 0), (2, 1), (0, 1)])`. Its corners are whole numbers on any grid, in order either way round, and it's stretched to the shape's size. A polygon with a dent is refused, however small the dent is. So for another curve, give many corners on a grid about a million across, since rounding them to a coarse one makes dents. |
 | `sizing` | `:proportions(3, 2)`, `:width(120)` or `:height(60)`. With proportions, the shorter side is rounded up to a whole unit. |
-| `padding` | The least distance from any line's rectangle to the outline. It's 0 if you leave it out. |
+| `padding` | The least straight distance from any line's rectangle to the nearest point of the outline. It's 0 if you leave it out. |
 
 Shapes grow in whole units, so use a small unit such as pixels. Measurements may have fractions,
 which are rounded up to 1/1024. A line is at least 1 unit high, and no length is over 1,000,000,
@@ -67,7 +67,8 @@ Positions are measured from the top left corner of the shape's bounding box, wit
 | `border` | What to draw: `:ellipse(center, radius_x, radius_y)` or `:polygon(center, corners)`. `border.connector_toward(point)` is where a connector from `border.center()` toward that point meets the outline. |
 
 A label of ten words takes under a millisecond, or about 10 ms in a polygon with a thousand corners.
-Ten thousand words take about 30 ms with fixed proportions. These take seconds, or longer:
+Ten thousand words take about 30 ms with fixed proportions. There's no limit on work, so a server
+that fits strangers' labels needs one of its own. These take seconds, or longer:
 
 - Thousands of lines. In a shape that's much taller than its text, the time grows with the square of
   the number of words, to 45 s for 20,000 words in a height of 1,000,000.
@@ -108,7 +109,7 @@ and it's near the waist: within the padding, plus a line for each word and one m
   near the waist, and that no row has less room at that size than at the smaller one. A convex shape
   is like that, but rounding can make either false by a step or so of the grid, and it usually does
   between slanted parallel sides. Then only the point above is proved, and a smaller size may really
-  fit. NOTES.md has an example.
+  fit.
 - The lines that are returned each take as many words as fit, and are at one of the offsets. No
   layout that's tried at that size comes before them by the rule for ties in NOTES.md.
 
