@@ -49,6 +49,50 @@ test "text sits on a triangle's base" {
   expect layout.lines[0].y + 10.0 + 3.0 == F64(layout.height)
 }
 
+const card = Outline.polygon([(1, 0), (6, 0), (6, 4), (0, 4), (0, 1)])
+
+// Fits words as a flowchart would, with a padding of 5.
+fn fit_box(widths: [F64], outline: Outline, sizing: Sizing, line_height: F64 = 16.0) -> Layout {
+  fit(Label { ..label_of(widths), line_height }, outline, sizing, padding: 5.0)
+}
+
+fn Layout.places(self) -> List<(F64, F64)> { @lines.map(line => (line.x, line.y)) }
+
+test "a card is no higher than a rectangle, whichever way up it is" {
+  outline = each(card, Outline.polygon([(1, 4), (6, 4), (6, 0), (0, 0), (0, 3)]))
+  layout = fit_box([40.0], outline, :width(100))
+  expect (layout.width, layout.height, layout.lines[0].y) == (100, 26, 5.0)
+}
+
+test "so it is with several lines" {
+  layout = fit_box([60.0, 60.0, 60.0], card, :width(100))
+  expect (layout.width, layout.height) == (100, 58)
+  expect layout.lines.map(line => line.y) == [5.0, 21.0, 37.0]
+}
+
+test "text rests on a card's bottom with fixed proportions too" {
+  layout = fit_box([60.0, 15.0, 82.5, 52.5], card, :proportions(2, 1))
+  expect (layout.width, layout.height) == (115, 58)
+  expect layout.texts() == ["w0 w1", "w2", "w3"]
+  expect layout.lines.map(line => line.y) == [5.0, 21.0, 37.0]
+}
+
+test "text hangs from an off-page connector's top" {
+  layout = fit_box([80.0, 40.0], :polygon([(0, 0), (2, 0), (2, 2), (1, 3), (0, 2)]), :width(100))
+  expect (layout.width, layout.height) == (100, 49)
+  expect layout.places() == [(10.0, 5.0), (30.0, 21.0)]
+}
+
+test "a card of a fixed height counts its offsets from the middle" {
+  layout = fit_box([40.0], card, :height(40), line_height: 14.5)
+  expect (layout.width, layout.height) == (50, 40) and layout.places() == [(5.0, 12.75)]
+}
+
+test "so does a rectangle, which is widest at both ends" {
+  layout = fit_box([40.0], :rectangle, :width(100), line_height: 14.5)
+  expect (layout.width, layout.height) == (100, 25) and layout.places() == [(30.0, 5.25)]
+}
+
 test "a fixed height that's just enough is used, wherever the outline is widest" {
   coffin = Outline.polygon([(1, 0), (5, 0), (6, 2), (5, 7), (1, 7), (0, 2)])
   expect fit(label_of([30.0]), coffin, :height(16), padding: 3.0).lines[0].y == 3.0

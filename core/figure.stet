@@ -67,6 +67,15 @@ pub fn Figure.waist(self, frame: Frame) -> Int {
   height * (first + last) / (2 * shape.height)
 }
 
+// Returns the y at which the padding ends, at the top or the bottom if no part of the outline is
+// wider than that end. Returns none if that's true of both ends, as in a rectangle, or of neither.
+pub fn Figure.wide_end(self, frame: Frame) -> Int? {
+  :polygon(shape) = self else return none
+  (is_top_widest, is_bottom_widest) = (shape.widest.0 == 0, shape.widest.1 == shape.height)
+  if is_top_widest == is_bottom_widest { return none }
+  if is_top_widest { frame.padding } else { frame.height * per_unit - frame.padding }
+}
+
 // Whether the outline is widest along its top or its bottom, and nowhere else.
 pub fn Figure.is_widest_at_an_end(self) -> Bool {
   self is :polygon(shape) and (shape.widest.1 == 0 or shape.widest.0 == shape.height)

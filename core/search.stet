@@ -41,8 +41,8 @@ pub fn Job.smallest(self) -> (Frame, Block)? {
     }
   )
 
-  // A row that keeps its distance from the waist only gains room as a convex shape is stretched. So
-  // halving the range finds the size that growing a unit at a time would.
+  // A row that keeps its distance from the origin only gains room as a convex shape is stretched.
+  // So halving the range finds the size that growing a unit at a time would, but for hairline fits.
   too_small = max_units.partition_point(below => not @has_room(@frame_at(below + 1)))
   proof shorter_is_too_small(self, too_small)
   if too_small == max_units { return none }
@@ -233,10 +233,12 @@ fn Job.ruling(self, frame: Frame, center: Int, offset: Int) -> Ruling {
 fn Job.reach(self) -> Int { (@passage.words.size + 1) * @line_height + @padding }
 
 // Returns the y that offsets are counted from. A fixed height may be just enough for its lines, so
-// then one offset has to put them exactly in the middle, or against the padding.
+// then one offset has to put them exactly in the middle, or against the padding. A height that
+// grows is least with the lines against a wide end, as in a card.
 fn Job.origin(self, frame: Frame) -> Int {
   is_from_middle = @sizing is :height(_) and not @figure.is_widest_at_an_end()
-  if is_from_middle { frame.height * per_unit / 2 } else { @figure.waist(frame) }
+  if is_from_middle { return frame.height * per_unit / 2 }
+  @figure.wide_end(frame) else @figure.waist(frame)
 }
 
 // The block has the whole passage, and each of its lines is clear of the outline.

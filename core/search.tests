@@ -150,7 +150,7 @@ fn Job.narrowing_error(self, frame: Frame, rooms: [(Int, Int)]) -> Int {
 fn rounding_error(case: Case, frame: Frame) -> Int {
   match case.kind {
     :diamond | :rectangle => 0
-    :ellipse | :leaning(_) => 2
+    :ellipse | :leaning(_) | :flat_ended(_) => 2
     :part_of_ring(_) => 2 + (16 * frame.width).ceil_div(frame.height)
   }
 }

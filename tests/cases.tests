@@ -23,7 +23,28 @@ const ring = [
   (1, 1),
 ]
 
-pub type Kind = ellipse | diamond | rectangle | leaning(Term) | part_of_ring([Bool; 12])
+// Each is widest along a stretch that reaches just one end. Some of those are slanted, and one is
+// shorter than most paddings.
+const flat_ended: List<List<(Int, Int)>> = [
+  [(1, 0), (6, 0), (6, 4), (0, 4), (0, 1)],          // A card.
+  [(1, 0), (5, 0), (6, 1), (6, 4), (0, 4), (0, 1)],  // A loop limit.
+  [(0, 1), (4, 0), (4, 3), (0, 3)],                  // A manual input.
+  [(0, 0), (2, 0), (2, 2), (1, 3), (0, 2)],          // An off-page connector.
+  [(0, 0), (8, 0), (8, 1), (4, 30), (0, 1)],
+  [(0, 0), (6, 0), (7, 2), (5, 4), (1, 2)],
+  [(0, 3), (3, 0), (3, 2), (2, 3)],
+]
+
+type FlatEnded = Int where 0 <= it < 7
+
+pub type Kind =
+  | ellipse
+  | diamond
+  | rectangle
+  | leaning(Term)
+  | part_of_ring([Bool; 12])
+  | flat_ended(FlatEnded)
+
 type Growth = proportions(Term, Term) | width(Fixed) | height(Fixed)
 
 pub data Case { label: Label, kind: Kind, sizing: Sizing, margin: F64 }
@@ -73,11 +94,12 @@ pub fn Stress.case(self, seed: u32) -> Case {
 
   line_height = 4.0 + F64(rng.below(400)) / 32.0
   label = Label { words, space_width: F64(rng.below(60)) / 10.0, line_height }
-  kind: Kind = match rng.below(8) {
+  kind: Kind = match rng.below(10) {
     0 => :ellipse
     1 => :diamond
     2 => :rectangle
     3 => :leaning(1 + rng.below(5))
+    4 | 5 => :flat_ended(rng.below(flat_ended.size))
     else => {
       var is_kept = [false; 12]
       for edit flag in is_kept { flag = rng.below(3) == 0 }
@@ -102,6 +124,7 @@ pub fn Case.grid_corners(self) -> List<(Int, Int)> {
     :diamond => [(0, 5), (5, 0), (10, 5), (5, 10)]
     :rectangle => [(0, 3), (0, 0), (3, 0), (3, 3)]
     :leaning(lean) => [(lean, 0), (lean + 3, 0), (3, 1), (0, 1)]
+    :flat_ended(at) => flat_ended[at]
     :part_of_ring(is_kept) => {
       var kept = List<(Int, Int)>()
       for i, corner in ring {
@@ -119,7 +142,7 @@ pub fn Case.layout(self) -> Layout? {
     :ellipse => :ellipse
     :diamond => :diamond
     :rectangle => :rectangle
-    :leaning(_) | :part_of_ring(_) => :polygon(@grid_corners())
+    :leaning(_) | :part_of_ring(_) | :flat_ended(_) => :polygon(@grid_corners())
   }
 
   snug.fit(@label, outline, @sizing, @margin) catch :does_not_fit { return none }

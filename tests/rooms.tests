@@ -38,8 +38,11 @@ pub fn origin(case: Case, corners: [(F64, F64)], height: F64) -> F64 {
   for (_, y) in corners { most = max(most, room(corners, y, y, 0.0, 0.0).width()) }
   levels = corners.map(corner => corner.1).sorted_by(y => y)
   widest = levels.filter(y => room(corners, y, y, 0.0, 0.0).width() > most - 1e-7)
-  waist = (widest[0] + widest[widest.size - 1]) / 2.0
-  if waist == 0.0 { return case.margin }
-  if waist == height { return height - case.margin }
-  if case.sizing is :height(_) { height / 2.0 } else { waist }
+  (first, last) = (widest[0], widest[widest.size - 1])
+  if last == 0.0 { return case.margin }
+  if first == height { return height - case.margin }
+  if case.sizing is :height(_) { return height / 2.0 }
+  if first == 0.0 and last < height { return case.margin }
+  if first > 0.0 and last == height { return height - case.margin }
+  (first + last) / 2.0
 }
