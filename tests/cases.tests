@@ -1,5 +1,4 @@
 // Generated calls of fit, and plain geometry in floats that shares nothing with the package's own.
-import math { tau }
 import random
 import snug { Label, Layout, Outline, Sizing, Word }
 
@@ -148,14 +147,9 @@ pub fn Case.layout(self) -> Layout? {
   snug.fit(@label, outline, @sizing, @margin) catch :does_not_fit { return none }
 }
 
-// The outline's corners at a size. For an ellipse, they're many points on it.
+// The outline's corners at a size.
 pub fn Case.corners(self, width: Int, height: Int) -> List<(F64, F64)> {
-  points = if @kind is :ellipse {
-    List.filled_by(128, i => ((F64(i) * tau / 128.0).cos(), (F64(i) * tau / 128.0).sin()))
-  } else {
-    @grid_corners().map(((x, y)) => (F64(x), F64(y)))
-  }
-
+  points = @grid_corners().map(((x, y)) => (F64(x), F64(y)))
   xs = stretched(points.map(point => point.0), width)
   ys = stretched(points.map(point => point.1), height)
   List.filled_by(points.size, i => (xs[i], ys[i]))

@@ -1,7 +1,7 @@
 import snug { Connectors, Label, Layout, Outline, Point, Word }
 
 import ./cases { Small }
-import ./rooms { room }
+import ./rooms { shape_of }
 
 fn around_a_word(outline: Outline) -> Layout {
   label = Label { words: [Word { text: "yes", width: 30.0 }], space_width: 4.0, line_height: 15.0 }
@@ -82,15 +82,15 @@ test "a polygon's center is that of its area" (small: Small) {
   case = small.case()
   if case.kind is :ellipse { return }
   layout = case.layout() else return
-  corners = case.corners(layout.width, layout.height)
+  shape = shape_of(case, layout.width, layout.height)
 
   // Between two corners' levels, a slice's ends move in straight lines, so Simpson's rule is exact.
-  levels = corners.map(corner => corner.1).sorted_by(y => y)
+  levels = shape.corners.map(corner => corner.1).sorted_by(y => y)
   var area = 0.0, sum_x = 0.0, sum_y = 0.0
   for i in 1..levels.size {
     (top, bottom) = (levels[i - 1], levels[i])
     for (y, weight) in [(top, 1.0), ((top + bottom) / 2.0, 4.0), (bottom, 1.0)] {
-      slice = room(corners, y, y, 0.0, 0.0)
+      slice = shape.slice(y)
       share = slice.width() * (bottom - top) * weight / 6.0
       area += share
       sum_x += share * (slice.left + slice.right) / 2.0

@@ -2,35 +2,15 @@
 import snug { Label, Layout }
 
 import ./cases { Case, Small, Stress }
-import ./rooms { Room, origin, room, rounding }
+import ./rooms { Room, Shape, hairline, shape_of }
 
-// A case's outline at its final size. Rounding may put the package's rooms anywhere between the
-// inner and the outer ones.
-type Shape { corners: List<(F64, F64)>, line_height: F64, padding: F64, error: F64 }
+// The rows of a case's outline at its final size. Rounding may put the package's rooms anywhere
+// between the inner and the outer ones.
+type Rows { shape: Shape, line_height: F64 }
 
-fn shape_of(case: Case, layout: Layout) -> Shape {
-  // The polygon that stands in for an ellipse falls short of it by 0.0003 of a radius.
-  shortfall = if case.kind is :ellipse {
-    0.00016 * F64(max(layout.width, layout.height))
-  } else {
-    0.0
-  }
+fn Rows.inner(self, top: F64) -> Room { @shape.room(top, top + @line_height, hairline) }
 
-  Shape {
-    corners: case.corners(layout.width, layout.height),
-    line_height: case.label.line_height,
-    padding: case.margin,
-    error: rounding + shortfall,
-  }
-}
-
-fn Shape.inner(self, top: F64) -> Room {
-  room(@corners, top, top + @line_height, @padding, rounding)
-}
-
-fn Shape.outer(self, top: F64) -> Room {
-  room(@corners, top, top + @line_height, @padding, -@error)
-}
+fn Rows.outer(self, top: F64) -> Room { @shape.room(top, top + @line_height, -hairline) }
 
 // Returns the end of the longest line that begins at start, if each length is rounded up by this.
 fn line_end(label: Label, start: Size, most: F64, round_up: F64) -> Size {
@@ -45,14 +25,14 @@ fn line_end(label: Label, start: Size, most: F64, round_up: F64) -> Size {
 }
 
 // Returns the least and the most that rounding could make the end of a full line.
-fn Shape.line_ends(self, label: Label, start: Size, top: F64) -> (Size, Size) {
+fn Rows.line_ends(self, label: Label, start: Size, top: F64) -> (Size, Size) {
   least = line_end(label, start, @inner(top).width(), 1.0 / 1024.0)
   (least, line_end(label, start, @outer(top).width(), 0.0))
 }
 
 // Returns how many full lines the label takes from top. It's none if the label doesn't fit there,
 // or if rounding could change a break.
-fn Shape.line_count(self, label: Label, top: F64) -> Int? {
+fn Rows.line_count(self, label: Label, top: F64) -> Int? {
   var start: Size = 0, count = 0
   while start < label.words.size {
     (least, most) = @line_ends(label, start, top + F64(count) * @line_height)
@@ -64,17 +44,20 @@ fn Shape.line_count(self, label: Label, top: F64) -> Int? {
   count
 }
 
-fn expect_full_centered_lines(shape: Shape, label: Label, layout: Layout) {
+fn expect_full_centered_lines(rows: Rows, label: Label, layout: Layout) {
   for line in layout.lines {
-    (least, most) = shape.line_ends(label, line.start, line.y)
+    (least, most) = rows.line_ends(label, line.start, line.y)
     expect least <= line.end <= most
-    (inner, outer) = (shape.inner(line.y), shape.outer(line.y))
-    expect outer.left + inner.right <= 2.0 * line.x + line.width <= inner.left + outer.right
+    (inner, outer) = (rows.inner(line.y), rows.outer(line.y))
+
+    // A line starts on the grid, so it may have a step more of the room on its right.
+    twice_center = 2.0 * line.x + line.width
+    expect outer.left + inner.right - 1.0 / 1024.0 <= twice_center <= inner.left + outer.right
   }
 }
 
 // The cases' line heights are multiples of 1/32, so every offset here is exact.
-fn expect_nearest_to_middle(shape: Shape, label: Label, layout: Layout) {
+fn expect_nearest_to_middle(rows: Rows, label: Label, layout: Layout) {
   (height, step) = (F64(layout.height), label.line_height / 32.0)
   chosen = rank(height, label, layout.lines[0].y, layout.lines.size)
 
@@ -82,7 +65,7 @@ fn expect_nearest_to_middle(shape: Shape, label: Label, layout: Layout) {
   highest = max(height / 2.0 - chosen.0 - F64(label.words.size) * label.line_height / 2.0, 0.0)
   var top = layout.lines[0].y - ((layout.lines[0].y - highest) / step).floor() * step
   while top <= height / 2.0 + chosen.0 {
-    if shape.line_count(label, top) is some(count) {
+    if rows.line_count(label, top) is some(count) {
       expect chosen <= rank(height, label, top, count)
     }
 
@@ -97,12 +80,13 @@ fn rank(height: F64, label: Label, top: F64, count: Int) -> (F64, Int, F64) {
 
 fn check_placement(case: Case) {
   layout = case.layout() else return
-  shape = shape_of(case, layout)
+  shape = shape_of(case, layout.width, layout.height)
+  rows = Rows { shape, line_height: case.label.line_height }
   step = case.label.line_height / 32.0
-  steps = (layout.lines[0].y - origin(case, shape.corners, F64(layout.height))) / step
+  steps = (layout.lines[0].y - shape.origin(case)) / step
   expect (steps - steps.round()).abs() * step <= 1.0 / 1024.0
-  expect_full_centered_lines(shape, case.label, layout)
-  expect_nearest_to_middle(shape, case.label, layout)
+  expect_full_centered_lines(rows, case.label, layout)
+  expect_nearest_to_middle(rows, case.label, layout)
 }
 
 test "full lines are centered in their rows, at the offset nearest the middle" (small: Small) {

@@ -2,11 +2,11 @@
 import snug { Label }
 
 import ./cases { Case, Small, Stress }
-import ./rooms { origin, room, rounding }
+import ./rooms { hairline, rounded_up, shape_of }
 
 // Whether some way to break the label fits some stretch of these rows.
 fn fits_somewhere(label: Label, widths: [F64]) -> Bool {
-  count = label.words.size
+  (count, space) = (label.words.size, rounded_up(label.space_width))
 
   // can_start[i] says whether this row's line could start with word i.
   var can_start = List.filled(count + 1, false)
@@ -15,9 +15,9 @@ fn fits_somewhere(label: Label, widths: [F64]) -> Bool {
     var can_follow = List.filled(count + 1, false)
     for start in 0..count {
       if not can_start[start] { continue }
-      var width = -label.space_width
+      var width = -space
       for at in start..count {
-        width += label.space_width + label.words[at].width
+        width += space + rounded_up(label.words[at].width)
         if width > most { break }
         can_follow[at + 1] = true
         if label.words[at].ends_line { break }
@@ -39,20 +39,20 @@ fn could_fit(case: Case, length: Int) -> Bool {
   }
 
   label = case.label
-  corners = case.corners(width, height)
-  middle = origin(case, corners, F64(height))
+  shape = shape_of(case, width, height)
+  origin = shape.origin(case)
 
   // This is twice as far each way as the package looks, and a frame may be too tall to search.
   reach = F64(2 * label.words.size + 12) * label.line_height + 2.0 * case.margin
   steps = (reach / label.line_height).to_int() else panic("it's finite")
   32.any_below(offset => {
     tops = List.filled_by(2 * steps, row => {
-      middle + F64((row - steps) * 32 + offset) * label.line_height / 32.0
+      origin + F64((row - steps) * 32 + offset) * label.line_height / 32.0
     })
 
-    widths = tops.filter(top => 0.0 <= top <= F64(height) - label.line_height).map(top => {
-      room(corners, top, top + label.line_height, case.margin, rounding).width()
-    })
+    widths = tops
+      .filter(top => 0.0 <= top <= F64(height) - label.line_height)
+      .map(top => { shape.room(top, top + label.line_height, hairline).width() })
 
     fits_somewhere(label, widths)
   })
