@@ -93,7 +93,19 @@ pub fn Stress.case(self, seed: u32) -> Case {
 
   line_height = 4.0 + F64(rng.below(400)) / 32.0
   label = Label { words, space_width: F64(rng.below(60)) / 10.0, line_height }
-  kind: Kind = match rng.below(10) {
+  kind = draw_kind(edit rng)
+  sizing: Sizing = match rng.below(3) {
+    _ if self == :tall_shape => :height(200 + rng.below(3000))
+    0 => :proportions(1 + rng.below(5), 1 + rng.below(5))
+    1 => :width(50 + 2 * padding + rng.below(100 + 2 * padding))
+    else => :height(15 + 2 * padding + rng.below(100 + 2 * padding + 15 * count))
+  }
+
+  Case { label, kind, sizing, margin: F64(padding) }
+}
+
+pub fn draw_kind(edit rng: random.Rng) -> Kind {
+  match rng.below(10) {
     0 => :ellipse
     1 => :diamond
     2 => :rectangle
@@ -105,15 +117,6 @@ pub fn Stress.case(self, seed: u32) -> Case {
       :part_of_ring(is_kept)
     }
   }
-
-  sizing: Sizing = match rng.below(3) {
-    _ if self == :tall_shape => :height(200 + rng.below(3000))
-    0 => :proportions(1 + rng.below(5), 1 + rng.below(5))
-    1 => :width(50 + 2 * padding + rng.below(100 + 2 * padding))
-    else => :height(15 + 2 * padding + rng.below(100 + 2 * padding + 15 * count))
-  }
-
-  Case { label, kind, sizing, margin: F64(padding) }
 }
 
 // These go clockwise. An ellipse has none.

@@ -18,6 +18,9 @@ pub fn shape_of(case: Case, width: Int, height: Int) -> Shape {
   Shape { corners, width: F64(width), height: F64(height), padding: rounded_up(case.margin) }
 }
 
+// The small addition keeps a float that's meant to be on the grid from losing a whole step.
+pub fn rounded_down(y: F64) -> F64 { (y * 1024.0 + 1e-5).floor() / 1024.0 }
+
 pub fn rounded_up(measurement: F64) -> F64 { (measurement * 1024.0).ceil() / 1024.0 }
 
 // Returns where a rectangle between top and bottom can be, if it keeps the padding from every side,
@@ -72,20 +75,25 @@ fn half_room_in_ellipse(a: F64, b: F64, y: F64, distance: F64) -> F64 {
 
 fn length(x: F64, y: F64) -> F64 { (x * x + y * y).sqrt() }
 
-// The y that NOTES.md says offsets are counted from.
-pub fn Shape.origin(self, case: Case) -> F64 {
-  if case.kind is :ellipse { return @height / 2.0 }
+// The first and the last y at which the outline is widest.
+pub fn Shape.widest(self) -> (F64, F64) {
+  if @corners.is_empty() { return (@height / 2.0, @height / 2.0) }
   var most = 0.0
   for (_, y) in @corners { most = max(most, @slice(y).width()) }
   levels = @corners.map(corner => corner.1).sorted_by(y => y)
   widest = levels.filter(y => @slice(y).width() > most - 1e-7)
-  (first, last) = (widest[0], widest[widest.size - 1])
+  (widest[0], widest[widest.size - 1])
+}
+
+// The y that NOTES.md says offsets are counted from.
+pub fn Shape.origin(self, case: Case) -> F64 {
+  (first, last) = @widest()
   if last == 0.0 { return @padding }
   if first == @height { return @height - @padding }
   if case.sizing is :height(_) { return @height / 2.0 }
   if first == 0.0 and last < @height { return @padding }
   if first > 0.0 and last == @height { return @height - @padding }
-  (first + last) / 2.0
+  rounded_down((first + last) / 2.0)
 }
 
 // Where a polygon's sides are at this height.

@@ -1,8 +1,9 @@
 // Compares fit with a model that tries every way to break the lines, at every offset.
-import snug { Label }
+import random
+import snug { Label, Word }
 
-import ./cases { Case, Small, Stress }
-import ./rooms { hairline, rounded_up, shape_of }
+import ./cases { Case, Small, Stress, draw_kind }
+import ./rooms { Shape, hairline, rounded_down, rounded_up, shape_of }
 
 // Whether some way to break the label fits some stretch of these rows.
 fn fits_somewhere(label: Label, widths: [F64]) -> Bool {
@@ -31,28 +32,38 @@ fn fits_somewhere(label: Label, widths: [F64]) -> Bool {
   false
 }
 
-fn could_fit(case: Case, length: Int) -> Bool {
+// Whether the label fits with this much to spare from slanted and curved sides, when the side that
+// grows has this length.
+fn could_fit(case: Case, length: Int, spare: F64 = hairline) -> Bool {
   (width, height) = match case.sizing {
     :width(fixed) => (Int(fixed), length)
     :height(fixed) => (length, Int(fixed))
     :proportions(x, y) => ((length * x).ceil_div(max(x, y)), (length * y).ceil_div(max(x, y)))
   }
 
-  label = case.label
   shape = shape_of(case, width, height)
-  origin = shape.origin(case)
+  (origin, line_height) = (shape.origin(case), case.label.line_height)
+  if fits_around(case.label, shape, origin, spare) { return true }
 
+  // A fixed height counts from its middle, which may be many rows from the widest.
+  (first, last) = shape.widest()
+  rows_away = (((first + last) / 2.0 - origin) / line_height).round()
+  rows_away != 0.0 and fits_around(case.label, shape, origin + rows_away * line_height, spare)
+}
+
+// Tries the rows near this y, at each offset from it.
+fn fits_around(label: Label, shape: Shape, y: F64, spare: F64) -> Bool {
   // This is twice as far each way as the package looks, and a frame may be too tall to search.
-  reach = F64(2 * label.words.size + 12) * label.line_height + 2.0 * case.margin
+  reach = F64(2 * label.words.size + 12) * label.line_height + 2.0 * shape.padding
   steps = (reach / label.line_height).to_int() else panic("it's finite")
   32.any_below(offset => {
     tops = List.filled_by(2 * steps, row => {
-      origin + F64((row - steps) * 32 + offset) * label.line_height / 32.0
+      y + rounded_down(F64((row - steps) * 32 + offset) * label.line_height / 32.0)
     })
 
     widths = tops
-      .filter(top => 0.0 <= top <= F64(height) - label.line_height)
-      .map(top => { shape.room(top, top + label.line_height, hairline).width() })
+      .filter(top => 0.0 <= top <= shape.height - label.line_height)
+      .map(top => { shape.room(top, top + label.line_height, spare).width() })
 
     fits_somewhere(label, widths)
   })
@@ -78,6 +89,69 @@ test "nor in a shape that's much taller than its label" (seed: u32) {
   expect_smallest(Stress.tall_shape.case(seed))
 }
 
+// From nothing to a whole unit, in steps of the grid. Each power of two is about as likely.
+fn draw_spare(edit rng: random.Rng) -> F64 { F64(rng.below(1 << rng.below(11))) / 1024.0 }
+
+// A case whose fixed dimension is barely enough, so that the other may get very long.
+fn draw_tight_case(edit rng: random.Rng) -> Case {
+  words = List.filled_by(1 + rng.below(6), i => {
+    Word { text: "w{i}", width: F64(rng.below(300)) / 10.0, ends_line: rng.below(4) == 0 }
+  })
+
+  line_height = 4.0 + F64(rng.below(16 * 1024)) / 1024.0
+  label = Label { words, space_width: F64(rng.below(60)) / 10.0, line_height }
+  margin = if rng.below(3) == 0 { 0.0 } else { F64(rng.below(8 * 1024)) / 1024.0 }
+  var case = Case { label, kind: draw_kind(edit rng), sizing: :width(1), margin }
+  if rng.below(3) == 0 {
+    tighten_height(edit case, edit rng)
+  } else {
+    tighten_width(edit case, edit rng)
+  }
+
+  case
+}
+
+// Makes some words, and some pairs of them, nearly as wide as the outline is within its padding.
+fn tighten_width(edit case: Case, edit rng: random.Rng) {
+  width = 60 + rng.below(200)
+  shape = shape_of(case, width, 100)
+  across = if case.kind is :ellipse { F64(width) } else { shape.slice(shape.widest().0).width() }
+  most = rounded_down(across - 2.0 * case.margin)
+  case.sizing = :width(width)
+
+  var before = 0.0
+  for at, edit word in case.label.words {
+    if at == 0 or rng.below(2) == 0 { word.width = max(most - before - draw_spare(edit rng), 0.0) }
+    before = if word.width < most / 2.0 { word.width + case.label.space_width } else { 0.0 }
+  }
+
+  rng.shuffle(edit case.label.words[..min(case.label.words.size, 3)])
+}
+
+// Makes the padding take nearly all of the height that the forced lines leave.
+fn tighten_height(edit case: Case, edit rng: random.Rng) {
+  words = case.label.words
+  needed = F64(1 + words[..words.size - 1].count(word => word.ends_line)) * case.label.line_height
+  height = (needed + 2.0 * case.margin).ceil()
+  case.margin = max(rounded_down((height - needed - draw_spare(edit rng)) / 2.0), 0.0)
+  case.sizing = :height(height.to_int(1, 1000) else panic("it's a few lines"))
+}
+
+test "nor where a fixed dimension is barely enough" (seed: u32) {
+  set_time_limit(120s)
+  var rng = random.new(seed)
+  expect_smallest(draw_tight_case(edit rng))
+}
+
+test "rounding may pass over a smaller size in which the words have only a hairline to spare" {
+  words = List.filled(5, Word { text: "w", width: 23.0 })
+  label = Label { words, space_width: 4.0, line_height: 16.0 }
+  case = Case { label, kind: :leaning(1), sizing: :width(31), margin: 0.0 }
+  expect case.layout() is some(layout) and (layout.width, layout.height) == (31, 498)
+  for height in [496, 497] { expect could_fit(case, height, spare: -1e-9) }
+  expect_smallest(case)
+}
+
 fn expect_smallest(case: Case) {
   layout = case.layout() else {
     expect not [30, 100, 1000, 1_000_000].any(length => could_fit(case, length))
@@ -90,8 +164,12 @@ fn expect_smallest(case: Case) {
     :proportions(_, _) => max(layout.width, layout.height)
   }
 
-  for less in [1, 2, 3, 5, 10, 30] { expect less >= length or not could_fit(case, length - less) }
+  // Halving the range of sizes could pass over one that's far below.
+  for less in [1, 2, 3, 5, 10, 30, length / 100 + 1, length / 10 + 1, length / 2 + 1] {
+    expect less >= length or not could_fit(case, length - less)
+  }
 
   // A model that never found room would pass the checks above.
   if case.sizing is :proportions(_, _) { expect could_fit(case, length + 6) }
+  expect could_fit(case, length, spare: -1e-9)
 }
