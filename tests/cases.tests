@@ -152,9 +152,12 @@ pub fn Case.layout(self) -> Layout? {
 
 // The outline's corners at a size.
 pub fn Case.corners(self, width: Int, height: Int) -> List<(F64, F64)> {
-  points = @grid_corners().map(((x, y)) => (F64(x), F64(y)))
-  xs = stretched(points.map(point => point.0), width)
-  ys = stretched(points.map(point => point.1), height)
+  stretched_corners(@grid_corners(), width, height)
+}
+
+pub fn stretched_corners(points: [(Int, Int)], width: Int, height: Int) -> List<(F64, F64)> {
+  xs = stretched(points.map(point => F64(point.0)), width)
+  ys = stretched(points.map(point => F64(point.1)), height)
   List.filled_by(points.size, i => (xs[i], ys[i]))
 }
 
