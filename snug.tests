@@ -70,6 +70,18 @@ test "so it is with several lines" {
   expect layout.lines.map(line => line.y) == [5.0, 21.0, 37.0]
 }
 
+test "a card lines up with a rectangle whenever its text is clear of the cut" {
+  var label = Label {
+    ..label_of(List.filled(each(1, 2, 5), 40.0)),
+    line_height: each(9.0, 14.4, 17.25, 70.0),
+  }
+
+  for edit word in label.words { word.ends_line = true }
+  (width, padding) = (each(Side(100), Side(157)), each(0.0, 2.3, 5.0))
+  expect fit(label, card, :width(width), padding).height
+    == fit(label, :rectangle, :width(width), padding).height
+}
+
 test "text rests on a card's bottom with fixed proportions too" {
   layout = fit_box([60.0, 15.0, 82.5, 52.5], card, :proportions(2, 1))
   expect (layout.width, layout.height) == (115, 58)
