@@ -1,8 +1,8 @@
 // Checks the rules in NOTES.md that say where the lines go, once the shape's size is known.
-import snug { Label, Layout }
+import snug { Label, Layout, Word }
 
 import ./cases { Case, Small, Stress }
-import ./rooms { Room, Shape, hairline, shape_of }
+import ./rooms { Room, Shape, hairline, rounded_up, shape_of }
 
 // The rows of a case's outline at its final size. Rounding may put the package's rooms anywhere
 // between the inner and the outer ones.
@@ -12,11 +12,13 @@ fn Rows.inner(self, top: F64) -> Room { @shape.room(top, top + @line_height, hai
 
 fn Rows.outer(self, top: F64) -> Room { @shape.room(top, top + @line_height, -hairline) }
 
-// Returns the end of the longest line that begins at start, if each length is rounded up by this.
-fn line_end(label: Label, start: Size, most: F64, round_up: F64) -> Size {
-  var width = -label.space_width - round_up
+// Returns the end of the longest line that begins at start. Lengths that are on the grid add up
+// exactly, which matters where a line just fits between upright sides.
+fn line_end(label: Label, start: Size, most: F64) -> Size {
+  space = rounded_up(label.space_width)
+  var width = -space
   for at in start..label.words.size {
-    width += label.space_width + label.words[at].width + 2.0 * round_up
+    width += space + rounded_up(label.words[at].width)
     if width > most { return at }
     if label.words[at].ends_line { return at + 1 }
   }
@@ -26,8 +28,7 @@ fn line_end(label: Label, start: Size, most: F64, round_up: F64) -> Size {
 
 // Returns the least and the most that rounding could make the end of a full line.
 fn Rows.line_ends(self, label: Label, start: Size, top: F64) -> (Size, Size) {
-  least = line_end(label, start, @inner(top).width(), 1.0 / 1024.0)
-  (least, line_end(label, start, @outer(top).width(), 0.0))
+  (line_end(label, start, @inner(top).width()), line_end(label, start, @outer(top).width()))
 }
 
 // Returns how many full lines the label takes from top. It's none if the label doesn't fit there,
@@ -102,4 +103,9 @@ test "so they are with a large padding or a long label" (seed: u32) {
 test "so they are when a shape is much taller than its label" (seed: u32) {
   set_time_limit(120s)
   check_placement(Stress.tall_shape.case(seed))
+}
+
+test "so they are when a word exactly fills the room between upright sides" {
+  label = Label { words: [Word { text: "w", width: 4.0 }], space_width: 6.44, line_height: 4.0 }
+  check_placement(Case { label, kind: :rectangle, sizing: :width(4), margin: 0.0 })
 }
