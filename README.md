@@ -61,10 +61,25 @@ Positions are measured from the top left corner of the shape's bounding box, wit
 
 | Field | What it is |
 |-|-|
-| `width`, `height` | The smallest size that fits, over every line count and vertical offsets of 1/32 of a line. Rounding can make it larger, mostly where a fixed dimension is barely enough. |
+| `width`, `height` | The smallest size that fits, over every line count and vertical offsets of 1/32 of a line. Its two limits are below. |
 | `lines` | Each line's `text`, the range `start..end` of its words, and its rectangle: `x`, `y`, `width` and `height`. A label with no words has no lines, and room for a blank one. |
 | `connectors` | The outline's points straight above, right of, below and left of the center of its area: `top`, `right`, `bottom` and `left`. |
 | `border` | What to draw: `:ellipse(center, radius_x, radius_y)` or `:polygon(center, corners)`. `border.connector_toward(point)` is where a connector from `border.center()` toward that point meets the outline. |
+
+With a fixed width or fixed proportions, text can rest against a flat top or bottom if no part of
+the outline is wider than that end, as in a flowchart's card or off-page connector. The size has two
+limits:
+
+- An outline that has a flat end but is widest elsewhere can still be a unit too high, since no
+  offset need put text right against that end. Offsets are 1/32 of a line apart, so it can be more
+  with very tall lines.
+- Rounding may decide a hairline fit. Once measurements have been rounded up, a layout that's tried
+  counts as fitting if it keeps the padding from every level or upright side, and the padding plus
+  1/256 of a unit from every slanted or curved one. No shape is known to need more. A layout with
+  less to spare may count or not, which shows where a fixed dimension is barely enough. Five words
+  of 23, with spaces of 4 and lines of 16, get a height of 498 in
+  `:polygon([(1, 0), (4, 0), (3, 1), (0, 1)])` with `:width(31)`, though they'd just fit at 496. The
+  excess is about 1% at a height of 2,000, and 10% at 100,000.
 
 A label of ten words takes under a millisecond, or about 10 ms in a polygon with a thousand corners.
 Ten thousand words take about 30 ms with fixed proportions. There's no limit on work, so a server
@@ -108,17 +123,19 @@ and it's near the waist: within the padding, plus a line for each word and one m
   from the waist. **This supposes** that rows only get narrower away from the roomiest, which is
   near the waist, and that no row has less room at that size than at the smaller one. A convex shape
   is like that, but rounding can make either false by a step or so of the grid, and it usually does
-  between slanted parallel sides. Then only the point above is proved, and a smaller size may really
-  fit.
+  between slanted parallel sides. Then only the point above is proved. That a smaller size can only
+  be a hairline fit is tested.
 - The lines that are returned each take as many words as fit, and are at one of the offsets. No
   layout that's tried at that size comes before them by the rule for ties in NOTES.md.
 
 ## What's only tested
 
-- That no room is wasted, and that the waist is found. A model in plain geometry tries every way to
-  break the lines, at every offset, in a sample of smaller sizes. It takes up to a thousand words,
-  or a padding of up to 150, and allows 0.01 of a unit for rounding. It draws an ellipse with 128
-  sides, which allows a further 0.03% of its radius.
+- That nothing but a hairline fit is missed, and that the waist and the start of the offsets are
+  right. A model in plain geometry tries every way to break the lines, at every offset, in a sample
+  of smaller sizes. It allows 1/256 of a unit at slanted and curved sides, and nothing at the
+  others. It takes up to a thousand words, or a padding of up to 150, or a fixed width or height
+  that's barely enough. Single rows are checked to half of that allowance, at sizes and paddings up
+  to the limits, and with sides that are all but level, upright or parallel.
 - The two things that are supposed above: exactly for diamonds and rectangles, and to within
   rounding for other outlines.
 - That a line is centered in its row, and that the rule for ties also holds for rows far from the
