@@ -143,11 +143,11 @@ spec fn Label.width_of(self, start: Int, end: Int) -> Int {
 // The passage is the label in ticks, or one blank word if the label has none.
 spec fn Label.is_measured_by(self, passage: Passage) -> Bool {
   passage.space == ticks.rounded_up(@space_width)
-    and passage.words.size == max(@words.size, 1)
-    and (@words.size > 0 or passage.words[0].width == 0)
+    and passage.pieces.size == max(@words.size, 1)
+    and (@words.size > 0 or passage.pieces[0].width == 0)
     and every i, word in @words {
-      passage.words[i].width == ticks.rounded_up(word.width)
-        and passage.words[i].ends_line == word.ends_line
+      passage.pieces[i].width == ticks.rounded_up(word.width)
+        and passage.pieces[i].ends_line == word.ends_line
     }
 }
 

@@ -167,14 +167,14 @@ fn job_for(label: Label, outline: Outline, sizing: Sizing, padding: F64) -> Job 
 fn Label.passage(self) -> Passage fails Problem {
   claim if succeeds { @is_measured_by(result) }
 
-  var words = List<wrap.Word>()
+  var words = List<wrap.Piece>()
   for index, word in @words {
     width = ticks.from_units(word.width) else fail :bad_word_width(index)
-    words.push(wrap.Word { width, ends_line: word.ends_line })
+    words.push(wrap.Piece { width, ends_line: word.ends_line })
   }
 
-  if words.is_empty() { words.push(wrap.Word { width: 0 }) }
-  Passage { words, space: ticks.from_units(@space_width) else fail :bad_space_width }
+  if words.is_empty() { words.push(wrap.Piece { width: 0 }) }
+  Passage { pieces: words, space: ticks.from_units(@space_width) else fail :bad_space_width }
 }
 
 fn line_height_of(label: Label) -> LineHeight? {

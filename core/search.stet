@@ -61,8 +61,8 @@ fn Job.has_room(self, frame: Frame) -> Bool {
 
   // A frame that's too narrow may still be very tall, and this saves measuring all its rows.
   most_room = frame.width * per_unit - 2 * @padding
-  if @passage.words.any(word => word.width > most_room) {
-    proof wide_word_cannot_fit(self, frame)
+  if @passage.pieces.any(piece => piece.width > most_room) {
+    proof wide_piece_cannot_fit(self, frame)
     return false
   }
 
@@ -111,9 +111,9 @@ fn Job.best_block(self, frame: Frame) -> Block? {
 }
 
 // Goes from the block's widest line toward the frame's middle, and returns the y at the center of a
-// row beyond which none has room for the widest word.
+// row beyond which none has room for the widest piece.
 fn Job.room_nearest_middle(self, frame: Frame, block: Block) -> Int {
-  needed = @passage.words.map(word => word.width).max() else 0
+  needed = @passage.pieces.map(piece => piece.width).max() else 0
   from = block.top + (block.runs.find_max_by(run => run.width) else 0) * @line_height
   distance = frame.height * per_unit / 2 - @line_height / 2 - from
   gone = distance.abs().partition_point(gone => {
@@ -190,10 +190,10 @@ fn Job.first_fit(self, rows: [Span?], from: Size) -> (Size, List<Run>)? {
     proof wrap.rest_wraps_alike(@passage, rows, row)
     match take @passage.wrap(rows[row..]) {
       :fits(runs) => return (row, runs)
-      // Starting lower can't end any higher, and a block has at most one line for each word.
+      // Starting lower can't end any higher, and a block has at most one line for each piece.
       :leaves_gap(rows_needed) => {
         proof wrap.skipped_rows_cannot_start(@passage, rows, row, row + rows_needed - 1)
-        row += max(rows_needed - @passage.words.size, 1)
+        row += max(rows_needed - @passage.pieces.size, 1)
       }
       :overflows => {
         proof wrap.skipped_rows_cannot_start(@passage, rows, row, rows.size)
@@ -228,9 +228,9 @@ fn Job.ruling(self, frame: Frame, center: Int, offset: Int) -> Ruling {
   ruling
 }
 
-// The roomiest row is within the padding of the waist. Rows that not even a word to a line would
+// The roomiest row is within the padding of the waist. Rows that not even a piece to a line would
 // reach from there are left out, since text that fits in them also fits nearer.
-fn Job.reach(self) -> Int { (@passage.words.size + 1) * @line_height + @padding }
+fn Job.reach(self) -> Int { (@passage.pieces.size + 1) * @line_height + @padding }
 
 // Returns the y that offsets are counted from. A fixed height may be just enough for its lines, so
 // then one offset has to put them exactly in the middle, or against the padding. A height that

@@ -27,7 +27,7 @@ spec fn Job.fits(self, frame: Frame, trial: Trial) -> Bool {
     and every i, run in trial.runs { run.width <= @room(frame, trial.first.below(i)) }
 }
 
-// The trial fits with as many words in each line as there's room for, and is in reach of the
+// The trial fits with as many pieces in each line as there's room for, and is in reach of the
 // center.
 spec fn Job.is_tried(self, frame: Frame, center: Int, trial: Trial) -> Bool {
   opaque
@@ -38,11 +38,11 @@ spec fn Job.is_tried(self, frame: Frame, center: Int, trial: Trial) -> Bool {
   }
 }
 
-// The row is within the padding of the center, and a line more than one for each word.
+// The row is within the padding of the center, and a line more than one for each piece.
 spec fn Job.is_in_reach(self, frame: Frame, center: Int, row: Row) -> Bool {
   opaque
 
-  reach = @padding + (@passage.words.size + 1) * @line_height
+  reach = @padding + (@passage.pieces.size + 1) * @line_height
   center - reach <= @top_of(frame, row) <= center + reach - @line_height
 }
 

@@ -1,28 +1,29 @@
-// Breaks words into lines, where each line has a width of its own to fill.
+// Breaks text into lines, where each line has a width of its own to fill.
 import ./ticks { Span, Ticks }
 
 part lemmas/wrap
 
-pub data Word { width: Ticks, ends_line: Bool = false }
-pub data Passage { words: List<Word>, space: Ticks }
+// A stretch of text that's never split.
+pub data Piece { width: Ticks, ends_line: Bool = false }
+pub data Passage { pieces: List<Piece>, space: Ticks }
 
-// A line of the words in start..end.
+// A line of the pieces in start..end.
 pub data Run { start: Size, end: Size, left: Ticks, width: Ticks }
 
 pub type Wrapped =
   | fits(List<Run>)
-  | leaves_gap(rows_needed: Size)  // The words only fit if some of the rows stay empty.
+  | leaves_gap(rows_needed: Size)  // The pieces only fit if some of the rows stay empty.
   | overflows                      // There are too few rows, even if some may stay empty.
 
-// Puts as many words as will fit in each row, from the first row on. A row is none if it has no
+// Puts as many pieces as will fit in each row, from the first row on. A row is none if it has no
 // room even for a blank line.
 pub fn Passage.wrap(self, rows: [Span?]) -> Wrapped {
   claim if result is :fits(runs) { @is_split_into(runs) and are_within(runs, rows) }
   claim if result is :fits(runs) { @are_full(runs, rows, 0) }
-  claim (result is :overflows) == (@placed(rows, 0, rows.size) < @words.size)
+  claim (result is :overflows) == (@placed(rows, 0, rows.size) < @pieces.size)
   claim if result is :leaves_gap(needed) {
     0 < needed <= rows.size
-      and @placed(rows, 0, needed - 1) < @words.size
+      and @placed(rows, 0, needed - 1) < @pieces.size
       and not @can_start(rows, 0)
   }
 
@@ -31,10 +32,10 @@ pub fn Passage.wrap(self, rows: [Span?]) -> Wrapped {
     invariant used == at and runs.size <= used and next == @placed(rows, 0, used)
     invariant runs.size < used or @are_full(runs, rows, 0)
     invariant runs.size == used or any i in 0..used { @is_gap(rows, 0, i) }
-    invariant next <= @words.size and @begins_with(runs, next)
+    invariant next <= @pieces.size and @begins_with(runs, next)
     invariant runs.size < used or are_within(runs, rows)
 
-    if next == @words.size { break }
+    if next == @pieces.size { break }
     used += 1
     if row is some(span) and @fill(span, next) is some(run) {
       runs.push(run)
@@ -43,13 +44,13 @@ pub fn Passage.wrap(self, rows: [Span?]) -> Wrapped {
   }
 
   proof placed_grows(self, rows, 0, used, rows.size)
-  if next < @words.size { return :overflows }
+  if next < @pieces.size { return :overflows }
   if runs.size < used { :leaves_gap(used) } else { :fits(runs) }
 }
 
-// Returns the longest line that begins with the word at start, centered in the span.
+// Returns the longest line that begins with the piece at start, centered in the span.
 fn Passage.fill(self, span: Span, start: Size) -> Run? {
-  require start < @words.size
+  require start < @pieces.size
   claim @line_end(start, span.right - span.left)
     == if result is some(run) { run.end } else { start }
   claim if result is some(run) {
@@ -61,14 +62,14 @@ fn Passage.fill(self, span: Span, start: Size) -> Run? {
   }
 
   room = span.right - span.left
-  var width = @words[start].width, end = start + 1
+  var width = @pieces[start].width, end = start + 1
   if width > room { return none }
-  while end < @words.size and not @words[end - 1].ends_line {
+  while end < @pieces.size and not @pieces[end - 1].ends_line {
     invariant @line_end(start, room)
-      == if @words[end - 1].ends_line { end } else { @line_end(end, room - width - @space) }
-    decreases @words.size - end
+      == if @pieces[end - 1].ends_line { end } else { @line_end(end, room - width - @space) }
+    decreases @pieces.size - end
 
-    wider = width + @space + @words[end].width
+    wider = width + @space + @pieces[end].width
     if wider > room { break }
     width = wider
     end += 1
@@ -77,29 +78,29 @@ fn Passage.fill(self, span: Span, start: Size) -> Run? {
   Run { start, end, left: span.left + (room - width) / 2, width }
 }
 
-// The runs are lines that have every word once, in order.
-pub spec fn Passage.is_split_into(self, runs: [Run]) -> Bool { @begins_with(runs, @words.size) }
+// The runs are lines that have every piece once, in order.
+pub spec fn Passage.is_split_into(self, runs: [Run]) -> Bool { @begins_with(runs, @pieces.size) }
 
-spec fn Passage.begins_with(self, runs: [Run], word_count: Int) -> Bool {
-  words_before(runs, runs.size) == word_count
-    and every i, run in runs { run.start == words_before(runs, i) and @is_line(run) }
+spec fn Passage.begins_with(self, runs: [Run], piece_count: Int) -> Bool {
+  pieces_before(runs, runs.size) == piece_count
+    and every i, run in runs { run.start == pieces_before(runs, i) and @is_line(run) }
 }
 
-spec fn words_before(runs: [Run], at: Int) -> Int {
+spec fn pieces_before(runs: [Run], at: Int) -> Int {
   if 0 < at <= runs.size { runs[at - 1].end } else { 0 }
 }
 
-// A line has at least one word and no forced break inside it, and is as wide as its words.
+// A line has at least one piece and no forced break inside it, and is as wide as its pieces.
 spec fn Passage.is_line(self, run: Run) -> Bool {
-  run.start < run.end <= @words.size
+  run.start < run.end <= @pieces.size
     and run.width == @width_of(run.start, run.end)
-    and every i in run.start..run.end - 1 { not @words[i].ends_line }
+    and every i in run.start..run.end - 1 { not @pieces[i].ends_line }
 }
 
 spec fn Passage.width_of(self, start: Int, end: Int) -> Int {
-  require 0 <= start < end <= @words.size
+  require 0 <= start < end <= @pieces.size
 
-  @words[start..end].sum(word => word.width) + (end - start - 1) * @space
+  @pieces[start..end].sum(piece => piece.width) + (end - start - 1) * @space
 }
 
 pub spec fn are_within(runs: [Run], rows: [Span?]) -> Bool {
@@ -110,44 +111,44 @@ spec fn is_within(run: Run, span: Span) -> Bool {
   span.left <= run.left and run.left + run.width <= span.right
 }
 
-// This is less than the width of any word if the row has no room at all.
+// This is less than the width of any piece if the row has no room at all.
 pub spec fn room_in(row: Span?) -> Int {
   if row is some(span) { span.right - span.left } else { -1 }
 }
 
 // The end of the longest line that begins at start and fits the room. It's start if none fits.
 pub spec fn Passage.line_end(self, start: Int, room: Int) -> Int {
-  decreases @words.size - start
-  claim start <= result and (result == start or result <= @words.size)
+  decreases @pieces.size - start
+  claim start <= result and (result == start or result <= @pieces.size)
 
-  if not 0 <= start < @words.size or @words[start].width > room { return start }
-  word = @words[start]
-  if word.ends_line { start + 1 } else { @line_end(start + 1, room - word.width - @space) }
+  if not 0 <= start < @pieces.size or @pieces[start].width > room { return start }
+  piece = @pieces[start]
+  if piece.ends_line { start + 1 } else { @line_end(start + 1, room - piece.width - @space) }
 }
 
-// Each line has as many words as fit its row, where the first line is in the row at from.
+// Each line has as many pieces as fit its row, where the first line is in the row at from.
 pub spec fn Passage.are_full(self, runs: [Run], rows: [Span?], from: Int) -> Bool {
   0 <= from <= rows.size - runs.size
     and every i, run in runs { run.end == @line_end(run.start, room_in(rows[from + i])) }
 }
 
-// How many words the rows in from..to take, if each takes all that it can and may stay empty.
+// How many pieces the rows in from..to take, if each takes all that it can and may stay empty.
 pub spec fn Passage.placed(self, rows: [Span?], from: Int, to: Int) -> Int {
   decreases to - from
-  claim 0 <= result <= @words.size
+  claim 0 <= result <= @pieces.size
 
   if not 0 <= from < to <= rows.size { return 0 }
   @line_end(@placed(rows, from, to - 1), room_in(rows[to - 1]))
 }
 
-// Full lines from this row on take every word, and leave no row empty on the way.
+// Full lines from this row on take every piece, and leave no row empty on the way.
 pub spec fn Passage.can_start(self, rows: [Span?], from: Int) -> Bool {
-  @placed(rows, from, rows.size) == @words.size
+  @placed(rows, from, rows.size) == @pieces.size
     and every row in from..rows.size { not @is_gap(rows, from, row) }
 }
 
 pub spec fn Passage.is_gap(self, rows: [Span?], from: Int, row: Int) -> Bool {
-  @placed(rows, from, row) == @placed(rows, from, row + 1) < @words.size
+  @placed(rows, from, row) == @placed(rows, from, row + 1) < @pieces.size
 }
 
 // No row has less room than both one above it and one below it.

@@ -1,5 +1,5 @@
 fn passage(widths: [Ticks]) -> Passage {
-  Passage { words: widths.map(width => Word { width }), space: 2 }
+  Passage { pieces: widths.map(width => Piece { width }), space: 2 }
 }
 
 fn rows(widths: [Ticks]) -> List<Span?> { widths.map(right => some(Span { left: 0, right })) }
@@ -14,7 +14,7 @@ test "each line is filled to its own row's width, and centered in it" {
 
 test "a forced break ends a line that has room for more" {
   var text = passage([10, 10, 10])
-  text.words[0].ends_line = true
+  text.pieces[0].ends_line = true
   expect text.wrap(rows([99, 99])) is :fits([Run { end: 1, .. }, Run { end: 3, .. }])
 }
 

@@ -25,7 +25,7 @@ spec fn Job.lists_rows(self, frame: Frame, center: Int, offset: Int, ruling: Rul
 }
 
 spec fn Job.is_band(self, frame: Frame, center: Int, highest: Int, lowest: Int) -> Bool {
-  reach = @padding + (@passage.words.size + 1) * @line_height
+  reach = @padding + (@passage.pieces.size + 1) * @line_height
   highest <= max(center - reach, frame.padding)
     and lowest >= min(center + reach, frame.height * per_unit - frame.padding)
 }
@@ -77,11 +77,14 @@ proof fn trial_can_start(job: Job, frame: Frame, center: Int, ruling: Ruling, tr
   wrap.full_lines_can_start(job.passage, trial.runs, ruling.rows, from)
 }
 
-proof fn wide_word_cannot_fit(job: Job, frame: Frame) {
-  require any word in job.passage.words { word.width > frame.width * per_unit - 2 * frame.padding }
+proof fn wide_piece_cannot_fit(job: Job, frame: Frame) {
+  require any piece in job.passage.pieces {
+    piece.width > frame.width * per_unit - 2 * frame.padding
+  }
+
   claim every trial: Trial { not job.fits(frame, trial) } by {
     if job.fits(frame, trial) {
-      wrap.words_are_no_wider_than_lines(
+      wrap.pieces_are_no_wider_than_lines(
         job.passage,
         trial.runs,
         frame.width * per_unit - 2 * frame.padding,
@@ -99,7 +102,7 @@ proof fn offset_is_ruled_out(job: Job, frame: Frame, offset: Int, ruling: Ruling
     waist = job.figure.waist(frame)
     if job.is_tried(frame, waist, trial) { trial_can_start(job, frame, waist, ruling, trial) }
     if job.narrows_from_waist(frame) and job.fits(frame, trial) {
-      wrap.lines_have_words(job.passage, trial.runs, trial.runs.size)
+      wrap.lines_have_pieces(job.passage, trial.runs, trial.runs.size)
       nearer = moved_into_reach(job, frame, trial)
       trial_is_placed(job, frame, waist, ruling, nearer)
       ruling_has_no_dips(job, frame, waist, offset, ruling)
@@ -111,7 +114,7 @@ proof fn offset_is_ruled_out(job: Job, frame: Frame, offset: Int, ruling: Ruling
 // Text that fits far from the waist also fits a row nearer.
 spec fn moved_into_reach(job: Job, frame: Frame, trial: Trial) -> Trial {
   require job.narrows_from_waist(frame), job.fits(frame, trial)
-  require trial.runs.size <= job.passage.words.size
+  require trial.runs.size <= job.passage.pieces.size
   decreases max(max(job.overshoot_down(frame, trial), job.overshoot_up(frame, trial)), 0)
   claim result.first.offset == trial.first.offset and job.fits(frame, result)
   claim every i in 0..result.runs.size {
@@ -155,18 +158,18 @@ proof fn fits_a_row_lower(job: Job, frame: Frame, trial: Trial) {
 
 proof fn near_trial_is_in_reach(job: Job, frame: Frame, trial: Trial) {
   require job.overshoot_down(frame, trial) <= 0, job.overshoot_up(frame, trial) <= 0
-  require trial.runs.size <= job.passage.words.size
+  require trial.runs.size <= job.passage.pieces.size
   claim every i in 0..trial.runs.size {
     job.is_in_reach(frame, job.figure.waist(frame), trial.first.below(i))
   } by {
-    mul_monotonic(i + 1, job.passage.words.size, job.line_height)
+    mul_monotonic(i + 1, job.passage.pieces.size, job.line_height)
   }
 }
 
 proof fn trial_is_placed(job: Job, frame: Frame, center: Int, ruling: Ruling, trial: Trial) {
   require job.lists_rows(frame, center, trial.first.offset, ruling), job.fits(frame, trial)
   require every i in 0..trial.runs.size { job.is_in_reach(frame, center, trial.first.below(i)) }
-  claim job.passage.placed(ruling.rows, 0, ruling.rows.size) == job.passage.words.size
+  claim job.passage.placed(ruling.rows, 0, ruling.rows.size) == job.passage.pieces.size
 
   first = job.first_row(frame, trial.first.offset, ruling)
   from = trial.first.index - first.index

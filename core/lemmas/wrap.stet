@@ -11,11 +11,11 @@ proof fn placed_grows(passage: Passage, rows: [Span?], from: Int, to: Int, later
 // A line that starts later, with at least as much room, ends no earlier.
 proof fn line_end_grows(passage: Passage, start: Int, room: Int, later: Int, more: Int) {
   require 0 <= start <= later, room <= more
-  decreases passage.words.size - start
+  decreases passage.pieces.size - start
   claim passage.line_end(start, room) <= passage.line_end(later, more)
 
-  if start < passage.words.size {
-    used = passage.words[start].width + passage.space
+  if start < passage.pieces.size {
+    used = passage.pieces[start].width + passage.space
     if start < later {
       line_end_grows(passage, start + 1, room - used, later, more)
     } else {
@@ -48,23 +48,23 @@ proof fn starting_higher_places_more(
   }
 }
 
-proof fn each_row_takes_a_word(passage: Passage, rows: [Span?], from: Int, to: Int) {
+proof fn each_row_takes_a_piece(passage: Passage, rows: [Span?], from: Int, to: Int) {
   require 0 <= from <= to <= rows.size, passage.can_start(rows, from)
   decreases to - from
-  claim passage.placed(rows, from, to) >= min(to - from, passage.words.size)
+  claim passage.placed(rows, from, to) >= min(to - from, passage.pieces.size)
 
-  if from < to { each_row_takes_a_word(passage, rows, from, to - 1) }
+  if from < to { each_row_takes_a_piece(passage, rows, from, to - 1) }
 }
 
-// If words are still left at `to`, no block can start from here until a word to a line would pass
+// If pieces are still left at `to`, no block can start from here until a piece to a line would pass
 // it.
 pub proof fn skipped_rows_cannot_start(passage: Passage, rows: [Span?], from: Int, to: Int) {
-  require 0 <= from <= to <= rows.size, passage.placed(rows, from, to) < passage.words.size
+  require 0 <= from <= to <= rows.size, passage.placed(rows, from, to) < passage.pieces.size
   claim every row in from..rows.size {
-    if row + passage.words.size <= to or to == rows.size { not passage.can_start(rows, row) }
+    if row + passage.pieces.size <= to or to == rows.size { not passage.can_start(rows, row) }
   } by {
     starting_higher_places_more(passage, rows, from, row, to)
-    if row <= to and passage.can_start(rows, row) { each_row_takes_a_word(passage, rows, row, to) }
+    if row <= to and passage.can_start(rows, row) { each_row_takes_a_piece(passage, rows, row, to) }
   }
 }
 
@@ -81,7 +81,7 @@ pub proof fn rest_wraps_alike(passage: Passage, rows: [Span?], from: Int) {
 proof fn full_lines_place(passage: Passage, runs: [Run], rows: [Span?], from: Int, count: Int) {
   require passage.is_split_into(runs), passage.are_full(runs, rows, from), 0 <= count <= runs.size
   decreases count
-  claim passage.placed(rows, from, from + count) == words_before(runs, count)
+  claim passage.placed(rows, from, from + count) == pieces_before(runs, count)
 
   if count > 0 { full_lines_place(passage, runs, rows, from, count - 1) }
 }
@@ -97,49 +97,49 @@ pub proof fn full_lines_can_start(passage: Passage, runs: [Run], rows: [Span?], 
   }
 }
 
-pub proof fn words_are_no_wider_than_lines(passage: Passage, runs: [Run], most: Int) {
+pub proof fn pieces_are_no_wider_than_lines(passage: Passage, runs: [Run], most: Int) {
   require passage.is_split_into(runs), every run in runs { run.width <= most }
-  claim every word in passage.words { word.width <= most }
+  claim every piece in passage.pieces { piece.width <= most }
 
-  first_words_are_no_wider(passage, runs, most, runs.size)
+  first_pieces_are_no_wider(passage, runs, most, runs.size)
 }
 
-proof fn first_words_are_no_wider(passage: Passage, runs: [Run], most: Int, count: Int) {
+proof fn first_pieces_are_no_wider(passage: Passage, runs: [Run], most: Int, count: Int) {
   require passage.is_split_into(runs),
     every run in runs { run.width <= most },
     0 <= count <= runs.size
   decreases count
-  claim every i in 0..words_before(runs, count) { passage.words[i].width <= most }
+  claim every i in 0..pieces_before(runs, count) { passage.pieces[i].width <= most }
 
-  if count > 0 { first_words_are_no_wider(passage, runs, most, count - 1) }
+  if count > 0 { first_pieces_are_no_wider(passage, runs, most, count - 1) }
 }
 
-pub proof fn lines_have_words(passage: Passage, runs: [Run], count: Int) {
+pub proof fn lines_have_pieces(passage: Passage, runs: [Run], count: Int) {
   require passage.is_split_into(runs), 0 <= count <= runs.size
   decreases count
-  claim count <= words_before(runs, count)
+  claim count <= pieces_before(runs, count)
 
-  if count > 0 { lines_have_words(passage, runs, count - 1) }
+  if count > 0 { lines_have_pieces(passage, runs, count - 1) }
 }
 
 // No line that fits is longer than a full one.
 proof fn full_line_is_longest(passage: Passage, start: Int, end: Int, room: Int) {
-  require 0 <= start < end <= passage.words.size, passage.width_of(start, end) <= room
-  require every i in start..end - 1 { not passage.words[i].ends_line }
+  require 0 <= start < end <= passage.pieces.size, passage.width_of(start, end) <= room
+  require every i in start..end - 1 { not passage.pieces[i].ends_line }
   decreases end - start
   claim end <= passage.line_end(start, room)
 
   if start + 1 < end {
-    used = passage.words[start].width + passage.space
+    used = passage.pieces[start].width + passage.space
     full_line_is_longest(passage, start + 1, end, room - used)
   }
 }
 
-// If any way to break the lines fits, then full lines take every word, though they may leave gaps.
+// If any way to break the lines fits, then full lines take every piece, though they may leave gaps.
 pub proof fn any_lines_are_placed(passage: Passage, runs: [Run], rows: [Span?], from: Int) {
   require passage.is_split_into(runs), 0 <= from <= rows.size - runs.size
   require every i, run in runs { run.width <= room_in(rows[from + i]) }
-  claim passage.placed(rows, 0, rows.size) == passage.words.size
+  claim passage.placed(rows, 0, rows.size) == passage.pieces.size
 
   full_lines_keep_ahead(passage, runs, rows, from, runs.size)
 }
@@ -154,7 +154,7 @@ proof fn full_lines_keep_ahead(
   require passage.is_split_into(runs), 0 <= from <= rows.size - runs.size, 0 <= count <= runs.size
   require every i, run in runs { run.width <= room_in(rows[from + i]) }
   decreases count
-  claim words_before(runs, count) <= passage.placed(rows, 0, from + count)
+  claim pieces_before(runs, count) <= passage.placed(rows, 0, from + count)
 
   if count > 0 {
     full_lines_keep_ahead(passage, runs, rows, from, count - 1)
@@ -164,18 +164,18 @@ proof fn full_lines_keep_ahead(
   }
 }
 
-// A gap comes before a word that needs a roomier row. With no dips, the rows above it only get
-// roomier on the way down, so their words also fit a row lower, and that leaves one gap fewer.
+// A gap comes before a piece that needs a roomier row. With no dips, the rows above it only get
+// roomier on the way down, so their pieces also fit a row lower, and that leaves one gap fewer.
 pub proof fn gaps_can_be_closed(passage: Passage, rows: [Span?], from: Int) {
   require has_no_dips(rows), 0 <= from <= rows.size
-  require passage.placed(rows, from, rows.size) == passage.words.size > 0
+  require passage.placed(rows, from, rows.size) == passage.pieces.size > 0
   decreases rows.size - from
   claim any row in from..rows.size { passage.can_start(rows, row) }
 
   if passage.can_start(rows, from) { return }
   prove every gap in from..rows.size {
     if passage.is_gap(rows, from, gap) {
-      passage.placed(rows, from + 1, rows.size) == passage.words.size
+      passage.placed(rows, from + 1, rows.size) == passage.pieces.size
     }
   } by {
     roomier_row_follows(passage, rows, from, gap, rows.size)
