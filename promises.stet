@@ -142,12 +142,12 @@ spec fn Label.width_of(self, start: Int, end: Int) -> Int {
 
 // The passage is the label in ticks, or one blank word if the label has none.
 spec fn Label.is_measured_by(self, passage: Passage) -> Bool {
-  passage.space == ticks.rounded_up(@space_width)
-    and passage.pieces.size == max(@words.size, 1)
+  passage.pieces.size == max(@words.size, 1)
     and (@words.size > 0 or passage.pieces[0].width == 0)
     and every i, word in @words {
       passage.pieces[i].width == ticks.rounded_up(word.width)
-        and passage.pieces[i].ends_line == word.ends_line
+        and passage.pieces[i].gap == ticks.rounded_up(@space_width)
+        and passage.pieces[i].joint == if word.ends_line { :forced_break } else { :free }
     }
 }
 

@@ -167,14 +167,20 @@ fn job_for(label: Label, outline: Outline, sizing: Sizing, padding: F64) -> Job 
 fn Label.passage(self) -> Passage fails Problem {
   claim if succeeds { @is_measured_by(result) }
 
-  var words = List<wrap.Piece>()
+  var pieces = List<wrap.Piece>()
   for index, word in @words {
     width = ticks.from_units(word.width) else fail :bad_word_width(index)
-    words.push(wrap.Piece { width, ends_line: word.ends_line })
+    pieces.push(wrap.Piece {
+      width,
+      gap: 0,
+      joint: if word.ends_line { :forced_break } else { :free },
+    })
   }
 
-  if words.is_empty() { words.push(wrap.Piece { width: 0 }) }
-  Passage { pieces: words, space: ticks.from_units(@space_width) else fail :bad_space_width }
+  space = ticks.from_units(@space_width) else fail :bad_space_width
+  for edit piece in pieces { piece.gap = space }
+  if pieces.is_empty() { pieces.push(wrap.Piece { width: 0, gap: 0 }) }
+  Passage { pieces }
 }
 
 fn line_height_of(label: Label) -> LineHeight? {

@@ -43,7 +43,8 @@ pub fn Job.smallest(self) -> (Frame, Block)? {
 
   // A row that keeps its distance from the origin only gains room as a convex shape is stretched.
   // So halving the range finds the size that growing a unit at a time would, but for hairline fits.
-  too_small = max_units.partition_point(below => not @has_room(@frame_at(below + 1)))
+  least_room = @passage.least_room()
+  too_small = max_units.partition_point(below => not @has_room(@frame_at(below + 1), least_room))
   proof shorter_is_too_small(self, too_small)
   if too_small == max_units { return none }
   frame = @frame_at(too_small + 1)
@@ -55,13 +56,13 @@ fn Job.frame_at(self, length: Side) -> Frame {
   Frame { width, height, padding: @padding }
 }
 
-fn Job.has_room(self, frame: Frame) -> Bool {
-  proved require frame.padding == @padding
+fn Job.has_room(self, frame: Frame, least_room: Int) -> Bool {
+  proved require frame.padding == @padding and least_room == @passage.least_room()
   claim result or every trial: Trial { @rules_out(frame, trial) }
 
   // A frame that's too narrow may still be very tall, and this saves measuring all its rows.
   most_room = frame.width * per_unit - 2 * @padding
-  if @passage.pieces.any(piece => piece.width > most_room) {
+  if least_room > most_room {
     proof wide_piece_cannot_fit(self, frame)
     return false
   }
@@ -111,9 +112,9 @@ fn Job.best_block(self, frame: Frame) -> Block? {
 }
 
 // Goes from the block's widest line toward the frame's middle, and returns the y at the center of a
-// row beyond which none has room for the widest piece.
+// row beyond which none has the least room that the passage needs.
 fn Job.room_nearest_middle(self, frame: Frame, block: Block) -> Int {
-  needed = @passage.pieces.map(piece => piece.width).max() else 0
+  needed = @passage.least_room()
   from = block.top + (block.runs.find_max_by(run => run.width) else 0) * @line_height
   distance = frame.height * per_unit / 2 - @line_height / 2 - from
   gone = distance.abs().partition_point(gone => {

@@ -5,7 +5,7 @@ import ./polygon { Polygon }
 import ./wrap { Piece }
 
 fn job(widths: [Int], take figure: Figure, sizing: Sizing) -> Job {
-  passage = Passage { pieces: widths.map(width => Piece { width: width * 1024 }), space: 4096 }
+  passage = Passage { pieces: widths.map(width => Piece { width: width * 1024, gap: 4096 }) }
   Job { passage, line_height: 10 * 1024, figure, sizing, padding: 0 }
 }
 
@@ -59,11 +59,15 @@ fn draw_tight_job(edit rng: random.Rng) -> Job {
   var words = List<Piece>()
   for at in 0..rng.between(1, 4) {
     spare = if at == 0 or rng.below(2) == 0 { rng.below(2) } else { rng.below(most + 1) }
-    words.push(Piece { width: max(most - spare, 0), ends_line: rng.below(4) == 0 })
+    words.push(Piece {
+      width: max(most - spare, 0),
+      gap: 4 * per_unit,
+      joint: if rng.below(4) == 0 { :forced_break } else { :free },
+    })
   }
 
   rng.shuffle(edit words)
-  passage = Passage { pieces: words, space: 4 * per_unit }
+  passage = Passage { pieces: words }
   Job { passage, line_height, figure, sizing: :height(frame.height), padding }
 }
 
@@ -98,7 +102,7 @@ fn expect_best_row(asked: Job) {
 
 fn job_of(case: Case) -> Job {
   Job {
-    passage: Passage { pieces: [], space: 0 },
+    passage: Passage { pieces: [] },
     line_height: LineHeight(ticks.from_units(case.label.line_height) else panic("it's valid")),
     figure: if case.kind is :ellipse { :ellipse } else { :polygon(Polygon(case.grid_corners())) },
     sizing: case.sizing,

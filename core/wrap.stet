@@ -1,13 +1,19 @@
 // Breaks text into lines, where each line has a width of its own to fill.
+import hint
+
 import ./ticks { Span, Ticks }
 
 part lemmas/wrap
 
-// A stretch of text that's never split.
-pub data Piece { width: Ticks, ends_line: Bool = false }
-pub data Passage { pieces: List<Piece>, space: Ticks }
+// Whether a line may end after a piece, must end there, or has to add a hyphen to do so.
+pub type Joint = free | forced_break | hyphen(width: Ticks)
 
-// A line of the pieces in start..end.
+// A stretch of text that's never split. The gap is the space after it, if its line goes on.
+pub data Piece { width: Ticks, gap: Ticks, joint: Joint = :free }
+
+pub data Passage { pieces: List<Piece>, may_hyphenate: Bool = false }
+
+// A line of the pieces in start..end. Its width includes any hyphen that it adds.
 pub data Run { start: Size, end: Size, left: Ticks, width: Ticks }
 
 pub type Wrapped =
@@ -28,6 +34,7 @@ pub fn Passage.wrap(self, rows: [Span?]) -> Wrapped {
   }
 
   var runs = List<Run>(), next: Size = 0, used: Size = 0
+  runs.reserve(min(rows.size, @pieces.size))
   for at, row in rows {
     invariant used == at and runs.size <= used and next == @placed(rows, 0, used)
     invariant runs.size < used or @are_full(runs, rows, 0)
@@ -64,18 +71,69 @@ fn Passage.fill(self, span: Span, start: Size) -> Run? {
   room = span.right - span.left
   var width = @pieces[start].width, end = start + 1
   if width > room { return none }
-  while end < @pieces.size and not @pieces[end - 1].ends_line {
-    invariant @line_end(start, room)
-      == if @pieces[end - 1].ends_line { end } else { @line_end(end, room - width - @space) }
+  while end < @pieces.size and @pieces[end - 1].joint is not :forced_break {
     decreases @pieces.size - end
 
-    wider = width + @space + @pieces[end].width
+    wider = width + @pieces[end - 1].gap + @pieces[end].width
     if wider > room { break }
     width = wider
     end += 1
   }
 
-  Run { start, end, left: span.left + (room - width) / 2, width }
+  // Hyphens are only looked at now, since the rest of a word may be narrower than one.
+  if @pieces[end - 1].joint is :hyphen(_) {
+    hint.cold_path()
+    return @cut_back(span, start, end, width)
+  }
+
+  centered(span, start, end, width)
+}
+
+// Takes pieces off a line until it may end. It begins with those in start..furthest, which are
+// full_width wide.
+fn Passage.cut_back(self, span: Span, start: Size, furthest: Size, full_width: Ticks) -> Run? {
+  require start < furthest <= @pieces.size
+  claim if result is some(run) { run.end <= furthest }
+
+  // Inlined, this would slow down the labels that never get here.
+  hint.no_inline()
+  var width = full_width, end = furthest
+  while not @can_end_with(@pieces[end - 1], span.right - span.left - width) {
+    decreases end
+
+    end -= 1
+    if end == start { return none }
+    width -= @pieces[end - 1].gap + @pieces[end].width
+  }
+
+  centered(span, start, end, width + @pieces[end - 1].hyphen_width())
+}
+
+fn centered(span: Span, start: Size, end: Size, width: Ticks) -> Run {
+  Run { start, end, left: span.left + ((span.right - span.left - width) >> 1), width }
+}
+
+// Whether a line may end with this piece, if that leaves it this much room.
+fn Passage.can_end_with(self, piece: Piece, spare: Int) -> Bool {
+  :hyphen(width) = piece.joint else return true
+  @may_hyphenate and width <= spare
+}
+
+fn Piece.hyphen_width(self) -> Ticks {
+  if @joint is :hyphen(width) { width } else { 0 }
+}
+
+// However the passage is broken, some line is at least this wide.
+pub fn Passage.least_room(self) -> Int {
+  // shortest is the width of the shortest line that begins with the piece.
+  var most = 0, shortest = 0
+  for piece in reverse @pieces {
+    rest = piece.gap + shortest
+    shortest = piece.width + if @can_end_with(piece, rest) { piece.hyphen_width() } else { rest }
+    most = max(most, shortest)
+  }
+
+  most
 }
 
 // The runs are lines that have every piece once, in order.
@@ -90,17 +148,23 @@ spec fn pieces_before(runs: [Run], at: Int) -> Int {
   if 0 < at <= runs.size { runs[at - 1].end } else { 0 }
 }
 
-// A line has at least one piece and no forced break inside it, and is as wide as its pieces.
+// A line has at least one piece and no forced break inside it, ends where it may, and is as wide as
+// its pieces.
 spec fn Passage.is_line(self, run: Run) -> Bool {
-  run.start < run.end <= @pieces.size
-    and run.width == @width_of(run.start, run.end)
-    and every i in run.start..run.end - 1 { not @pieces[i].ends_line }
+  @may_be_line(run.start, run.end) and run.width == @width_of(run.start, run.end)
+}
+
+spec fn Passage.may_be_line(self, start: Int, end: Int) -> Bool {
+  0 <= start < end <= @pieces.size
+    and (@may_hyphenate or @pieces[end - 1].joint is not :hyphen(_))
+    and every i in start..end - 1 { @pieces[i].joint is not :forced_break }
 }
 
 spec fn Passage.width_of(self, start: Int, end: Int) -> Int {
   require 0 <= start < end <= @pieces.size
 
-  @pieces[start..end].sum(piece => piece.width) + (end - start - 1) * @space
+  last = @pieces[end - 1]
+  @pieces[start..end - 1].sum(piece => piece.width + piece.gap) + last.width + last.hyphen_width()
 }
 
 pub spec fn are_within(runs: [Run], rows: [Span?]) -> Bool {
@@ -123,7 +187,11 @@ pub spec fn Passage.line_end(self, start: Int, room: Int) -> Int {
 
   if not 0 <= start < @pieces.size or @pieces[start].width > room { return start }
   piece = @pieces[start]
-  if piece.ends_line { start + 1 } else { @line_end(start + 1, room - piece.width - @space) }
+  if piece.joint is :forced_break { return start + 1 }
+  end = @line_end(start + 1, room - piece.width - piece.gap)
+  if end > start + 1 { return end }
+  :hyphen(hyphen) = piece.joint else return start + 1
+  if @may_hyphenate and piece.width + hyphen <= room { start + 1 } else { start }
 }
 
 // Each line has as many pieces as fit its row, where the first line is in the row at from.

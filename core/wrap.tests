@@ -1,5 +1,5 @@
 fn passage(widths: [Ticks]) -> Passage {
-  Passage { pieces: widths.map(width => Piece { width }), space: 2 }
+  Passage { pieces: widths.map(width => Piece { width, gap: 2 }) }
 }
 
 fn rows(widths: [Ticks]) -> List<Span?> { widths.map(right => some(Span { left: 0, right })) }
@@ -14,7 +14,7 @@ test "each line is filled to its own row's width, and centered in it" {
 
 test "a forced break ends a line that has room for more" {
   var text = passage([10, 10, 10])
-  text.pieces[0].ends_line = true
+  text.pieces[0].joint = :forced_break
   expect text.wrap(rows([99, 99])) is :fits([Run { end: 1, .. }, Run { end: 3, .. }])
 }
 
@@ -25,3 +25,42 @@ test "a row can't be left empty" {
 
 expect passage([10, 10]).wrap(rows([21])) == :overflows
 expect passage([]).wrap([]) == :fits([])
+
+// One word in three parts. The first place adds a hyphen of 8, and the second adds nothing.
+fn split_word(may_hyphenate: Bool) -> Passage {
+  pieces: List<Piece> = [
+    Piece { width: 36, gap: 0, joint: :hyphen(8) },
+    Piece { width: 10, gap: 0 },
+    Piece { width: 20, gap: 2 },
+  ]
+
+  Passage { pieces, may_hyphenate }
+}
+
+test "the parts on one line join with no space and no hyphen" {
+  expect split_word(each(false, true)).wrap(rows([66]))
+    == :fits([Run { start: 0, end: 3, left: 0, width: 66 }])
+}
+
+test "a line may always end at a place that adds nothing" {
+  expect split_word(each(false, true)).wrap(rows([65, 20]))
+    is :fits([Run { end: 2, width: 46, .. }, Run { end: 3, width: 20, .. }])
+}
+
+test "a line that ends at a hyphen place is centered with its hyphen" {
+  expect split_word(true).wrap(rows([45, 40])) == :fits([
+    Run { start: 0, end: 1, left: 0, width: 44 },
+    Run { start: 1, end: 3, left: 5, width: 30 },
+  ])
+}
+
+expect split_word(true).wrap(rows([43, 40])) == :overflows
+expect split_word(false).wrap(rows([45, 40])) == :overflows
+expect (split_word(true).least_room(), split_word(false).least_room()) == (44, 46)
+
+test "a line runs on past a hyphen that doesn't fit, if the rest of its word does" {
+  var text = split_word(true)
+  text.pieces[1].width = 4
+  expect text.wrap(rows([40, 40])) is :fits([Run { end: 2, width: 40, .. }, Run { end: 3, .. }])
+  expect text.least_room() == 40
+}

@@ -15,7 +15,7 @@ proof fn line_end_grows(passage: Passage, start: Int, room: Int, later: Int, mor
   claim passage.line_end(start, room) <= passage.line_end(later, more)
 
   if start < passage.pieces.size {
-    used = passage.pieces[start].width + passage.space
+    used = passage.pieces[start].width + passage.pieces[start].gap
     if start < later {
       line_end_grows(passage, start + 1, room - used, later, more)
     } else {
@@ -124,13 +124,12 @@ pub proof fn lines_have_pieces(passage: Passage, runs: [Run], count: Int) {
 
 // No line that fits is longer than a full one.
 proof fn full_line_is_longest(passage: Passage, start: Int, end: Int, room: Int) {
-  require 0 <= start < end <= passage.pieces.size, passage.width_of(start, end) <= room
-  require every i in start..end - 1 { not passage.pieces[i].ends_line }
+  require passage.may_be_line(start, end), passage.width_of(start, end) <= room
   decreases end - start
   claim end <= passage.line_end(start, room)
 
   if start + 1 < end {
-    used = passage.pieces[start].width + passage.space
+    used = passage.pieces[start].width + passage.pieces[start].gap
     full_line_is_longest(passage, start + 1, end, room - used)
   }
 }
