@@ -70,13 +70,80 @@ spec fn how_far_right(
     - (to.1 - from.1) * height * (x * box.width - (from.0 - box.left) * width)
 }
 
-// Each line has at least one word and starts where the one above ended, from the first word to the
-// last.
+// One part of one of the label's words. A word that wasn't given in parts has one.
+spec data Position { word: Int, part: Int }
+
+spec fn Word.part_count(self) -> Int { max(@parts.size, 1) }
+
+spec fn Position.is_in(self, words: [Word]) -> Bool {
+  0 <= @word < words.size and 0 <= @part < words[@word].part_count()
+}
+
+spec fn Position.is_before(self, other: Position) -> Bool {
+  @word < other.word or (@word == other.word and @part < other.part)
+}
+
+spec fn Position.ends_word(self, words: [Word]) -> Bool {
+  @is_in(words) and @part + 1 == words[@word].part_count()
+}
+
+spec fn Position.next(self, words: [Word]) -> Position {
+  if @ends_word(words) {
+    Position { word: @word + 1, part: 0 }
+  } else {
+    Position { word: @word, part: @part + 1 }
+  }
+}
+
+spec fn Position.previous(self, words: [Word]) -> Position {
+  require @is_in(words) and (@word > 0 or @part > 0)
+
+  if @part > 0 { return Position { word: @word, part: @part - 1 } }
+  Position { word: @word - 1, part: words[@word - 1].part_count() - 1 }
+}
+
+spec fn part_at(words: [Word], at: Position) -> Part {
+  require at.is_in(words)
+
+  word = words[at.word]
+  if word.parts.size == 0 {
+    Part { text: word.text, width: word.width }
+  } else {
+    word.parts[at.part]
+  }
+}
+
+// The width of the hyphen that's added to a line that ends here, if one is.
+spec fn hyphen_after(words: [Word], at: Position) -> F64? {
+  require at.is_in(words)
+
+  if at.ends_word(words) { none } else { part_at(words, at).hyphen_width }
+}
+
+spec fn Line.first(self) -> Position { Position { word: @start, part: @first_part } }
+
+spec fn Line.last(self) -> Position { Position { word: @end - 1, part: @last_part } }
+
+spec fn Line.is_in(self, words: [Word]) -> Bool {
+  @first().is_in(words) and @last().is_in(words) and not @last().is_before(@first())
+}
+
+// Each line has at least one part and starts where the one above ended, from the start of the first
+// word to the end of the last.
 spec fn has_each_word_once(lines: [Line], words: [Word]) -> Bool {
-  (if lines.size == 0 { 0 } else { lines[lines.size - 1].end }) == words.size
+  position_below(lines, words, lines.size) == Position { word: words.size, part: 0 }
     and every i, line in lines {
-      line.start == (if i == 0 { 0 } else { lines[i - 1].end }) and line.start < line.end
+      line.is_in(words) and line.first() == position_below(lines, words, i)
     }
+}
+
+// Where the text goes on after this many lines.
+spec fn position_below(lines: [Line], words: [Word], count: Int) -> Position {
+  if 0 < count <= lines.size {
+    lines[count - 1].last().next(words)
+  } else {
+    Position { word: 0, part: 0 }
+  }
 }
 
 spec fn respects_breaks(lines: [Line], words: [Word]) -> Bool {
@@ -89,16 +156,36 @@ spec fn respects_breaks(lines: [Line], words: [Word]) -> Bool {
 
 spec fn have_their_words_text(lines: [Line], words: [Word]) -> Bool {
   every line in lines {
-    line.start <= line.end <= words.size
-      and line.text == words[line.start..line.end].map(word => word.text).join(" ")
+    line.is_in(words)
+      and line.has_added_hyphen == (hyphen_after(words, line.last()) is not none)
+      and line.text.bytes
+        == spelling(words, line.first(), line.last())
+          + if line.has_added_hyphen { "-".bytes } else { "".bytes }
   }
+}
+
+// The text of the parts from first to last, with a space between each two words.
+spec fn spelling(words: [Word], first: Position, last: Position) -> [u8] {
+  require first.is_in(words) and last.is_in(words)
+  decreases (last.word, last.part)
+
+  text = part_at(words, last).text.bytes
+  if not first.is_before(last) { return text }
+  before = spelling(words, first, last.previous(words))
+  if last.part == 0 { before + " ".bytes + text } else { before + text }
 }
 
 spec fn are_as_large_as_their_words(lines: [Line], label: Label) -> Bool {
   every line in lines {
-    line.start < line.end <= label.words.size
+    line.is_in(label.words)
       and line.is_on_grid()
-      and ticks.nearest(line.width) == label.width_of(line.start, line.end)
+      and ticks.nearest(line.width)
+        == label.width_of(line.first(), line.last())
+          + if hyphen_after(label.words, line.last()) is some(width) {
+            ticks.rounded_up(width)
+          } else {
+            0
+          }
       and ticks.nearest(line.height) == ticks.rounded_up(label.line_height)
   }
 }
@@ -109,13 +196,13 @@ spec fn are_stacked(lines: [Line]) -> Bool {
   }
 }
 
-spec fn is_best_for(layout: Layout, job: Job) -> Bool {
+spec fn is_best_for(layout: Layout, words: [Word], job: Job) -> Bool {
   frame = Frame { width: layout.width, height: layout.height, padding: job.padding }
   any block: Block {
     job.is_best(frame, job.figure.waist(frame), block)
       and layout.lines.size == block.runs.size
       and every i, run in block.runs {
-        layout.lines[i].shows(run, block.top + i * job.line_height, job.line_height)
+        layout.lines[i].shows(words, run, block.top + i * job.line_height, job.line_height)
       }
   }
 }
@@ -128,32 +215,59 @@ spec fn Line.is_on_grid(self) -> Bool {
 }
 
 spec fn Label.is_valid(self) -> Bool {
-  (every word in @words { ticks.is_length(word.width) })
+  (every word in @words { word.is_valid() })
     and ticks.is_length(@space_width)
     and 1.0 <= @line_height <= 1e6
 }
 
-spec fn Label.width_of(self, start: Int, end: Int) -> Int {
-  require 0 <= start < end <= @words.size
-
-  @words[start..end].sum(word => ticks.rounded_up(word.width))
-    + (end - start - 1) * ticks.rounded_up(@space_width)
+spec fn Word.is_valid(self) -> Bool {
+  if @parts.size == 0 { return ticks.is_length(@width) }
+  every part in @parts {
+    ticks.is_length(part.width) and if part.hyphen_width is some(width) { ticks.is_length(width) }
+  }
 }
 
-// The passage is the label in ticks, or one blank word if the label has none.
+// The width of the parts from first to last, with a space between each two words.
+spec fn Label.width_of(self, first: Position, last: Position) -> Int {
+  require first.is_in(@words) and last.is_in(@words)
+  decreases (last.word, last.part)
+
+  width = ticks.rounded_up(part_at(@words, last).width)
+  if not first.is_before(last) { return width }
+  before = @width_of(first, last.previous(@words))
+  if last.part == 0 { before + ticks.rounded_up(@space_width) + width } else { before + width }
+}
+
+// Where the text is after this many parts.
+spec fn position_at(words: [Word], count: Int) -> Position {
+  if count <= 0 { Position { word: 0, part: 0 } } else { position_at(words, count - 1).next(words) }
+}
+
+// The passage has a piece for each of the label's parts, or one blank piece if it has no words.
 spec fn Label.is_measured_by(self, passage: Passage) -> Bool {
-  passage.pieces.size == max(@words.size, 1)
-    and (@words.size > 0 or passage.pieces[0].width == 0)
-    and every i, word in @words {
-      passage.pieces[i].width == ticks.rounded_up(word.width)
-        and passage.pieces[i].gap == ticks.rounded_up(@space_width)
-        and passage.pieces[i].joint == if word.ends_line { :forced_break } else { :free }
+  pieces = passage.pieces
+  if @words.size == 0 {
+    return pieces.size == 1 and pieces[0] == wrap.Piece { width: 0, gap: 0 }
+  }
+
+  position_at(@words, pieces.size) == Position { word: @words.size, part: 0 }
+    and every i, piece in pieces { @has_piece(position_at(@words, i), piece) }
+}
+
+spec fn Label.has_piece(self, at: Position, piece: wrap.Piece) -> Bool {
+  at.is_in(@words)
+    and piece.width == ticks.rounded_up(part_at(@words, at).width)
+    and piece.gap == (if at.ends_word(@words) { ticks.rounded_up(@space_width) } else { 0 })
+    and (piece.joint is :forced_break) == (at.ends_word(@words) and @words[at.word].ends_line)
+    and match hyphen_after(@words, at) {
+      some(given) => piece.joint is :hyphen(width) and width == ticks.rounded_up(given)
+      none => piece.joint is not :hyphen(_)
     }
 }
 
-spec fn Line.shows(self, run: Run, top: Int, height: Int) -> Bool {
-  @start == run.start
-    and @end == run.end
+spec fn Line.shows(self, words: [Word], run: Run, top: Int, height: Int) -> Bool {
+  @first() == position_at(words, run.start)
+    and @last() == position_at(words, run.end - 1)
     and @is_on_grid()
     and ticks.nearest(@x) == run.left
     and ticks.nearest(@y) == top

@@ -13,14 +13,28 @@ import ./core/polygon { Bounds, Corner, Polygon }
 import ./core/search { Block, Job, LineHeight }
 import ./core/sides
 import ./core/sizing as sizes
-import ./core/ticks { Frame }
+import ./core/ticks { Frame, Ticks }
 import ./core/wrap { Passage, Run }
 
 part promises, core/lemmas/snug
 
 // If ends_line is true, a forced break follows the word. A blank line is a word with no text or
-// width.
-pub data Word { text: Text, width: F64, ends_line: Bool = false }
+// width. A word that may be split has parts, and then fit reads those in place of text and width.
+pub data Word { text: Text, width: F64, ends_line: Bool = false, parts: List<Part> = [] }
+
+// A line may end between two parts of a word. If the first has a hyphen_width, that adds a hyphen.
+pub data Part { text: Text, width: F64, hyphen_width: F64? = none }
+
+// Returns a word whose text and width are those of its parts together.
+pub fn Word.of_parts(take parts: List<Part>, ends_line: Bool = false) -> Word {
+  var text = "", width = 0.0
+  for part in parts {
+    text.add(part.text)
+    width += part.width
+  }
+
+  Word { text, width, ends_line, parts }
+}
 
 pub data Label { words: List<Word>, space_width: F64, line_height: F64 }
 
@@ -34,9 +48,20 @@ pub type Sizing = sizes.Sizing
 // A whole number from 1 to 1,000,000.
 pub type Side = ticks.Side
 
-// A line has the label's words in start..end, and its text is theirs with a space between each two.
-// x and y are its rectangle's top left corner.
-pub data Line { text: Text, start: Size, end: Size, x: F64, y: F64, width: F64, height: F64 }
+// A line has some or all of each of the label's words in start..end, and its text is what it has of
+// them, with a space between each two. x and y are its rectangle's top left corner.
+pub data Line {
+  text: Text,
+  start: Size,
+  end: Size,
+  x: F64,
+  y: F64,
+  width: F64,
+  height: F64,
+  first_part: Size = 0,  // An index into its first word's parts, or 0 if that has none.
+  last_part: Size = 0,   // The same for its last word.
+  has_added_hyphen: Bool = false,
+}
 
 // The outline at its final size, which is :ellipse(center, radius_x, radius_y) or
 // :polygon(center, corners). Its connector_toward finds where a connector meets it at any angle.
@@ -102,31 +127,24 @@ pub fn fit(label: Label, outline: Outline, sizing: Sizing, padding: F64 = 0.0) -
 
   // Of the layouts that are tried at this size, the lines are those of the best.
   claim if succeeds and job_for(label, outline, sizing, padding) returns asked {
-    label.words.is_empty() or is_best_for(result, asked)
+    label.words.is_empty() or is_best_for(result, label.words, asked)
   }
 
   // A bad measurement is always refused, and a good one is never blamed.
   claim if succeeds { label.is_valid() and ticks.is_length(padding) }
-  claim if fails :bad_word_width(i) {
-    0 <= i < label.words.size and not ticks.is_length(label.words[i].width)
-  }
-
+  claim if fails :bad_word_width(i) { 0 <= i < label.words.size and not label.words[i].is_valid() }
   claim if fails :bad_space_width { not ticks.is_length(label.space_width) }
   claim if fails :bad_line_height { not 1.0 <= label.line_height <= 1e6 }
   claim if fails :bad_padding { not ticks.is_length(padding) }
 
   job = job_for(label, outline, sizing, padding)
   (frame, block) = job.smallest() else fail :does_not_fit
-  lines = if label.words.is_empty() {
-    List()
-  } else {
-    lines_of(label.words, block, job.line_height)
-  }
+  lines = if label.words.is_empty() { List() } else { lines_of(label.words, job, block) }
 
   border = borders.of(job.figure, frame)
   connectors = borders.connectors(border)
   layout = Layout { width: frame.width, height: frame.height, lines, border, connectors }
-  proof layout_keeps_clear(layout, outline, job, frame, block)
+  proof layout_keeps_clear(layout, label.words, outline, job, frame, block)
   layout
 }
 
@@ -167,20 +185,42 @@ fn job_for(label: Label, outline: Outline, sizing: Sizing, padding: F64) -> Job 
 fn Label.passage(self) -> Passage fails Problem {
   claim if succeeds { @is_measured_by(result) }
 
+  // A bad word is named before a bad space is.
+  space = ticks.from_units(@space_width)
   var pieces = List<wrap.Piece>()
-  for index, word in @words {
-    width = ticks.from_units(word.width) else fail :bad_word_width(index)
-    pieces.push(wrap.Piece {
-      width,
-      gap: 0,
-      joint: if word.ends_line { :forced_break } else { :free },
-    })
+  for (index, part) in positions_in(@words) {
+    pieces.push(@words[index].piece(part, space else 0) else fail :bad_word_width(index))
   }
 
-  space = ticks.from_units(@space_width) else fail :bad_space_width
-  for edit piece in pieces { piece.gap = space }
+  if space is none { fail :bad_space_width }
   if pieces.is_empty() { pieces.push(wrap.Piece { width: 0, gap: 0 }) }
   Passage { pieces }
+}
+
+// Returns the index of the word and of the part for each of the passage's pieces.
+fn positions_in(words: [Word]) -> List<(Size, Size)> {
+  var positions = List<(Size, Size)>()
+  for index, word in words {
+    for part in 0..max(word.parts.size, 1) { positions.push((index, part)) }
+  }
+
+  positions
+}
+
+// Returns none if the part's width is bad, or its hyphen's.
+fn Word.piece(self, part: Size, space: Ticks) -> wrap.Piece? {
+  var width = @width, joint = wrap.Joint.free
+  if @parts.get(part) is some(given) {
+    width = given.width
+    if given.hyphen_width is some(hyphen) { joint = :hyphen(try ticks.from_units(hyphen)) }
+  }
+
+  is_last = part + 1 >= @parts.size
+  if is_last {
+    joint = if @ends_line { :forced_break } else { :free }
+  }
+
+  wrap.Piece { width: try ticks.from_units(width), gap: if is_last { space } else { 0 }, joint }
 }
 
 fn line_height_of(label: Label) -> LineHeight? {
@@ -207,24 +247,43 @@ fn Outline.figure(self) -> Figure fails Problem {
   :polygon(shape)
 }
 
-fn lines_of(words: [Word], block: Block, line_height: LineHeight) -> List<Line> {
+fn lines_of(words: [Word], job: Job, block: Block) -> List<Line> {
   claim result.size == block.runs.size and have_their_words_text(result, words)
   claim every i, run in block.runs {
-    result[i].shows(run, block.top + i * line_height, line_height)
+    result[i].shows(words, run, block.top + i * job.line_height, job.line_height)
   }
 
+  positions = positions_in(words)
   var lines = List<Line>()
   for at, run in block.runs {
+    var text = text_of(words, positions[run.start..run.end])
+    has_added_hyphen = job.passage.pieces[run.end - 1].joint is :hyphen(_)
+    if has_added_hyphen { text.add("-") }
+    (first, last) = (positions[run.start], positions[run.end - 1])
     lines.push(Line {
-      text: words[run.start..run.end].map(word => word.text).join(" "),
-      start: run.start,
-      end: run.end,
+      text,
+      start: first.0,
+      end: last.0 + 1,
       x: ticks.to_units(run.left),
-      y: ticks.to_units(block.top + at * line_height),
+      y: ticks.to_units(block.top + at * job.line_height),
       width: ticks.to_units(run.width),
-      height: ticks.to_units(line_height),
+      height: ticks.to_units(job.line_height),
+      first_part: first.1,
+      last_part: last.1,
+      has_added_hyphen,
     })
   }
 
   lines
+}
+
+fn text_of(words: [Word], positions: [(Size, Size)]) -> Text {
+  var text = ""
+  for at, (index, part) in positions {
+    if at > 0 and part == 0 { text.add(" ") }
+    word = words[index]
+    if word.parts.is_empty() { text.add(word.text) } else { text.add(word.parts[part].text) }
+  }
+
+  text
 }

@@ -14,6 +14,7 @@ spec fn Outline.is_drawn_by(self, figure: Figure) -> Bool {
 
 proof fn layout_keeps_clear(
   layout: Layout,
+  words: [Word],
   outline: Outline,
   job: Job,
   frame: Frame,
@@ -23,7 +24,7 @@ proof fn layout_keeps_clear(
   require layout.width == frame.width, layout.height == frame.height
   require layout.lines.size <= block.runs.size
   require every i, line in layout.lines {
-    line.shows(block.runs[i], block.top + i * job.line_height, job.line_height)
+    line.shows(words, block.runs[i], block.top + i * job.line_height, job.line_height)
   }
 
   claim keeps_clear_of(layout, outline, frame.padding)

@@ -1,0 +1,69 @@
+// Words that are given in parts, and the hyphens that are added between them.
+import snug { Label, Layout, Outline, Part, Sizing, Word }
+
+// Fits words as a flowchart would, with spaces of 4, lines of 16 and a padding of 5.
+fn fit_words(words: [Word], outline: Outline, sizing: Sizing) -> Layout {
+  snug.fit(Label { words, space_width: 4.0, line_height: 16.0 }, outline, sizing, padding: 5.0)
+}
+
+// A word whose parts are "a", "b" and so on, with the same hyphen, or none, at each place.
+fn word_of(widths: [F64], hyphen_width: F64?) -> Word {
+  Word.of_parts(List.filled_by(widths.size, i => {
+    Part { text: "abcdefgh"[i..i + 1], width: widths[i], hyphen_width }
+  }))
+}
+
+fn Layout.texts(self) -> List<Text> { @lines.map(line => line.text) }
+
+fn Layout.widths(self) -> List<F64> { @lines.map(line => line.width) }
+
+// Each line's range of words, and the parts that it starts and ends with.
+fn Layout.ranges(self) -> List<(Int, Int, Int, Int)> {
+  @lines.map(line => (Int(line.start), Int(line.end), Int(line.first_part), Int(line.last_part)))
+}
+
+test "a word that's made of parts has their text and width" {
+  word = word_of([30.0, 12.5], 8.0)
+  expect (word.text, word.width, word.ends_line) == ("ab", 42.5, false)
+  expect Word.of_parts([], ends_line: true) == Word { text: "", width: 0.0, ends_line: true }
+}
+
+test "a place that adds nothing is used as freely as a space" {
+  words = [
+    Word { text: "To", width: 16.0 },
+    word_of([20.0, 20.0, 20.0], none),
+    word_of([6.0], none),
+  ]
+  layout = fit_words(words, :rectangle, :width(60))
+  expect layout.texts() == ["To a", "bc a"] and layout.widths() == [40.0, 50.0]
+  expect layout.ranges() == [(0, 2, 0, 0), (1, 3, 1, 0)]
+  expect not layout.lines.any(line => line.has_added_hyphen)
+}
+
+test "a forced break follows the whole word" {
+  first = Word { ..word_of([20.0, 20.0, 5.0], none), ends_line: true }
+  layout = fit_words([first, word_of([1.0], none)], :rectangle, :width(45))
+  expect layout.texts() == ["a", "bc", "a"]
+}
+
+test "each part's width is rounded up by itself" {
+  layout = fit_words([word_of([0.0001, 0.0001], none)], :rectangle, :width(50))
+  expect layout.widths() == [2.0 / 1024.0]
+}
+
+test "the limit on a width is for each part, and not for their sum" {
+  layout = fit_words([word_of([900_000.0, 900_000.0], none)], :rectangle, :height(42))
+  expect layout.width == 900_010
+}
+
+test "a bad width of a part or a hyphen is a bad width of its word" {
+  bad = each(-1.0, 1_000_000.5, F64.infinity(), 0.0 / 0.0)
+  word = each(word_of([5.0, bad], none), word_of([70.0, 20.0], bad), word_of([5.0], bad))
+  expect fit_words([word], :rectangle, :height(42)) fails :bad_word_width(0)
+  expect fit_words([word_of([1.0, 2.0], 1.0), word], :ellipse, :width(9)) fails :bad_word_width(1)
+}
+
+test "a bad word is named before a bad space" {
+  label = Label { words: [word_of([5.0, -1.0], none)], space_width: -1.0, line_height: 16.0 }
+  expect snug.fit(label, :ellipse, :width(50)) fails :bad_word_width(0)
+}
