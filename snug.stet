@@ -48,6 +48,9 @@ pub type Sizing = sizes.Sizing
 // A whole number from 1 to 1,000,000.
 pub type Side = ticks.Side
 
+// A whole number from 0 to 100.
+pub type Percent = search.Percent
+
 // A line has some or all of each of the label's words in start..end, and its text is what it has of
 // them, with a space between each two. x and y are its rectangle's top left corner.
 pub data Line {
@@ -106,8 +109,16 @@ pub Problem is Shown {
 
 // Returns the smallest shape that holds the label, with every line at least the padding away from
 // the outline. A label with no words gets the shape for one blank line.
-pub fn fit(label: Label, outline: Outline, sizing: Sizing, padding: F64 = 0.0) -> Layout
-    fails Problem {
+//
+// Hyphens are only added if the label doesn't fit without them, or if they make the side that grows
+// shorter, and by at least hyphen_saving percent.
+pub fn fit(
+  label: Label,
+  outline: Outline,
+  sizing: Sizing,
+  padding: F64 = 0.0,
+  hyphen_saving: Percent = 10,
+) -> Layout fails Problem {
   claim if succeeds { keeps_clear_of(result, outline, ticks.rounded_up(padding)) }
   claim if succeeds { has_each_word_once(result.lines, label.words) }
   claim if succeeds { respects_breaks(result.lines, label.words) }
@@ -119,15 +130,26 @@ pub fn fit(label: Label, outline: Outline, sizing: Sizing, padding: F64 = 0.0) -
   // The size before this one was too small, and a label is only refused if the largest is too.
   claim if job_for(label, outline, sizing, padding) returns asked {
     if succeeds {
-      asked.is_too_small(sizing.length_of(result.width, result.height) - 1)
+      length = sizing.length_of(result.width, result.height)
+      asked.is_least_plain(length, hyphen_saving)
+        or asked.is_least_hyphenated(length, hyphen_saving)
     } else {
-      fails :does_not_fit and asked.is_too_small(1_000_000)
+      fails :does_not_fit and asked.never_fits()
     }
   }
 
   // Of the layouts that are tried at this size, the lines are those of the best.
   claim if succeeds and job_for(label, outline, sizing, padding) returns asked {
-    label.words.is_empty() or is_best_for(result, label.words, asked)
+    label.words.is_empty()
+      or is_best_for(result, label.words, asked)
+      or asked.is_least_hyphenated(sizing.length_of(result.width, result.height), hyphen_saving)
+  }
+
+  // A reader only gets a hyphen that pays.
+  claim if succeeds and job_for(label, outline, sizing, padding) returns asked {
+    if any line in result.lines { line.has_added_hyphen } {
+      asked.is_least_hyphenated(sizing.length_of(result.width, result.height), hyphen_saving)
+    }
   }
 
   // A bad measurement is always refused, and a good one is never blamed.
@@ -138,7 +160,7 @@ pub fn fit(label: Label, outline: Outline, sizing: Sizing, padding: F64 = 0.0) -
   claim if fails :bad_padding { not ticks.is_length(padding) }
 
   job = job_for(label, outline, sizing, padding)
-  (frame, block) = job.smallest() else fail :does_not_fit
+  (frame, block) = job.smallest(hyphen_saving) else fail :does_not_fit
   lines = if label.words.is_empty() { List() } else { lines_of(label.words, job, block) }
 
   border = borders.of(job.figure, frame)
@@ -166,9 +188,10 @@ pub fn measure(text: Str, width_of: fn(Str) -> F64) -> List<Word> {
 
 fn job_for(label: Label, outline: Outline, sizing: Sizing, padding: F64) -> Job fails Problem {
   claim if succeeds {
-    label.is_measured_by(result.passage) and result.sizing == sizing
+    label.is_measured_by(result.passage) and not result.passage.may_hyphenate
   }
 
+  claim if succeeds { result.sizing == sizing }
   claim if succeeds { result.line_height == ticks.rounded_up(label.line_height) }
   claim if succeeds { outline.is_drawn_by(result.figure) }
   claim if succeeds { result.padding == ticks.rounded_up(padding) }
@@ -183,7 +206,7 @@ fn job_for(label: Label, outline: Outline, sizing: Sizing, padding: F64) -> Job 
 }
 
 fn Label.passage(self) -> Passage fails Problem {
-  claim if succeeds { @is_measured_by(result) }
+  claim if succeeds { @is_measured_by(result) and not result.may_hyphenate }
 
   // A bad word is named before a bad space is.
   space = ticks.from_units(@space_width)

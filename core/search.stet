@@ -11,6 +11,8 @@ const offsets_per_line = 32
 // Shapes grow in whole units, so they can't be snug around lines that are less than a unit high.
 pub type LineHeight = Int where per_unit <= it <= max_ticks
 
+pub type Percent = Int where 0 <= it <= 100
+
 pub data Job {
   passage: Passage,
   line_height: LineHeight,
@@ -26,28 +28,58 @@ pub data Block { top: Ticks, runs: List<Run> }
 // is however many it then takes.
 type Ruling { top: Ticks, rows: List<Span?> }
 
-// Returns none if the passage doesn't fit even in the largest shape.
-pub fn Job.smallest(self) -> (Frame, Block)? {
+// Adds hyphens only if they save at least min_saving of the shape's length, or if nothing fits
+// without them. Returns none if the passage doesn't fit even in the largest shape.
+pub fn Job.smallest(self, min_saving: Percent) -> (Frame, Block)? {
+  proved require not @passage.may_hyphenate
   claim if result is some((frame, block)) {
-    @sizing.allows(frame.width, frame.height) and frame.padding == @padding and @holds(frame, block)
+    @sizing.allows(frame.width, frame.height) and frame.padding == @padding
   }
 
-  claim if result is some((frame, block)) { @is_best(frame, @figure.waist(frame), block) }
-  claim @is_too_small(
-    if result is some((frame, _)) {
-      @sizing.length_of(frame.width, frame.height) - 1
-    } else {
-      max_units
+  claim if result is some((frame, block)) {
+    length = @sizing.length_of(frame.width, frame.height)
+    (@is_least_plain(length, min_saving)
+        and @holds(frame, block)
+        and @is_best(frame, @figure.waist(frame), block))
+      or (@is_least_hyphenated(length, min_saving) and @with_hyphens().holds(frame, block))
+  } else {
+    @never_fits()
+  }
+
+  plain = @least_length()
+  if @passage.has_hyphen_places() {
+    hyphenated = @with_hyphens()
+    if hyphenated.least_length() is some(length) and pays(length, plain, min_saving) {
+      return hyphenated.placed_at(length)
     }
-  )
+  }
+
+  @placed_at(try plain)
+}
+
+pub fn Job.with_hyphens(self) -> Job {
+  Job { ..self, passage: Passage { ..@passage, may_hyphenate: true } }
+}
+
+fn pays(hyphenated: Side, plain: Side?, min_saving: Percent) -> Bool {
+  length = plain else return true
+  hyphenated < length and 100 * (length - hyphenated) >= min_saving * length
+}
+
+// Returns the least length of the side that grows at which the passage fits.
+fn Job.least_length(self) -> Side? {
+  claim @is_too_small(if result is some(length) { length - 1 } else { max_units })
 
   // A row that keeps its distance from the origin only gains room as a convex shape is stretched.
   // So halving the range finds the size that growing a unit at a time would, but for hairline fits.
   least_room = @passage.least_room()
   too_small = max_units.partition_point(below => not @has_room(@frame_at(below + 1), least_room))
   proof shorter_is_too_small(self, too_small)
-  if too_small == max_units { return none }
-  frame = @frame_at(too_small + 1)
+  if too_small == max_units { none } else { too_small + 1 }
+}
+
+fn Job.placed_at(self, length: Side) -> (Frame, Block) {
+  frame = @frame_at(length)
   (frame, @best_block(frame) else panic("a frame that has room has a best block"))
 }
 

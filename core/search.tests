@@ -13,18 +13,18 @@ test "the line count that needs the smallest shape wins" {
   // A square diamond is as wide as a box's width and height together. One line would need 74, and
   // two need 50.
   diamond = Figure.polygon(Polygon([(1, 0), (2, 1), (1, 2), (0, 1)]))
-  (frame, block) = job([30, 30], diamond, :proportions(1, 1)).smallest() else panic("it fits")
+  (frame, block) = job([30, 30], diamond, :proportions(1, 1)).smallest(10) else panic("it fits")
   expect (frame.width, frame.height, block.top, block.runs.size) == (50, 50, 15 * 1024, 2)
 }
 
 test "text moves off center if that allows a smaller shape" {
   diamond = Figure.polygon(Polygon([(1, 0), (2, 1), (1, 2), (0, 1)]))
-  (frame, block) = job([50, 30], diamond, :proportions(1, 1)).smallest() else panic("it fits")
+  (frame, block) = job([50, 30], diamond, :proportions(1, 1)).smallest(10) else panic("it fits")
   expect (frame.width, block.top) == (60, 25 * 1024)
 }
 
-expect job([30], :ellipse, :width(30)).smallest() is none
-expect job([30], :ellipse, :height(10)).smallest() is none
+expect job([30], :ellipse, :width(30)).smallest(10) is none
+expect job([30], :ellipse, :height(10)).smallest(10) is none
 
 // The rule for ties is only proved near the waist, and the model in tests/ passes over rows in
 // which rounding decides the fit. What follows ranks every row of a frame, by the package's own
@@ -80,7 +80,7 @@ test "no row of the frame is a better place for words that only just fit" (seed:
 }
 
 fn expect_best_row(asked: Job) {
-  (frame, chosen) = asked.smallest() else return
+  (frame, chosen) = asked.smallest(10) else return
   (height, line_height) = (frame.height * per_unit, asked.line_height)
 
   var places = List<(Int, Int, Int)>()

@@ -65,6 +65,33 @@ pub spec fn Job.is_too_small(self, length: Int) -> Bool {
   }
 }
 
+// This is the least length with no hyphens, and the least with them doesn't save enough.
+pub spec fn Job.is_least_plain(self, length: Int, percent: Int) -> Bool {
+  @is_too_small(length - 1)
+    and if @passage.has_hyphen_places() {
+      any other in 1..=max_units + 1 {
+        @with_hyphens().is_too_small(other - 1) and not saves(other, length, percent)
+      }
+    }
+}
+
+// This is the least length with hyphens. None fits without them, or this one saves enough.
+pub spec fn Job.is_least_hyphenated(self, length: Int, percent: Int) -> Bool {
+  @passage.has_hyphen_places()
+    and @with_hyphens().is_too_small(length - 1)
+    and (@is_too_small(max_units)
+      or any other in 1..=max_units { @is_too_small(other - 1) and saves(length, other, percent) })
+}
+
+spec fn saves(shorter: Int, longer: Int, percent: Int) -> Bool {
+  shorter < longer and shorter * 100 <= longer * (100 - percent)
+}
+
+pub spec fn Job.never_fits(self) -> Bool {
+  @is_too_small(max_units)
+    and if @passage.has_hyphen_places() { @with_hyphens().is_too_small(max_units) }
+}
+
 // The block is one of the kind that's tried, and none that's in reach of the center comes before
 // it.
 pub spec fn Job.is_best(self, frame: Frame, center: Int, block: Block) -> Bool {

@@ -123,6 +123,8 @@ fn Piece.hyphen_width(self) -> Ticks {
   if @joint is :hyphen(width) { width } else { 0 }
 }
 
+pub fn Passage.has_hyphen_places(self) -> Bool { @pieces.any(piece => piece.joint is :hyphen(_)) }
+
 // However the passage is broken, some line is at least this wide.
 pub fn Passage.least_room(self) -> Int {
   // shortest is the width of the shortest line that begins with the piece.

@@ -1,9 +1,9 @@
 // Words that are given in parts, and the hyphens that are added between them.
-import snug { Label, Layout, Outline, Part, Sizing, Word }
+import snug { Label, Layout, Line, Outline, Part, Percent, Sizing, Word }
 
 // Fits words as a flowchart would, with spaces of 4, lines of 16 and a padding of 5.
-fn fit_words(words: [Word], outline: Outline, sizing: Sizing) -> Layout {
-  snug.fit(Label { words, space_width: 4.0, line_height: 16.0 }, outline, sizing, padding: 5.0)
+fn fit_words(words: [Word], outline: Outline, sizing: Sizing, saving: Percent = 10) -> Layout {
+  snug.fit(Label { words, space_width: 4.0, line_height: 16.0 }, outline, sizing, 5.0, saving)
 }
 
 // A word whose parts are "a", "b" and so on, with the same hyphen, or none, at each place.
@@ -67,3 +67,47 @@ test "a bad word is named before a bad space" {
   label = Label { words: [word_of([5.0, -1.0], none)], space_width: -1.0, line_height: 16.0 }
   expect snug.fit(label, :ellipse, :width(50)) fails :bad_word_width(0)
 }
+
+test "a hyphen that saves exactly a tenth is added, unless more is asked for" {
+  label = Label { words: [word_of([70.0, 20.0], 10.0)], space_width: 4.0, line_height: 16.0 }
+  layout = snug.fit(label, :rectangle, :height(42), padding: 5.0)
+  expect (layout.width, layout.height) == (90, 42)
+  first = Line { text: "a", start: 0, end: 1, x: 5.0, y: 5.0, width: 80.0, height: 16.0 }
+  expect layout.lines == [
+    Line { ..first, text: "a-", has_added_hyphen: true },
+    Line { ..first, text: "b", x: 35.0, y: 21.0, width: 20.0, first_part: 1, last_part: 1 },
+  ]
+
+  expect snug.fit(label, :rectangle, :height(42), padding: 5.0, hyphen_saving: 11).width == 100
+}
+
+test "a hyphen that saves less isn't added" {
+  label = Label { words: [word_of([70.0, 20.0], 11.0)], space_width: 4.0, line_height: 16.0 }
+  layout = snug.fit(label, :rectangle, :height(42), padding: 5.0)
+  expect (layout.width, layout.height) == (100, 42)
+  expect layout.lines == [
+    Line { text: "ab", start: 0, end: 1, x: 5.0, y: 13.0, width: 90.0, height: 16.0, last_part: 1 },
+  ]
+}
+
+test "even at a percentage of 0, a hyphen has to save something" {
+  expect fit_words([word_of([70.0, 20.0], 19.0)], :rectangle, :height(42), 0).texts() == ["a-", "b"]
+  expect fit_words([word_of([70.0, 20.0], 20.0)], :rectangle, :height(42), 0).texts() == ["ab"]
+}
+
+test "with proportions, the saving is measured on the longer side" {
+  // That side goes from 100 to 90, and the shorter one only from 51 to 46.
+  words = [word_of([70.0, 20.0], 10.0)]
+  expect fit_words(words, :rectangle, :proportions(1000, 501))
+    is Layout { width: 90, height: 46, .. }
+}
+
+test "a label that only fits with hyphens gets them, at any percentage" {
+  words = [word_of([30.0, 30.0], 8.0), word_of([36.0, 4.0], 8.0)]
+  layout = fit_words(words, :rectangle, :width(50), each(Percent(0), Percent(10), Percent(100)))
+  expect (layout.width, layout.height) == (50, 58)
+  expect layout.widths() == [38.0, 30.0, 40.0] and layout.texts() == ["a-", "b", "ab"]
+}
+
+expect fit_words([word_of([36.0, 30.0], 8.0)], :rectangle, :width(50)) fails :does_not_fit
+expect [-1, 0, 100, 101].map(n => Percent.of(n) is not none) == [false, true, true, false]
