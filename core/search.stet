@@ -50,7 +50,8 @@ pub fn Job.smallest(self, min_saving: Percent) -> (Frame, Block)? {
   if @passage.has_hyphen_places() {
     hyphenated = @with_hyphens()
     if hyphenated.least_length() is some(length) and pays(length, plain, min_saving) {
-      return hyphenated.placed_at(length)
+      (frame, full) = hyphenated.placed_at(length)
+      return (frame, hyphenated.with_fewest_hyphens(frame, full))
     }
   }
 
@@ -81,6 +82,11 @@ fn Job.least_length(self) -> Side? {
 fn Job.placed_at(self, length: Side) -> (Frame, Block) {
   frame = @frame_at(length)
   (frame, @best_block(frame) else panic("a frame that has room has a best block"))
+}
+
+fn Job.with_fewest_hyphens(self, frame: Frame, full: Block) -> Block {
+  rows = @figure.rows(frame, full.top, @line_height, full.runs.size)
+  Block { top: full.top, runs: @passage.with_fewest_hyphens(full.runs, rows) }
 }
 
 fn Job.frame_at(self, length: Side) -> Frame {

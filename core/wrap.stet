@@ -3,7 +3,7 @@ import hint
 
 import ./ticks { Span, Ticks }
 
-part lemmas/wrap
+part hyphens, lemmas/wrap
 
 // Whether a line may end after a piece, must end there, or has to add a hyphen to do so.
 pub type Joint = free | forced_break | hyphen(width: Ticks)
