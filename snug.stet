@@ -9,6 +9,7 @@ pub module
 import ./core/border as borders
 import ./core/ellipse
 import ./core/figure { Figure }
+import ./core/places
 import ./core/polygon { Bounds, Corner, Polygon }
 import ./core/search { Block, Job, LineHeight }
 import ./core/sides
@@ -173,11 +174,39 @@ pub fn fit(
 // Splits text into words at ASCII white space, and measures each with width_of. A newline forces a
 // break, and a blank line is kept.
 pub fn measure(text: Str, width_of: fn(Str) -> F64) -> List<Word> {
+  words_in(text, word => Word { text: word, width: width_of(word) })
+}
+
+// Does what measure does, and also splits each word into parts: at a soft hyphen or a zero-width
+// space, after a "-" that isn't beside a digit, and between Chinese characters or kana. Each part
+// is measured alone, and so is "-".
+pub fn measure_with_places(text: Str, width_of: fn(Str) -> F64) -> List<Word> {
+  hyphen_width = width_of("-")
+  words_in(text, word => {
+    parts = places.split(word).map(stretch => Part {
+      text: stretch.text,
+      width: width_of(stretch.text),
+      hyphen_width: if stretch.adds_hyphen { hyphen_width } else { none },
+    })
+
+    match parts {
+      [] => none
+      [only] => Word { text: only.text, width: only.width }
+      else => Word.of_parts(parts)
+    }
+  })
+}
+
+// A word is dropped if word_for returns none for it.
+fn words_in(text: Str, word_for: fn(Str) -> Word?) -> List<Word> {
   var words = List<Word>()
   for line in text.lines() {
     if not words.is_empty() { words[words.size - 1].ends_line = true }
     before = words.size
-    for word in line.words() { words.push(Word { text: word, width: width_of(word) }) }
+    for found in line.words() {
+      if word_for(found) is some(word) { words.push(word) }
+    }
+
     if words.size == before { words.push(Word { text: "", width: 0.0 }) }
   }
 

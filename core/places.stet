@@ -1,0 +1,59 @@
+// Finds the places in a word's text where a line may end.
+
+const soft_hyphen = '\u{ad}'
+const zero_width_space = '\u{200b}'
+
+// The text between two places, and whether the place after it adds a hyphen.
+pub data Stretch { text: Text = "", adds_hyphen: Bool = false }
+
+// What the marks in front of a character ask for.
+type Mark = unmarked | hyphen | nothing
+
+// Drops the word's marks, and splits what's left at each place. A word of only marks has no
+// stretches.
+pub fn split(word: Str) -> List<Stretch> {
+  var characters = List<Char>(), marks = List<Mark>(), mark = Mark.unmarked
+  for character in word.chars {
+    if character == zero_width_space {
+      mark = :nothing
+    } else if character == soft_hyphen {
+      if mark == :unmarked { mark = :hyphen }
+    } else {
+      characters.push(character)
+      marks.push(replace(edit mark, :unmarked))
+    }
+  }
+
+  var stretches = List<Stretch>()
+  for at, character in characters {
+    if at == 0 or follows_dash(characters, at) or starts_syllable(characters, at) {
+      stretches.push(Stretch {})
+    } else if marks[at] != :unmarked {
+      stretches[stretches.size - 1].adds_hyphen = marks[at] == :hyphen
+      stretches.push(Stretch {})
+    }
+
+    stretches[stretches.size - 1].text.push_char(character)
+  }
+
+  stretches
+}
+
+// This leaves dates, negative numbers and "--" whole.
+fn follows_dash(characters: [Char], at: Size) -> Bool {
+  at >= 2
+    and characters[at - 1] == '-'
+    and characters[at - 2] is not ('-' | '0'..='9')
+    and characters[at] is not ('-' | '0'..='9')
+}
+
+// The three others are the comma and the full stop of Japanese, and the comma of Chinese.
+fn starts_syllable(characters: [Char], at: Size) -> Bool {
+  before = characters[at - 1]
+  is_chinese_or_kana(characters[at])
+    and (is_chinese_or_kana(before) or before is '\u{3001}' | '\u{3002}' | '\u{ff0c}')
+}
+
+fn is_chinese_or_kana(character: Char) -> Bool {
+  character is '\u{4e00}'..='\u{9fff}' | '\u{3041}'..='\u{3096}' | '\u{30a1}'..='\u{30fa}'
+}

@@ -1,0 +1,50 @@
+// In a word, ~ stands for a soft hyphen and ^ for a zero-width space. In the answer, ~ is a place
+// that adds a hyphen and | is one that adds nothing.
+fn places_in(word: Str) -> Text {
+  stretches = split(word.replace("~", "\u{ad}").replace("^", "\u{200b}"))
+  stretches.map(it => it.text + if it.adds_hyphen { "~" } else { "|" }).join("").trim_suffix("|")
+}
+
+test "marks are places, which only add a hyphen if all that coincide do" {
+  expect ["a~b^c", "a~~b", "a~^b", "a^~b", "a-~b", "在~庫"].map(word => places_in(word))
+    == ["a~b|c", "a~b", "a|b", "a|b", "a-|b", "在|庫"]
+}
+
+test "there's no place at a word's start or end" {
+  expect places_in(each("~ab~", "^ab^", "^~ab~^")) == "ab"
+  expect split(each("\u{ad}", "\u{200b}\u{ad}")) == []
+}
+
+test "a dash needs a character on each side, that isn't a dash or a digit" {
+  word = each("-a", "a-", "-", "a--b", "1-a", "a-0", "9-a", "2024-01", "-5")
+  expect places_in(word) == word
+  expect places_in("a-b-c/-:é-٣") == "a-|b-|c/-|:é-|٣"
+}
+
+test "marks are dropped before a dash's neighbors are looked at" {
+  expect ["~-a", "a-^", "a~-b", "1~-b", "a-~1", "a-~-b"].map(word => places_in(word))
+    == ["-a", "a-", "a~-|b", "1~-b", "a-~1", "a-~-b"]
+}
+
+test "Chinese characters and kana have places between them, to the ends of their ranges" {
+  letter = each("\u{4e00}", "\u{9fff}", "\u{3041}", "\u{3096}", "\u{30a1}", "\u{30fa}")
+  expect places_in("在{letter}在") == "在|{letter}|在"
+}
+
+test "what's just outside those ranges has no place on either side" {
+  other =
+    each("\u{4dff}", "\u{a000}", "\u{3040}", "\u{3097}", "\u{30a0}", "\u{30fb}", "\u{3003}", "a")
+  expect places_in("在{other}在") == "在{other}在"
+}
+
+test "a comma or a full stop stays with what it follows" {
+  stop = each("\u{3001}", "\u{3002}", "\u{ff0c}")
+  expect places_in("か{stop}確") == "か{stop}|確" and places_in("a{stop}確") == "a{stop}|確"
+  expect places_in("か{stop}a") == "か{stop}a"
+}
+
+test "a word loses nothing but its marks, and no stretch is empty" (word: Text) {
+  stretches = split(word)
+  expect stretches.map(it => it.text).join("") == word.replace("\u{ad}", "").replace("\u{200b}", "")
+  expect not stretches.any(it => it.text.is_empty())
+}
