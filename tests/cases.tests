@@ -1,6 +1,6 @@
 // Generated calls of fit, and plain geometry in floats that shares nothing with the package's own.
 import random
-import snug { Label, Layout, Outline, Sizing, Word }
+import snug { Label, Layout, Outline, Part, Percent, Sizing, Word }
 
 type Tenths = Int where 0 <= it <= 400
 type Term = Int where 1 <= it <= 5
@@ -46,7 +46,7 @@ pub type Kind =
 
 type Growth = proportions(Term, Term) | width(Fixed) | height(Fixed)
 
-pub data Case { label: Label, kind: Kind, sizing: Sizing, margin: F64 }
+pub data Case { label: Label, kind: Kind, sizing: Sizing, margin: F64, saving: Percent = 10 }
 
 // A short label with a small padding, for a test to take as its parameter.
 pub type Small {
@@ -77,7 +77,7 @@ pub fn Small.case(self) -> Case {
 }
 
 // Generated numbers lean toward small ones, so the larger cases are drawn from a seed.
-pub type Stress = large_padding | long_label | tall_shape
+pub type Stress = large_padding | long_label | tall_shape | split_words
 
 pub fn Stress.case(self, seed: u32) -> Case {
   var rng = random.new(seed)
@@ -85,11 +85,16 @@ pub fn Stress.case(self, seed: u32) -> Case {
     :large_padding => (1 + rng.below(4), 20 + rng.below(130))
     :long_label => (7 + rng.below(if rng.below(6) == 0 { 1000 } else { 40 }), rng.below(12))
     :tall_shape => (1 + rng.below(6), rng.below(12))
+    :split_words => (1 + rng.below(if rng.below(4) == 0 { 30 } else { 6 }), rng.below(12))
   }
 
-  words = List.filled_by(count, i => {
+  var words = List.filled_by(count, i => {
     Word { text: "w{i}", width: F64(rng.below(600)) / 10.0, ends_line: rng.below(12) == 0 }
   })
+
+  if self == :split_words {
+    for edit word in words { word = draw_parts(word, edit rng) }
+  }
 
   line_height = 4.0 + F64(rng.below(400)) / 32.0
   label = Label { words, space_width: F64(rng.below(60)) / 10.0, line_height }
@@ -101,7 +106,19 @@ pub fn Stress.case(self, seed: u32) -> Case {
     else => :height(15 + 2 * padding + rng.below(100 + 2 * padding + 15 * count))
   }
 
-  Case { label, kind, sizing, margin: F64(padding) }
+  saving = if rng.below(2) == 0 { rng.below(12) } else { rng.below(101) }
+  Case { label, kind, sizing, margin: F64(padding), saving }
+}
+
+// Most places add a hyphen, which may be wider than the part after it.
+fn draw_parts(word: Word, edit rng: random.Rng) -> Word {
+  parts = List.filled_by(rng.below(6), i => Part {
+    text: "{word.text}p{i}",
+    width: F64(rng.below(400)) / 10.0,
+    hyphen_width: if rng.below(5) == 0 { none } else { F64(rng.below(120)) / 10.0 },
+  })
+
+  if parts.is_empty() { word } else { Word.of_parts(parts, word.ends_line) }
 }
 
 pub fn draw_kind(edit rng: random.Rng) -> Kind {
@@ -147,7 +164,7 @@ pub fn Case.layout(self) -> Layout? {
     :leaning(_) | :part_of_ring(_) | :flat_ended(_) => :polygon(@grid_corners())
   }
 
-  snug.fit(@label, outline, @sizing, @margin) catch :does_not_fit { return none }
+  snug.fit(@label, outline, @sizing, @margin, @saving) catch :does_not_fit { return none }
 }
 
 // The outline's corners at a size.

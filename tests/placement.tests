@@ -2,7 +2,8 @@
 import snug { Label, Layout, Word }
 
 import ./cases { Case, Small, Stress }
-import ./rooms { Room, Shape, hairline, rounded_up, shape_of }
+import ./pieces { Piece, line_ends, pieces_of, range_of }
+import ./rooms { Room, Shape, hairline, shape_of }
 
 // The rows of a case's outline at its final size. Rounding may put the package's rooms anywhere
 // between the inner and the outer ones.
@@ -12,31 +13,20 @@ fn Rows.inner(self, top: F64) -> Room { @shape.room(top, top + @line_height, hai
 
 fn Rows.outer(self, top: F64) -> Room { @shape.room(top, top + @line_height, -hairline) }
 
-// Returns the end of the longest line that begins at start. Lengths that are on the grid add up
-// exactly, which matters where a line just fits between upright sides.
-fn line_end(label: Label, start: Size, most: F64) -> Size {
-  space = rounded_up(label.space_width)
-  var width = -space
-  for at in start..label.words.size {
-    width += space + rounded_up(label.words[at].width)
-    if width > most { return at }
-    if label.words[at].ends_line { return at + 1 }
-  }
-
-  label.words.size
-}
-
 // Returns the least and the most that rounding could make the end of a full line.
-fn Rows.line_ends(self, label: Label, start: Size, top: F64) -> (Size, Size) {
-  (line_end(label, start, @inner(top).width()), line_end(label, start, @outer(top).width()))
+fn Rows.full_ends(self, pieces: [Piece], start: Size, top: F64) -> (Size, Size) {
+  (
+    line_ends(pieces, start, @inner(top).width()).last() else start,
+    line_ends(pieces, start, @outer(top).width()).last() else start,
+  )
 }
 
 // Returns how many full lines the label takes from top. It's none if the label doesn't fit there,
 // or if rounding could change a break.
-fn Rows.line_count(self, label: Label, top: F64) -> Int? {
+fn Rows.line_count(self, pieces: [Piece], top: F64) -> Int? {
   var start: Size = 0, count = 0
-  while start < label.words.size {
-    (least, most) = @line_ends(label, start, top + F64(count) * @line_height)
+  while start < pieces.size {
+    (least, most) = @full_ends(pieces, start, top + F64(count) * @line_height)
     if least == start or least != most { return none }
     start = least
     count += 1
@@ -45,10 +35,50 @@ fn Rows.line_count(self, label: Label, top: F64) -> Int? {
   count
 }
 
-fn expect_full_centered_lines(rows: Rows, label: Label, layout: Layout) {
+fn expect_full_lines(rows: Rows, pieces: [Piece], label: Label, layout: Layout) {
   for line in layout.lines {
-    (least, most) = rows.line_ends(label, line.start, line.y)
-    expect least <= line.end <= most
+    (start, end) = range_of(label, line)
+    (least, most) = rows.full_ends(pieces, start, line.y)
+    expect least <= end <= most
+  }
+}
+
+// A way to fill rows is its count of hyphens and each line's end, negated so that the least way is
+// the best. Returns that one, by trying every line in every row.
+fn best_way(pieces: [Piece], widths: [F64]) -> (Int, List<Int>)? {
+  var from = List<(Int, List<Int>)?>()
+  for start in 0..=pieces.size {
+    from.push(if start == pieces.size { (0, []) } else { none })
+  }
+
+  for most in reverse widths {
+    from = List.filled_by(pieces.size + 1, start => {
+      line_ends(pieces, start, most)
+        .filter_map(end => {
+          (hyphens, ends) = try from[end]
+          some((hyphens + Int(pieces[end - 1].hyphen is not none), [-end] + ends))
+        })
+        .min()
+    })
+  }
+
+  from[0]
+}
+
+fn expect_fewest_hyphens(rows: Rows, pieces: [Piece], label: Label, layout: Layout) {
+  ends = layout.lines.map(line => -range_of(label, line).1)
+  chosen: (Int, List<Int>) = (layout.lines.count(line => line.has_added_hyphen), ends)
+  expect best_way(pieces, layout.lines.map(line => rows.outer(line.y).width())) is some(way)
+    and way <= chosen
+  if best_way(pieces, layout.lines.map(line => rows.inner(line.y).width())) is some(way) {
+    expect chosen <= way
+  }
+
+  expect (rows.line_count(pieces, layout.lines[0].y) else ends.size) == ends.size
+}
+
+fn expect_centered_lines(rows: Rows, layout: Layout) {
+  for line in layout.lines {
     (inner, outer) = (rows.inner(line.y), rows.outer(line.y))
 
     // A line starts on the grid, so it may have a step more of the room on its right.
@@ -58,15 +88,15 @@ fn expect_full_centered_lines(rows: Rows, label: Label, layout: Layout) {
 }
 
 // The cases' line heights are multiples of 1/32, so every offset here is exact.
-fn expect_nearest_to_middle(rows: Rows, label: Label, layout: Layout) {
+fn expect_nearest_to_middle(rows: Rows, pieces: [Piece], label: Label, layout: Layout) {
   (height, step) = (F64(layout.height), label.line_height / 32.0)
   chosen = rank(height, label, layout.lines[0].y, layout.lines.size)
 
-  // A block that starts above this is further from the middle, even with a word to a line.
-  highest = max(height / 2.0 - chosen.0 - F64(label.words.size) * label.line_height / 2.0, 0.0)
+  // A block that starts above this is further from the middle, even with a piece to a line.
+  highest = max(height / 2.0 - chosen.0 - F64(pieces.size) * label.line_height / 2.0, 0.0)
   var top = layout.lines[0].y - ((layout.lines[0].y - highest) / step).floor() * step
   while top <= height / 2.0 + chosen.0 {
-    if rows.line_count(label, top) is some(count) {
+    if rows.line_count(pieces, top) is some(count) {
       expect chosen <= rank(height, label, top, count)
     }
 
@@ -86,8 +116,17 @@ fn check_placement(case: Case) {
   step = case.label.line_height / 32.0
   steps = (layout.lines[0].y - shape.origin(case)) / step
   expect (steps - steps.round()).abs() * step <= 1.0 / 1024.0
-  expect_full_centered_lines(rows, case.label, layout)
-  expect_nearest_to_middle(rows, case.label, layout)
+
+  has_hyphens = layout.lines.any(line => line.has_added_hyphen)
+  pieces = pieces_of(case.label, may_hyphenate: has_hyphens)
+  if has_hyphens {
+    expect_fewest_hyphens(rows, pieces, case.label, layout)
+  } else {
+    expect_full_lines(rows, pieces, case.label, layout)
+  }
+
+  expect_centered_lines(rows, layout)
+  expect_nearest_to_middle(rows, pieces, case.label, layout)
 }
 
 test "full lines are centered in their rows, at the offset nearest the middle" (small: Small) {
@@ -108,4 +147,9 @@ test "so they are when a shape is much taller than its label" (seed: u32) {
 test "so they are when a word exactly fills the room between upright sides" {
   label = Label { words: [Word { text: "w", width: 4.0 }], space_width: 6.44, line_height: 4.0 }
   check_placement(Case { label, kind: :rectangle, sizing: :width(4), margin: 0.0 })
+}
+
+test "words in parts take the rows that full lines would, with the fewest hyphens" (seed: u32) {
+  set_time_limit(120s)
+  check_placement(Stress.split_words.case(seed))
 }

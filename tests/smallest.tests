@@ -1,28 +1,23 @@
 // Compares fit with a model that tries every way to break the lines, at every offset.
 import random
-import snug { Label, Word }
+import snug { Label, Layout, Word }
 
 import ./cases { Case, Small, Stress, draw_kind }
-import ./rooms { Shape, hairline, rounded_down, rounded_up, shape_of }
+import ./pieces { Piece, line_ends, pieces_of }
+import ./rooms { Shape, hairline, rounded_down, shape_of }
 
 // Whether some way to break the label fits some stretch of these rows.
-fn fits_somewhere(label: Label, widths: [F64]) -> Bool {
-  (count, space) = (label.words.size, rounded_up(label.space_width))
+fn fits_somewhere(pieces: [Piece], widths: [F64]) -> Bool {
+  count = pieces.size
 
-  // can_start[i] says whether this row's line could start with word i.
+  // can_start[i] says whether this row's line could start with piece i.
   var can_start = List.filled(count + 1, false)
   for most in widths {
     can_start[0] = true
     var can_follow = List.filled(count + 1, false)
     for start in 0..count {
       if not can_start[start] { continue }
-      var width = -space
-      for at in start..count {
-        width += space + rounded_up(label.words[at].width)
-        if width > most { break }
-        can_follow[at + 1] = true
-        if label.words[at].ends_line { break }
-      }
+      for end in line_ends(pieces, start, most) { can_follow[end] = true }
     }
 
     if can_follow[count] { return true }
@@ -34,7 +29,7 @@ fn fits_somewhere(label: Label, widths: [F64]) -> Bool {
 
 // Whether the label fits with this much to spare from slanted and curved sides, when the side that
 // grows has this length.
-fn could_fit(case: Case, length: Int, spare: F64 = hairline) -> Bool {
+fn could_fit(case: Case, length: Int, spare: F64 = hairline, may_hyphenate: Bool = false) -> Bool {
   (width, height) = match case.sizing {
     :width(fixed) => (Int(fixed), length)
     :height(fixed) => (length, Int(fixed))
@@ -43,29 +38,31 @@ fn could_fit(case: Case, length: Int, spare: F64 = hairline) -> Bool {
 
   shape = shape_of(case, width, height)
   (origin, line_height) = (shape.origin(case), case.label.line_height)
-  if fits_around(case.label, shape, origin, spare) { return true }
+  pieces = pieces_of(case.label, may_hyphenate)
+  if fits_around(pieces, line_height, shape, origin, spare) { return true }
 
   // A fixed height counts from its middle, which may be many rows from the widest.
   (first, last) = shape.widest()
   rows_away = (((first + last) / 2.0 - origin) / line_height).round()
-  rows_away != 0.0 and fits_around(case.label, shape, origin + rows_away * line_height, spare)
+  rows_away != 0.0
+    and fits_around(pieces, line_height, shape, origin + rows_away * line_height, spare)
 }
 
 // Tries the rows near this y, at each offset from it.
-fn fits_around(label: Label, shape: Shape, y: F64, spare: F64) -> Bool {
+fn fits_around(pieces: [Piece], line_height: F64, shape: Shape, y: F64, spare: F64) -> Bool {
   // This is twice as far each way as the package looks, and a frame may be too tall to search.
-  reach = F64(2 * label.words.size + 12) * label.line_height + 2.0 * shape.padding
-  steps = (reach / label.line_height).to_int() else panic("it's finite")
+  reach = F64(2 * pieces.size + 12) * line_height + 2.0 * shape.padding
+  steps = (reach / line_height).to_int() else panic("it's finite")
   32.any_below(offset => {
     tops = List.filled_by(2 * steps, row => {
-      y + rounded_down(F64((row - steps) * 32 + offset) * label.line_height / 32.0)
+      y + rounded_down(F64((row - steps) * 32 + offset) * line_height / 32.0)
     })
 
     widths = tops
-      .filter(top => 0.0 <= top <= shape.height - label.line_height)
-      .map(top => { shape.room(top, top + label.line_height, spare).width() })
+      .filter(top => 0.0 <= top <= shape.height - line_height)
+      .map(top => { shape.room(top, top + line_height, spare).width() })
 
-    fits_somewhere(label, widths)
+    fits_somewhere(pieces, widths)
   })
 }
 
@@ -152,24 +149,56 @@ test "rounding may pass over a smaller size in which the words have only a hairl
   expect_smallest(case)
 }
 
-fn expect_smallest(case: Case) {
-  layout = case.layout() else {
-    expect not [30, 100, 1000, 1_000_000].any(length => could_fit(case, length))
-    return
+test "the shape with hyphens is taken only where it saves enough, and both are the smallest" (
+  seed: u32,
+) {
+  set_time_limit(120s)
+  case = Stress.split_words.case(seed)
+
+  // Any saving is enough at a percentage of 0, and none is at 100.
+  hyphenated = Case { ..case, saving: 0 }.layout()
+  var plain = Case { ..case, saving: 100 }.layout()
+  if plain is some(found) and found.lines.any(line => line.has_added_hyphen) { plain = none }
+  expect_least(case, hyphenated, may_hyphenate: true)
+  expect_least(case, plain, may_hyphenate: false)
+
+  var expected = plain else hyphenated
+  if plain is some(first) and hyphenated is some(second) {
+    saved = length_of(case, first) - length_of(case, second)
+    if saved > 0 and 100 * saved >= case.saving * length_of(case, first) { expected = second }
   }
 
-  length = match case.sizing {
+  expect case.layout() == expected
+}
+
+fn length_of(case: Case, layout: Layout) -> Int {
+  match case.sizing {
     :width(_) => layout.height
     :height(_) => layout.width
     :proportions(_, _) => max(layout.width, layout.height)
   }
+}
+
+fn expect_smallest(case: Case) { expect_least(case, case.layout(), may_hyphenate: false) }
+
+fn expect_least(case: Case, found: Layout?, may_hyphenate: Bool) {
+  layout = found else {
+    expect not [30, 100, 1000, 1_000_000].any(
+      length => could_fit(case, length, hairline, may_hyphenate)
+    )
+    return
+  }
 
   // Halving the range of sizes could pass over one that's far below.
+  length = length_of(case, layout)
   for less in [1, 2, 3, 5, 10, 30, length / 100 + 1, length / 10 + 1, length / 2 + 1] {
-    expect less >= length or not could_fit(case, length - less)
+    expect less >= length or not could_fit(case, length - less, hairline, may_hyphenate)
   }
 
   // A model that never found room would pass the checks above.
-  if case.sizing is :proportions(_, _) { expect could_fit(case, length + 6) }
-  expect could_fit(case, length, spare: -1e-9)
+  if case.sizing is :proportions(_, _) {
+    expect could_fit(case, length + 6, hairline, may_hyphenate)
+  }
+
+  expect could_fit(case, length, -1e-9, may_hyphenate)
 }
