@@ -196,10 +196,10 @@ spec fn are_stacked(lines: [Line]) -> Bool {
   }
 }
 
-spec fn is_best_for(layout: Layout, words: [Word], job: Job) -> Bool {
+spec fn is_best_for(layout: Layout, words: [Word], job: Job, percent: Int) -> Bool {
   frame = Frame { width: layout.width, height: layout.height, padding: job.padding }
   any block: Block {
-    job.is_best(frame, job.figure.waist(frame), block)
+    (job.is_plain_choice(frame, block, percent) or job.is_hyphenated_choice(frame, block, percent))
       and layout.lines.size == block.runs.size
       and every i, run in block.runs {
         layout.lines[i].shows(words, run, block.top + i * job.line_height, job.line_height)
@@ -221,10 +221,15 @@ spec fn Label.is_valid(self) -> Bool {
 }
 
 spec fn Word.is_valid(self) -> Bool {
-  if @parts.size == 0 { return ticks.is_length(@width) }
-  every part in @parts {
-    ticks.is_length(part.width) and if part.hyphen_width is some(width) { ticks.is_length(width) }
+  if @parts.size == 0 {
+    ticks.is_length(@width)
+  } else {
+    every part in @parts { part.is_valid() }
   }
+}
+
+spec fn Part.is_valid(self) -> Bool {
+  ticks.is_length(@width) and if @hyphen_width is some(width) { ticks.is_length(width) }
 }
 
 // The width of the parts from first to last, with a space between each two words.
@@ -240,6 +245,8 @@ spec fn Label.width_of(self, first: Position, last: Position) -> Int {
 
 // Where the text is after this many parts.
 spec fn position_at(words: [Word], count: Int) -> Position {
+  claim result.word >= 0 and result.part >= 0
+
   if count <= 0 { Position { word: 0, part: 0 } } else { position_at(words, count - 1).next(words) }
 }
 

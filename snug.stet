@@ -139,11 +139,10 @@ pub fn fit(
     }
   }
 
-  // Of the layouts that are tried at this size, the lines are those of the best.
+  // Of the layouts that are tried at this size, the lines are those of the best. With hyphens, they
+  // take its rows, and no other way to fill those is better.
   claim if succeeds and job_for(label, outline, sizing, padding) returns asked {
-    label.words.is_empty()
-      or is_best_for(result, label.words, asked)
-      or asked.is_least_hyphenated(sizing.length_of(result.width, result.height), hyphen_saving)
+    label.words.is_empty() or is_best_for(result, label.words, asked, hyphen_saving)
   }
 
   // A reader only gets a hyphen that pays.
@@ -162,12 +161,14 @@ pub fn fit(
 
   job = job_for(label, outline, sizing, padding)
   (frame, block) = job.smallest(hyphen_saving) else fail :does_not_fit
-  lines = if label.words.is_empty() { List() } else { lines_of(label.words, job, block) }
+  lines = if label.words.is_empty() { List() } else { lines_of(label, job, block) }
 
   border = borders.of(job.figure, frame)
   connectors = borders.connectors(border)
   layout = Layout { width: frame.width, height: frame.height, lines, border, connectors }
-  proof layout_keeps_clear(layout, label.words, outline, job, frame, block)
+  spec chosen = if job.holds(frame, block) { job } else { job.with_hyphens() }
+  proof layout_keeps_clear(layout, label.words, outline, chosen, frame, block)
+  proof lines_have_the_words(label, chosen, block, layout.lines)
   layout
 }
 
@@ -236,11 +237,22 @@ fn job_for(label: Label, outline: Outline, sizing: Sizing, padding: F64) -> Job 
 
 fn Label.passage(self) -> Passage fails Problem {
   claim if succeeds { @is_measured_by(result) and not result.may_hyphenate }
+  claim if succeeds {
+    (every word in @words { word.is_valid() }) and ticks.is_length(@space_width)
+  }
+
+  claim if fails :bad_word_width(i) { 0 <= i < @words.size and not @words[i].is_valid() }
+  claim if fails :bad_space_width { not ticks.is_length(@space_width) }
+  claim if fails { fails :bad_word_width(_) or fails :bad_space_width }
 
   // A bad word is named before a bad space is.
   space = ticks.from_units(@space_width)
   var pieces = List<wrap.Piece>()
-  for (index, part) in positions_in(@words) {
+  for at, (index, part) in positions_in(@words) {
+    invariant pieces.size == at and are_valid_before(@words, position_at(@words, at))
+    invariant space is none
+      or every i, piece in pieces { @has_piece(position_at(@words, i), piece) }
+
     pieces.push(@words[index].piece(part, space else 0) else fail :bad_word_width(index))
   }
 
@@ -251,9 +263,25 @@ fn Label.passage(self) -> Passage fails Problem {
 
 // Returns the index of the word and of the part for each of the passage's pieces.
 fn positions_in(words: [Word]) -> List<(Size, Size)> {
+  claim are_first_positions(result, words)
+  claim position_at(words, result.size) == Position { word: words.size, part: 0 }
+
   var positions = List<(Size, Size)>()
   for index, word in words {
-    for part in 0..max(word.parts.size, 1) { positions.push((index, part)) }
+    invariant are_first_positions(positions, words)
+    invariant position_at(words, positions.size) == Position { word: index, part: 0 }
+
+    for part in 0..max(word.parts.size, 1) {
+      invariant are_first_positions(positions, words)
+      invariant position_at(words, positions.size)
+        == if part < word.part_count() {
+          Position { word: index, part }
+        } else {
+          Position { word: index + 1, part: 0 }
+        }
+
+      positions.push((index, part))
+    }
   }
 
   positions
@@ -299,16 +327,21 @@ fn Outline.figure(self) -> Figure fails Problem {
   :polygon(shape)
 }
 
-fn lines_of(words: [Word], job: Job, block: Block) -> List<Line> {
-  claim result.size == block.runs.size and have_their_words_text(result, words)
+fn lines_of(label: Label, job: Job, block: Block) -> List<Line> {
+  proved require label.words.size > 0 and label.is_measured_by(job.passage)
+  claim result.size == block.runs.size and have_their_words_text(result, label.words)
   claim every i, run in block.runs {
-    result[i].shows(words, run, block.top + i * job.line_height, job.line_height)
+    result[i].shows(label.words, run, block.top + i * job.line_height, job.line_height)
   }
 
+  words = label.words
   positions = positions_in(words)
   var lines = List<Line>()
   for at, run in block.runs {
-    var text = text_of(words, positions[run.start..run.end])
+    invariant lines.size == at and have_their_words_text(lines, words)
+
+    proof positions_go_on(words, run.start, run.end - 1)
+    var text = text_of(words, positions, run)
     has_added_hyphen = job.passage.pieces[run.end - 1].joint is :hyphen(_)
     if has_added_hyphen { text.add("-") }
     (first, last) = (positions[run.start], positions[run.end - 1])
@@ -329,10 +362,24 @@ fn lines_of(words: [Word], job: Job, block: Block) -> List<Line> {
   lines
 }
 
-fn text_of(words: [Word], positions: [(Size, Size)]) -> Text {
+fn text_of(words: [Word], positions: [(Size, Size)], run: Run) -> Text {
+  proved require are_first_positions(positions, words)
+  require run.start < run.end <= positions.size
+  claim result.bytes
+    == spelling(words, position_at(words, run.start), position_at(words, run.end - 1))
+
   var text = ""
-  for at, (index, part) in positions {
-    if at > 0 and part == 0 { text.add(" ") }
+  for at in run.start..run.end {
+    invariant text.bytes
+      == if at == run.start {
+        "".bytes
+      } else {
+        spelling(words, position_at(words, run.start), position_at(words, at - 1))
+      }
+
+    proof positions_go_on(words, run.start, at)
+    (index, part) = positions[at]
+    if at > run.start and part == 0 { text.add(" ") }
     word = words[index]
     if word.parts.is_empty() { text.add(word.text) } else { text.add(word.parts[part].text) }
   }

@@ -32,16 +32,12 @@ type Ruling { top: Ticks, rows: List<Span?> }
 // without them. Returns none if the passage doesn't fit even in the largest shape.
 pub fn Job.smallest(self, min_saving: Percent) -> (Frame, Block)? {
   proved require not @passage.may_hyphenate
-  claim if result is some((frame, block)) {
+  claim if result is some((frame, _)) {
     @sizing.allows(frame.width, frame.height) and frame.padding == @padding
   }
 
   claim if result is some((frame, block)) {
-    length = @sizing.length_of(frame.width, frame.height)
-    (@is_least_plain(length, min_saving)
-        and @holds(frame, block)
-        and @is_best(frame, @figure.waist(frame), block))
-      or (@is_least_hyphenated(length, min_saving) and @with_hyphens().holds(frame, block))
+    @is_plain_choice(frame, block, min_saving) or @is_hyphenated_choice(frame, block, min_saving)
   } else {
     @never_fits()
   }
@@ -80,12 +76,22 @@ fn Job.least_length(self) -> Side? {
 }
 
 fn Job.placed_at(self, length: Side) -> (Frame, Block) {
+  claim result.0 == @frame_at(length) and @holds(result.0, result.1)
+  claim @is_best(result.0, @figure.waist(result.0), result.1)
+
   frame = @frame_at(length)
   (frame, @best_block(frame) else panic("a frame that has room has a best block"))
 }
 
 fn Job.with_fewest_hyphens(self, frame: Frame, full: Block) -> Block {
+  proved require @passage.may_hyphenate
+    and @holds(frame, full)
+    and @is_full_at_an_offset(frame, full)
+  claim @holds(frame, result) and @has_fewest_hyphens(frame, result)
+  claim result.top == full.top and result.runs.size == full.runs.size
+
   rows = @figure.rows(frame, full.top, @line_height, full.runs.size)
+  proof block_fills_its_rows(self, frame, full, rows)
   Block { top: full.top, runs: @passage.with_fewest_hyphens(full.runs, rows) }
 }
 
@@ -95,13 +101,14 @@ fn Job.frame_at(self, length: Side) -> Frame {
 }
 
 fn Job.has_room(self, frame: Frame, least_room: Int) -> Bool {
-  proved require frame.padding == @padding and least_room == @passage.least_room()
+  proved require frame.padding == @padding
+  proved require least_room == 0 or @passage.is_stuck_in(least_room - 1)
   claim result or every trial: Trial { @rules_out(frame, trial) }
 
   // A frame that's too narrow may still be very tall, and this saves measuring all its rows.
   most_room = frame.width * per_unit - 2 * @padding
   if least_room > most_room {
-    proof wide_piece_cannot_fit(self, frame)
+    proof narrow_frame_cannot_fit(self, frame, least_room)
     return false
   }
 
@@ -286,4 +293,17 @@ pub spec fn Job.holds(self, frame: Frame, block: Block) -> Bool {
     top = block.top + i * @line_height
     @figure.is_clear(frame, run.left, run.left + run.width, top, @line_height)
   }
+}
+
+pub spec fn Job.is_plain_choice(self, frame: Frame, block: Block, percent: Int) -> Bool {
+  @is_least_plain(@sizing.length_of(frame.width, frame.height), percent)
+    and @holds(frame, block)
+    and @is_best(frame, @figure.waist(frame), block)
+}
+
+pub spec fn Job.is_hyphenated_choice(self, frame: Frame, block: Block, percent: Int) -> Bool {
+  @is_least_hyphenated(@sizing.length_of(frame.width, frame.height), percent)
+    and @with_hyphens().holds(frame, block)
+    and @with_hyphens().is_in_best_rows(frame, block)
+    and @with_hyphens().has_fewest_hyphens(frame, block)
 }

@@ -100,6 +100,27 @@ pub spec fn Job.is_best(self, frame: Frame, center: Int, block: Block) -> Bool {
   }
 }
 
+// The block has the rows that the best block of full lines takes.
+pub spec fn Job.is_in_best_rows(self, frame: Frame, block: Block) -> Bool {
+  any full: Block {
+    @is_best(frame, @figure.waist(frame), full)
+      and @passage.is_split_into(full.runs)
+      and full.top == block.top
+      and full.runs.size == block.runs.size
+  }
+}
+
+// No other way to put a line in each of the block's rows is better.
+pub spec fn Job.has_fewest_hyphens(self, frame: Frame, block: Block) -> Bool {
+  every other: List<Run> {
+    if @passage.is_split_into(other) and other.size == block.runs.size and every i, run in other {
+      run.width <= @figure.room(frame, block.top + i * @line_height, @line_height)
+    } {
+      @passage.is_no_worse(block.runs, other)
+    }
+  }
+}
+
 spec fn Job.is_full_at_an_offset(self, frame: Frame, block: Block) -> Bool {
   opaque
 

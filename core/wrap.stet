@@ -3,7 +3,7 @@ import hint
 
 import ./ticks { Span, Ticks }
 
-part hyphens, lemmas/wrap
+part hyphens, lemmas/hyphens, lemmas/wrap
 
 // Whether a line may end after a piece, must end there, or has to add a hyphen to do so.
 pub type Joint = free | forced_break | hyphen(width: Ticks)
@@ -58,20 +58,13 @@ pub fn Passage.wrap(self, rows: [Span?]) -> Wrapped {
 // Returns the longest line that begins with the piece at start, centered in the span.
 fn Passage.fill(self, span: Span, start: Size) -> Run? {
   require start < @pieces.size
-  claim @line_end(start, span.right - span.left)
-    == if result is some(run) { run.end } else { start }
-  claim if result is some(run) {
-    0 <= (span.right - run.left - run.width) - (run.left - span.left) <= 1
-  }
-
-  claim if result is some(run) {
-    run.start == start and @is_line(run) and is_within(run, span)
-  }
+  claim @is_filled_by(span, start, result)
 
   room = span.right - span.left
   var width = @pieces[start].width, end = start + 1
   if width > room { return none }
   while end < @pieces.size and @pieces[end - 1].joint is not :forced_break {
+    invariant @is_unbroken(start, end) and width == @bare_width(start, end) <= room
     decreases @pieces.size - end
 
     wider = width + @pieces[end - 1].gap + @pieces[end].width
@@ -80,12 +73,15 @@ fn Passage.fill(self, span: Span, start: Size) -> Run? {
     end += 1
   }
 
+  proof full_line_stops(self, start, end, room)
+
   // Hyphens are only looked at now, since the rest of a word may be narrower than one.
   if @pieces[end - 1].joint is :hyphen(_) {
     hint.cold_path()
     return @cut_back(span, start, end, width)
   }
 
+  proof full_line_is_longest(self, start, end, room)
   centered(span, start, end, width)
 }
 
@@ -93,19 +89,27 @@ fn Passage.fill(self, span: Span, start: Size) -> Run? {
 // full_width wide.
 fn Passage.cut_back(self, span: Span, start: Size, furthest: Size, full_width: Ticks) -> Run? {
   require start < furthest <= @pieces.size
+  proved require @is_unbroken(start, furthest) and full_width == @bare_width(start, furthest)
+  proved require full_width <= span.right - span.left
+  proved require @line_end(start, span.right - span.left) <= furthest
   claim if result is some(run) { run.end <= furthest }
+  claim @is_filled_by(span, start, result)
 
   // Inlined, this would slow down the labels that never get here.
   hint.no_inline()
   var width = full_width, end = furthest
   while not @can_end_with(@pieces[end - 1], span.right - span.left - width) {
+    invariant start < end <= furthest and width == @bare_width(start, end) <= full_width
+    invariant @line_end(start, span.right - span.left) <= end
     decreases end
 
+    proof full_line_fits(self, start, span.right - span.left)
     end -= 1
     if end == start { return none }
     width -= @pieces[end - 1].gap + @pieces[end].width
   }
 
+  proof full_line_is_longest(self, start, end, span.right - span.left)
   centered(span, start, end, width + @pieces[end - 1].hyphen_width())
 }
 
@@ -123,15 +127,31 @@ fn Piece.hyphen_width(self) -> Ticks {
   if @joint is :hyphen(width) { width } else { 0 }
 }
 
-pub fn Passage.has_hyphen_places(self) -> Bool { @pieces.any(piece => piece.joint is :hyphen(_)) }
+pub fn Passage.has_hyphen_places(self) -> Bool {
+  claim result == any piece in @pieces { piece.joint is :hyphen(_) }
+
+  @pieces.any(piece => piece.joint is :hyphen(_))
+}
 
 // However the passage is broken, some line is at least this wide.
 pub fn Passage.least_room(self) -> Int {
+  claim result == 0 or @is_stuck_in(result - 1)
+
   // shortest is the width of the shortest line that begins with the piece.
   var most = 0, shortest = 0
-  for piece in reverse @pieces {
+  for at, piece in reverse @pieces {
+    invariant 0 <= shortest <= most and (most == 0 or @is_stuck_in(most - 1))
+    invariant @line_end(at, shortest - 1) == at
+
     rest = piece.gap + shortest
     shortest = piece.width + if @can_end_with(piece, rest) { piece.hyphen_width() } else { rest }
+    proof line_end_grows(
+      self,
+      at + 1,
+      shortest - 1 - piece.width - piece.gap,
+      at + 1,
+      rest - piece.gap - 1,
+    )
     most = max(most, shortest)
   }
 
@@ -157,16 +177,46 @@ spec fn Passage.is_line(self, run: Run) -> Bool {
 }
 
 spec fn Passage.may_be_line(self, start: Int, end: Int) -> Bool {
+  @is_unbroken(start, end) and (@may_hyphenate or @pieces[end - 1].joint is not :hyphen(_))
+}
+
+pub spec fn Passage.is_unbroken(self, start: Int, end: Int) -> Bool {
   0 <= start < end <= @pieces.size
-    and (@may_hyphenate or @pieces[end - 1].joint is not :hyphen(_))
     and every i in start..end - 1 { @pieces[i].joint is not :forced_break }
 }
 
-spec fn Passage.width_of(self, start: Int, end: Int) -> Int {
+pub spec fn Passage.width_of(self, start: Int, end: Int) -> Int {
   require 0 <= start < end <= @pieces.size
 
-  last = @pieces[end - 1]
-  @pieces[start..end - 1].sum(piece => piece.width + piece.gap) + last.width + last.hyphen_width()
+  @bare_width(start, end) + if @pieces[end - 1].joint is :hyphen(width) { width } else { 0 }
+}
+
+// A line's width without its hyphen.
+pub spec fn Passage.bare_width(self, start: Int, end: Int) -> Int {
+  require 0 <= start < end <= @pieces.size
+
+  @pieces[start..end - 1].sum(piece => piece.width + piece.gap) + @pieces[end - 1].width
+}
+
+// The line is the longest that begins at start, and is centered in the span. It's none if none
+// fits.
+spec fn Passage.is_filled_by(self, span: Span, start: Int, line: Run?) -> Bool {
+  end = @line_end(start, span.right - span.left)
+  run = line else return end == start
+  run.start == start
+    and run.end == end
+    and @is_line(run)
+    and is_within(run, span)
+    and is_centered(run, span)
+}
+
+spec fn is_centered(run: Run, span: Span) -> Bool {
+  0 <= (span.right - run.left - run.width) - (run.left - span.left) <= 1
+}
+
+// There's a piece that no line of this width can begin with.
+pub spec fn Passage.is_stuck_in(self, room: Int) -> Bool {
+  any start in 0..@pieces.size { @line_end(start, room) == start }
 }
 
 pub spec fn are_within(runs: [Run], rows: [Span?]) -> Bool {

@@ -77,18 +77,12 @@ proof fn trial_can_start(job: Job, frame: Frame, center: Int, ruling: Ruling, tr
   wrap.full_lines_can_start(job.passage, trial.runs, ruling.rows, from)
 }
 
-proof fn wide_piece_cannot_fit(job: Job, frame: Frame) {
-  require any piece in job.passage.pieces {
-    piece.width > frame.width * per_unit - 2 * frame.padding
-  }
-
+proof fn narrow_frame_cannot_fit(job: Job, frame: Frame, least_room: Int) {
+  require least_room == 0 or job.passage.is_stuck_in(least_room - 1)
+  require least_room > frame.width * per_unit - 2 * frame.padding
   claim every trial: Trial { not job.fits(frame, trial) } by {
-    if job.fits(frame, trial) {
-      wrap.pieces_are_no_wider_than_lines(
-        job.passage,
-        trial.runs,
-        frame.width * per_unit - 2 * frame.padding,
-      )
+    if job.fits(frame, trial) and least_room != 0 {
+      wrap.some_line_is_wider(job.passage, trial.runs, least_room - 1)
     }
   }
 }
@@ -244,4 +238,13 @@ proof fn block_stands_for_its_row(
     wrap.full_lines_are_no_more(job.passage, trial.runs, block.runs, ruling.rows, row)
     wrap.full_lines_are_no_more(job.passage, block.runs, trial.runs, ruling.rows, row)
   }
+}
+
+proof fn block_fills_its_rows(job: Job, frame: Frame, block: Block, rows: [Span?]) {
+  require job.is_full_at_an_offset(frame, block), rows.size == block.runs.size
+  require every i, row in rows {
+    wrap.room_in(row) == job.figure.room(frame, block.top + i * job.line_height, job.line_height)
+  }
+
+  claim job.passage.are_full(block.runs, rows, 0)
 }

@@ -194,3 +194,65 @@ proof fn is_right_of_side(
   prove how_far_right(box, from, to, width, height, x, y) * (shape.width * shape.height)
     == on_grid * (box.width * box.height)
 }
+
+spec fn are_first_positions(positions: [(Size, Size)], words: [Word]) -> Bool {
+  every i, (word, part) in positions {
+    position_at(words, i) == Position { word, part } and position_at(words, i).is_in(words)
+  }
+}
+
+spec fn are_valid_before(words: [Word], at: Position) -> Bool {
+  every i, word in words {
+    (if i < at.word { word.is_valid() }) and every j, part in word.parts {
+      if i == at.word and j < at.part { part.is_valid() }
+    }
+  }
+}
+
+proof fn positions_go_on(words: [Word], count: Int, later: Int) {
+  require 0 <= count
+  decreases later - count
+  claim if count < later {
+    position_at(words, count).is_before(position_at(words, later))
+  }
+
+  if count < later { positions_go_on(words, count, later - 1) }
+}
+
+proof fn lines_have_the_words(label: Label, job: Job, block: Block, lines: [Line]) {
+  require label.is_measured_by(job.passage), job.passage.is_split_into(block.runs)
+  require lines.size == if label.words.size == 0 { 0 } else { block.runs.size }
+  require job.line_height == ticks.rounded_up(label.line_height),
+    have_their_words_text(lines, label.words)
+  require every i, line in lines {
+    line.shows(label.words, block.runs[i], block.top + i * job.line_height, job.line_height)
+  }
+
+  claim has_each_word_once(lines, label.words) and respects_breaks(lines, label.words)
+  claim are_as_large_as_their_words(lines, label)
+  claim job.passage.may_hyphenate or every line in lines { not line.has_added_hyphen }
+
+  prove every i, line in lines {
+    run = block.runs[i]
+    label.width_of(line.first(), line.last()) == job.passage.bare_width(run.start, run.end)
+      and every at in line.start..line.end - 1 { not label.words[at].ends_line }
+  } by {
+    pieces_are_the_parts(label, job.passage, block.runs[i].start, block.runs[i].end)
+  }
+}
+
+proof fn pieces_are_the_parts(label: Label, passage: Passage, start: Int, end: Int) {
+  require label.words.size > 0, label.is_measured_by(passage), passage.is_unbroken(start, end)
+  decreases end - start
+
+  spec first = position_at(label.words, start)
+  spec last = position_at(label.words, end - 1)
+  claim label.width_of(first, last) == passage.bare_width(start, end)
+  claim every at in first.word..last.word { not label.words[at].ends_line }
+
+  positions_go_on(label.words, start, end - 1)
+  if start + 1 < end {
+    pieces_are_the_parts(label, passage, start, end - 1)
+    prove last.previous(label.words) == position_at(label.words, end - 2)
+  }
+}

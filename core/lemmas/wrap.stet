@@ -97,21 +97,31 @@ pub proof fn full_lines_can_start(passage: Passage, runs: [Run], rows: [Span?], 
   }
 }
 
-pub proof fn pieces_are_no_wider_than_lines(passage: Passage, runs: [Run], most: Int) {
-  require passage.is_split_into(runs), every run in runs { run.width <= most }
-  claim every piece in passage.pieces { piece.width <= most }
+// Some line has the piece that's stuck, and what it has from there on would be a line too.
+pub proof fn some_line_is_wider(passage: Passage, runs: [Run], room: Int) {
+  require passage.is_split_into(runs), passage.is_stuck_in(room)
+  claim any run in runs { run.width > room }
 
-  first_pieces_are_no_wider(passage, runs, most, runs.size)
+  if every run in runs { run.width <= room } {
+    first_pieces_are_not_stuck(passage, runs, room, runs.size)
+  }
 }
 
-proof fn first_pieces_are_no_wider(passage: Passage, runs: [Run], most: Int, count: Int) {
+proof fn first_pieces_are_not_stuck(passage: Passage, runs: [Run], room: Int, count: Int) {
   require passage.is_split_into(runs),
-    every run in runs { run.width <= most },
+    every run in runs { run.width <= room },
     0 <= count <= runs.size
   decreases count
-  claim every i in 0..pieces_before(runs, count) { passage.pieces[i].width <= most }
+  claim every i in 0..pieces_before(runs, count) { passage.line_end(i, room) > i }
 
-  if count > 0 { first_pieces_are_no_wider(passage, runs, most, count - 1) }
+  if count > 0 {
+    first_pieces_are_not_stuck(passage, runs, room, count - 1)
+    run = runs[count - 1]
+    full_line_is_longest(passage, run.start, run.end, room)
+    prove every i in run.start..run.end { passage.line_end(i, room) > i } by {
+      line_end_grows(passage, run.start, room, i, room)
+    }
+  }
 }
 
 pub proof fn lines_have_pieces(passage: Passage, runs: [Run], count: Int) {
@@ -131,6 +141,33 @@ proof fn full_line_is_longest(passage: Passage, start: Int, end: Int, room: Int)
   if start + 1 < end {
     used = passage.pieces[start].width + passage.pieces[start].gap
     full_line_is_longest(passage, start + 1, end, room - used)
+  }
+}
+
+proof fn full_line_fits(passage: Passage, start: Int, room: Int) {
+  decreases passage.pieces.size - start
+
+  spec end = passage.line_end(start, room)
+  claim end == start or (passage.may_be_line(start, end) and passage.width_of(start, end) <= room)
+
+  if 0 <= start < passage.pieces.size {
+    piece = passage.pieces[start]
+    full_line_fits(passage, start + 1, room - piece.width - piece.gap)
+  }
+}
+
+// A full line doesn't get past a forced break, or a piece that's too wide even with no hyphen.
+proof fn full_line_stops(passage: Passage, start: Int, end: Int, room: Int) {
+  require 0 <= start < end <= passage.pieces.size
+  require end == passage.pieces.size
+    or passage.pieces[end - 1].joint is :forced_break
+    or passage.bare_width(start, end + 1) > room
+  decreases end - start
+  claim passage.line_end(start, room) <= end
+
+  piece = passage.pieces[start]
+  if start + 1 < end {
+    full_line_stops(passage, start + 1, end, room - piece.width - piece.gap)
   }
 }
 
@@ -194,7 +231,13 @@ proof fn roomier_row_follows(passage: Passage, rows: [Span?], from: Int, gap: In
   claim passage.placed(rows, from, to) == passage.placed(rows, from, gap)
     or any row in gap + 1..to { room_in(rows[row]) > room_in(rows[gap]) }
 
-  if gap + 1 < to { roomier_row_follows(passage, rows, from, gap, to - 1) }
+  if gap + 1 < to {
+    roomier_row_follows(passage, rows, from, gap, to - 1)
+    (start, room) = (passage.placed(rows, from, gap), room_in(rows[to - 1]))
+    if room <= room_in(rows[gap]) {
+      line_end_grows(passage, start, room, start, room_in(rows[gap]))
+    }
+  }
 }
 
 proof fn lower_rows_place_more(passage: Passage, rows: [Span?], from: Int, to: Int) {
