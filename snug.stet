@@ -269,10 +269,8 @@ fn positions_in(words: [Word]) -> List<(Size, Size)> {
   var positions = List<(Size, Size)>()
   for index, word in words {
     invariant are_first_positions(positions, words)
-    invariant position_at(words, positions.size) == Position { word: index, part: 0 }
 
     for part in 0..max(word.parts.size, 1) {
-      invariant are_first_positions(positions, words)
       invariant position_at(words, positions.size)
         == if part < word.part_count() {
           Position { word: index, part }

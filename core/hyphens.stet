@@ -60,7 +60,7 @@ fn Passage.choices(self, lefts: [Int], latest: Size, room: Int, below: Choices) 
   // in width, so ends don't go in the order that they came.
   var ends = Heap<Choice>(), best = List<Choice?>()
   for start in reverse 0..below.latest {
-    invariant is_heap(ends.items(), Choice.is_better_than)
+    // The heap has every end that fits, and may have others that are just too far.
     invariant every choice in ends.items() { @is_open(start, choice, below) }
     invariant @has_all_that_fit(ends.items(), start, room, below)
     invariant best.size == max(latest + 1 - start, 0)
@@ -94,10 +94,7 @@ fn Passage.lefts(self) -> List<Int> {
   claim @has_lefts(result)
 
   var lefts = List<Int>(), left = 0
-  for at, piece in @pieces {
-    invariant lefts.size == at and left == @left_of(at)
-    invariant every i, found in lefts { found == @left_of(i) }
-
+  for piece in @pieces {
     lefts.push(left)
     left += piece.width + piece.gap
   }

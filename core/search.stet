@@ -71,6 +71,8 @@ fn Job.least_length(self) -> Side? {
   // So halving the range finds the size that growing a unit at a time would, but for hairline fits.
   least_room = @passage.least_room()
   too_small = max_units.partition_point(below => not @has_room(@frame_at(below + 1), least_room))
+
+  // This takes the claim from the one length that was tried to all the shorter ones.
   proof shorter_is_too_small(self, too_small)
   if too_small == max_units { none } else { too_small + 1 }
 }

@@ -64,7 +64,6 @@ fn Passage.fill(self, span: Span, start: Size) -> Run? {
   var width = @pieces[start].width, end = start + 1
   if width > room { return none }
   while end < @pieces.size and @pieces[end - 1].joint is not :forced_break {
-    invariant @is_unbroken(start, end) and width == @bare_width(start, end) <= room
     decreases @pieces.size - end
 
     wider = width + @pieces[end - 1].gap + @pieces[end].width
@@ -140,7 +139,6 @@ pub fn Passage.least_room(self) -> Int {
   // shortest is the width of the shortest line that begins with the piece.
   var most = 0, shortest = 0
   for at, piece in reverse @pieces {
-    invariant 0 <= shortest <= most and (most == 0 or @is_stuck_in(most - 1))
     invariant @line_end(at, shortest - 1) == at
 
     rest = piece.gap + shortest

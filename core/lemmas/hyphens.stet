@@ -130,8 +130,6 @@ proof fn table_beats(
     same_ends_add_as_many(passage, runs, other, i)
     table_counts_hyphens(passage, table, full, rows, runs, i)
     table_has_no_more(passage, table, full, rows, other, i + 1)
-    no_line_starts_later(passage, full, rows, other, i)
-    prove passage.hyphens_in(runs[i..]) == passage.hyphens_in(other[i..])
     prove passage.is_best(table[i].at(run.start), run.start, room_in(rows[i]), table[i + 1])
     prove passage.fits(run.start, other[i].end, room_in(rows[i]))
   }

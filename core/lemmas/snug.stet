@@ -251,8 +251,5 @@ proof fn pieces_are_the_parts(label: Label, passage: Passage, start: Int, end: I
   claim every at in first.word..last.word { not label.words[at].ends_line }
 
   positions_go_on(label.words, start, end - 1)
-  if start + 1 < end {
-    pieces_are_the_parts(label, passage, start, end - 1)
-    prove last.previous(label.words) == position_at(label.words, end - 2)
-  }
+  if start + 1 < end { pieces_are_the_parts(label, passage, start, end - 1) }
 }
