@@ -9,7 +9,7 @@ const char_width = 8.45
 data Node { layout: Layout, x: F64, y: F64 }
 
 fn node_at(x: F64, y: F64, text: Str, outline: Outline, sizing: Sizing) -> Node {
-  words = snug.measure(text, word => char_width * F64(word.char_count()))
+  words = snug.measure_with_places(text, word => char_width * F64(word.char_count()))
   label = Label { words, space_width: char_width, line_height: 17.0 }
   layout = snug.fit(label, outline, sizing, padding: 5.0)
   center = layout.border.center()
@@ -57,20 +57,24 @@ fn chart() -> Html {
   triangle = Outline.polygon([(1, 0), (2, 1), (0, 1)])
   question = "Is every item on the order in stock at one of our depots?"
   warning = "If it will be over a week late, warn the customer"
+
+  // Each \u{ad} is a soft hyphen.
+  customs = "In\u{ad}ter\u{ad}na\u{ad}tion\u{ad}al de\u{ad}liv\u{ad}ery?"
   nodes = [
     node_at(100.0, 100.0, "An order comes in from the web shop", :ellipse, :proportions(3, 2)),
     node_at(360.0, 100.0, question, :diamond, :proportions(3, 2)),
     node_at(650.0, 100.0, "Yes:\nprint a packing slip and a label", parallelogram, :width(190)),
     node_at(150.0, 300.0, warning, triangle, :proportions(4, 3)),
     node_at(410.0, 300.0, "No:\nask the supplier for what's missing", hexagon, :height(64)),
-    node_at(670.0, 290.0, "The parcel goes out with the next van", :ellipse, :proportions(1, 1)),
+    node_at(650.0, 290.0, customs, :diamond, :width(130)),
+    node_at(860.0, 290.0, "The parcel goes out with the next van", :ellipse, :proportions(1, 1)),
   ]
 
-  arrows = [(0, 1), (1, 2), (1, 4), (4, 3), (4, 2), (2, 5)].map(
+  arrows = [(0, 1), (1, 2), (1, 4), (4, 3), (4, 2), (2, 5), (5, 6)].map(
     ((from, to)) => arrow(nodes[from], nodes[to])
   )
   """
-    <svg xmlns="http://www.w3.org/2000/svg" width="780" height="390" font-family="monospace" font-size="14">
+    <svg xmlns="http://www.w3.org/2000/svg" width="950" height="390" font-family="monospace" font-size="14">
     <marker id="head" markerWidth="9" markerHeight="8" refX="9" refY="4" orient="auto">
     <path d="M0 0L9 4L0 8z" fill="#345"/>
     </marker>
