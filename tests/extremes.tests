@@ -1,5 +1,5 @@
 import math { tau }
-import snug { Label, Outline, Side, Sizing, Word }
+import snug { Label, Outline, Part, Side, Sizing, Word }
 
 fn label_of(count: Size, line_height: F64) -> Label {
   words = List.filled_by(count, i => Word { text: "w", width: F64(10 + i * 37 % 60) })
@@ -12,6 +12,22 @@ test "ten thousand words cover nine tenths of their shape" {
   var covered = 0.0
   for line in layout.lines { covered += line.width * line.height }
   expect 0.9 < covered / (share_of_box * F64(layout.width * layout.height)) < 1.0
+}
+
+fn one_long_word(hyphen_width: F64) -> Label {
+  parts =
+    List.filled_by(30_000, i => Part { text: "w", width: F64(10 + i * 37 % 17), hyphen_width })
+  Label { words: [Word.of_parts(parts)], space_width: 4.0, line_height: 16.0 }
+}
+
+test "a word of many parts is split into long lines without trying every pair of ends" {
+  layout = snug.fit(one_long_word(8.0), :rectangle, :width(500_000))
+  expect layout.lines.map(line => line.has_added_hyphen) == [true, false]
+  expect 500_000.0 - 26.0 < layout.lines[0].width
+}
+
+test "it's refused without a long search if none of its hyphens fits" {
+  expect snug.fit(one_long_word(1e6), :rectangle, :width(10_000)) fails :does_not_fit
 }
 
 test "a huge padding in a narrow shape is refused without a long search" {
