@@ -40,10 +40,11 @@ demo/main.stet draws a whole flowchart:
 
 | Argument | What it is |
 |-|-|
-| `label` | The words, a space's width and a line's height. A `Word` has `text`, a `width`, and `ends_line` for a forced break after it. `measure` makes words from text, with a forced break at each newline. |
+| `label` | The words, a space's width and a line's height. A `Word` has `text`, a `width`, and `ends_line` for a forced break after it. `measure` makes words from text, with a forced break at each newline. A word may also have `parts`, as below. |
 | `outline` | `:ellipse`, `:diamond`, `:rectangle`, or any convex polygon, such as the triangle `:polygon([(1, 0), (2, 1), (0, 1)])`. Its corners are whole numbers on any grid, in order either way round, and it's stretched to the shape's size. A polygon with a dent is refused, however small the dent is. So for another curve, give many corners on a grid about a million across, since rounding them to a coarse one makes dents. |
 | `sizing` | `:proportions(3, 2)`, `:width(120)` or `:height(60)`. With proportions, the shorter side is rounded up to a whole unit. |
 | `padding` | The least straight distance from any line's rectangle to the nearest point of the outline. It's 0 if you leave it out. |
+| `hyphen_saving` | By how many percent hyphens have to shorten the shape before they're added. It's 10 if you leave it out. Its type is `Percent`, a whole number from 0 to 100, so check one that comes from outside with `Percent.of(n)`. |
 
 Shapes grow in whole units, so use a small unit such as pixels. Measurements may have fractions,
 which are rounded up to 1/1024. A line is at least 1 unit high, and no length is over 1,000,000,
@@ -51,9 +52,44 @@ which keeps the arithmetic exact. A sizing's numbers have the type `Side`, from 
 check one that comes from outside with `Side.of(n)`. Leave room for the rounding in a fixed
 dimension: five lines of 14.4 need a height of 73, and not 72.
 
-`fit` fails with a `Problem` that names a bad measurement or polygon. Words are never split, so it
-fails with `:does_not_fit` if a fixed dimension is too small. If it's only just large enough, the
-other one can get very long.
+`fit` fails with a `Problem` that names a bad measurement or polygon. Words are only split at their
+places, so it fails with `:does_not_fit` if a fixed dimension is too small even then. If it's only
+just large enough, the other one can get very long.
+
+## Splitting words
+
+A word may be given in parts, and between two parts is a *place* where a line may end. If the part
+before it has a `hyphen_width`, a line that ends there gets a "-" and is wider by that much.
+Otherwise the place adds nothing. Parts on one line join with no space.
+
+```stet
+word = Word.of_parts([
+  Part { text: "avail", width: 40.0, hyphen_width: 8.0 },
+  Part { text: "able?", width: 40.0 },
+])
+```
+
+`fit` reads a word's parts in place of its own `text` and `width`. A part's or a hyphen's width is
+rounded and limited as a word's is, and a bad one is that word's `:bad_word_width`.
+
+`measure_with_places` does what `measure` does, and also finds these places in each word:
+
+- A soft hyphen (U+00AD) is a place that adds a hyphen, and a zero-width space (U+200B) is one that
+  adds nothing. Both marks are dropped before the next two rules apply, as is a word of only marks.
+- There's a place that adds nothing after a "-" that has a character on each side, if neither is "-"
+  or a digit from 0 to 9.
+- There's one before a Chinese character (U+4E00 to U+9FFF) or a kana (U+3041 to U+3096, U+30A1 to
+  U+30FA) that follows another of these, or follows U+3001, U+3002 or U+FF0C.
+
+Places that coincide are one, which adds a hyphen only if all do. There's none at a word's start or
+end, and a word with no place has no parts. There's no dictionary, so put in the soft hyphens
+yourself. Each part is measured alone, as is "-", so kerning across a place isn't counted.
+
+Places that add nothing are used as freely as spaces, but hyphens have to pay. `fit` compares the
+smallest shape that uses no hyphen place with the smallest that may use any. It takes the second
+only if the first doesn't exist, or if the second is shorter, and by at least `hyphen_saving`
+percent of the first. That's measured on the side that grows, or the longer side with proportions.
+The lines then have as few added hyphens as their rows allow.
 
 ## What it returns
 
@@ -61,8 +97,8 @@ Positions are measured from the top left corner of the shape's bounding box, wit
 
 | Field | What it is |
 |-|-|
-| `width`, `height` | The smallest size that fits, over every line count and vertical offsets of 1/32 of a line. Its two limits are below. |
-| `lines` | Each line's `text`, the range `start..end` of its words, and its rectangle: `x`, `y`, `width` and `height`. A label with no words has no lines, and room for a blank one. |
+| `width`, `height` | The smallest size that fits, over every line count and vertical offsets of 1/32 of a line, with hyphens only if they pay. Its two limits are below. |
+| `lines` | Each line's `text`, the range `start..end` of the words that it has any of, and its rectangle: `x`, `y`, `width` and `height`. `first_part` and `last_part` are indexes into the parts of its first and last word, or 0 for a word with none. If `has_added_hyphen` is true, the text and the width include that hyphen. A label with no words has no lines, and room for a blank one. |
 | `connectors` | The outline's points straight above, right of, below and left of the center of its area: `top`, `right`, `bottom` and `left`. |
 | `border` | What to draw: `:ellipse(center, radius_x, radius_y)` or `:polygon(center, corners)`. `border.connector_toward(point)` is where a connector from `border.center()` toward that point meets the outline. |
 
@@ -82,11 +118,18 @@ limits:
   excess is about 1% at a height of 2,000, and 10% at 100,000.
 
 A label of ten words takes under a millisecond, or about 10 ms in a polygon with a thousand corners.
-Ten thousand words take about 30 ms with fixed proportions. There's no limit on work, so a server
-that fits strangers' labels needs one of its own. These take seconds, or longer:
+Ten thousand words take about 30 ms with fixed proportions.
+
+With places, the time goes by the number of parts, and hyphen places take a second search. Ten words
+of three parts still take under a millisecond. Ten thousand take 20 to 60 ms with fixed proportions,
+0.1 s in a rectangle of width 120, and 2 s in a diamond of width 200. Japanese text of 130,000
+characters takes about 50 ms with fixed proportions.
+
+There's no limit on work, so a server that fits strangers' labels needs one of its own. These take
+seconds, or longer:
 
 - Thousands of lines. In a shape that's much taller than its text, the time grows with the square of
-  the number of words, to 45 s for 20,000 words in a height of 1,000,000.
+  the number of words or parts, to 45 s for 20,000 words in a height of 1,000,000.
 - A padding of tens of thousands of lines' height.
 - A hairline polygon that's hundreds of thousands of lines high.
 
@@ -94,15 +137,17 @@ that fits strangers' labels needs one of its own. These take seconds, or longer:
 
 The proofs work on a grid of 1/1024 of a unit. They start from your measurements, rounded up to that
 grid, and end at the floats that `fit` returns, which lie on it. The claims are on `fit`, and their
-terms are in promises.stet and core/trials.stet.
+terms are in promises.stet, core/trials.stet and core/hyphens.stet.
 
 These hold whenever `fit` returns a layout:
 
 - Every grid point within the padding of a line's rectangle is inside the shape's bounding box, and
   inside the outline that you gave, stretched to that box.
-- The lines have every word exactly once, in order, and a forced break ends its line.
-- A line's text is its words joined by spaces. It's as wide as its words and spaces, has the label's
-  line height, and touches the line above.
+- The lines have every part of every word exactly once, in order, so a word is only split at its
+  places. A forced break follows its whole word, and ends its line.
+- A line has an added hyphen just when it ends at a hyphen place. Its text is its parts, with a
+  space between words, and then that hyphen. It's as wide as its parts, spaces and hyphen, has the
+  label's line height, and touches the line above.
 - The shape has the proportions, the width or the height that was asked for.
 
 A bad measurement is always refused, and a good one is never named as the problem. Measuring a row's
@@ -114,34 +159,48 @@ These take three things as the package works them out: each row's room, the outl
 height at which it's widest), and where offsets are counted from. That those are right is only
 tested.
 
-A layout is *tried* if each of its lines takes as many words as fit, it's at one of the 32 offsets,
-and it's near the waist: within the padding, plus a line for each word and one more.
+A layout is *tried* if each of its lines runs to the furthest point where it may end and still fit,
+it's at one of the 32 offsets, and it's near the waist: within the padding, plus a line for each
+word or part and one more. If the shape that may use hyphens is taken, the next points are about all
+layouts, and otherwise they're about those that add no hyphen.
 
 - No layout that's tried fits the size just below the one that's returned. If `fit` fails with
-  `:does_not_fit`, none fits the largest size.
+  `:does_not_fit`, none fits the largest size, with hyphens or without.
 - No other way to break the lines fits that size or any smaller one, at those offsets, however far
   from the waist. **This supposes** that rows only get narrower away from the roomiest, which is
   near the waist, and that no row has less room at that size than at the smaller one. A convex shape
   is like that, but rounding can make either false by a step or so of the grid, and it usually does
   between slanted parallel sides. Then only the point above is proved. That a smaller size can only
   be a hairline fit is tested.
-- The lines that are returned each take as many words as fit, and are at one of the offsets. No
-  layout that's tried at that size comes before them by the rule for ties in NOTES.md.
+- The lines that are returned are in the rows of a layout whose lines each run as far as they may,
+  at one of the offsets. No layout that's tried at that size comes before it by the rule for ties in
+  NOTES.md. In the shape without hyphens, they're that layout's own lines.
+- In the other shape, no way to put a line in each of those rows adds fewer hyphens, or adds as few
+  and is longer in the first line that differs.
+
+Hyphens are added where they pay, and only there. A size is *needed* if the one just below it is too
+small, in the sense of the first two points, which suppose as much here as they do there.
+
+- If a hyphen is added, then without hyphens the label either doesn't fit the largest size, or needs
+  one on which the returned shape saves at least the percentage.
+- If a label with hyphen places gets the shape without them, then with hyphens it either doesn't fit
+  the largest size, or needs one that doesn't pay.
 
 ## What's only tested
 
 - That nothing but a hairline fit is missed, and that the waist and the start of the offsets are
   right. A model in plain geometry tries every way to break the lines, at every offset, in a sample
   of smaller sizes. It allows 1/256 of a unit at slanted and curved sides, and nothing at the
-  others. It takes up to a thousand words, or a padding of up to 150, or a fixed width or height
-  that's barely enough. Single rows are checked to half of that allowance, at sizes and paddings up
-  to the limits, and with sides that are all but level, upright or parallel.
+  others. It takes up to a thousand words, or thirty in parts, or a padding of up to 150, or a fixed
+  width or height that's barely enough. Single rows are checked to half of that allowance, at sizes
+  and paddings up to the limits, and with sides that are all but level, upright or parallel.
 - The two things that are supposed above: exactly for diamonds and rectangles, and to within
   rounding for other outlines.
 - That a line is centered in its row, and that the rule for ties also holds for rows far from the
   waist, even where a word fits by a step of the grid.
 - That a label with no words gets room for a blank line.
 - That a convex polygon is accepted, and any other is refused.
-- The border and the connectors, which are worked out in floats, and `measure`.
+- The border and the connectors, which are worked out in floats.
+- `measure`, `measure_with_places` and `Word.of_parts`, and so where the places in a text are.
 - That the search doesn't overflow at the largest sizes, and that it finds the lines again once it
   has chosen a size. Both are also checked at run time.
