@@ -1,6 +1,4 @@
 // Breaks text into lines, where each line has a width of its own to fill.
-import hint
-
 import ./ticks { Span, Ticks }
 
 part hyphens, lemmas/hyphens, lemmas/wrap
@@ -75,10 +73,7 @@ fn Passage.fill(self, span: Span, start: Size) -> Run? {
   proof full_line_stops(self, start, end, room)
 
   // Hyphens are only looked at now, since the rest of a word may be narrower than one.
-  if @pieces[end - 1].joint is :hyphen(_) {
-    hint.cold_path()
-    return @cut_back(span, start, end, width)
-  }
+  if @pieces[end - 1].joint is :hyphen(_) { return @cut_back(span, start, end, width) }
 
   proof full_line_is_longest(self, start, end, room)
   centered(span, start, end, width)
@@ -94,8 +89,6 @@ fn Passage.cut_back(self, span: Span, start: Size, furthest: Size, full_width: T
   claim if result is some(run) { run.end <= furthest }
   claim @is_filled_by(span, start, result)
 
-  // Inlined, this would slow down the labels that never get here.
-  hint.no_inline()
   var width = full_width, end = furthest
   while not @can_end_with(@pieces[end - 1], span.right - span.left - width) {
     invariant start < end <= furthest and width == @bare_width(start, end) <= full_width
