@@ -1,5 +1,11 @@
 # Notes
 
+## Open question
+- Existing programs are to run unchanged, but words and lines have to tell about their parts. The
+  new fields of `Word` and `Line` have defaults, so code that builds, reads or compares them is as
+  it was. A pattern that lists every field of one needs a `..`, and a printed one shows the new
+  fields. Is that acceptable? Avoiding it would take a second `fit`, with types of its own.
+
 ## Rules that must always hold
 1. No part of a line, with its hyphen, comes closer to the outline than the padding, which is the
    straight distance to the outline's nearest point.
@@ -16,7 +22,7 @@
 7. Connectors end on the outline.
 8. Hyphens are added only where they pay: if no shape fits without them, or if the smallest that may
    use them is shorter than the smallest that uses none, by at least the caller's percentage of
-   that. A label is refused only if neither shape exists.
+   that. A label fails to fit only if neither shape exists.
 
 ## Other rules
 - Offsets are 1/32 of a line apart. Where they're counted from depends on where the outline is
