@@ -1,11 +1,5 @@
 # Notes
 
-## Open question
-- Existing programs are to run unchanged, but words and lines have to tell about their parts. The
-  new fields of `Word` and `Line` have defaults, so code that builds, reads or compares them is as
-  it was. A pattern that lists every field of one needs a `..`, and a printed one shows the new
-  fields. Is that acceptable? Avoiding it would take a second `fit`, with types of its own.
-
 ## Rules that must always hold
 1. No part of a line, with its hyphen, comes closer to the outline than the padding, which is the
    straight distance to the outline's nearest point.
@@ -14,15 +8,19 @@
 3. A forced break follows its whole word, and always ends its line.
 4. A line is wide enough for its words and its hyphen, and lines are stacked with no gap or overlap.
 5. The shape keeps the proportions, the width or the height that was asked for.
-6. No layout that's tried fits a smaller shape, apart from hairline fits and those whose hyphens
-   don't pay. Once measurements have been rounded up, a layout that's tried counts as fitting if it
-   keeps the padding from every level or upright side, and the padding plus 1/256 of a unit from
-   every slanted or curved one. One with less to spare there may count or not, and sizes aren't
-   tried in turn for the sake of those.
+6. No layout that's tried fits a smaller shape, apart from shapes under the least size, hairline
+   fits and those whose hyphens don't pay. Once measurements have been rounded up, a layout that's
+   tried counts as fitting if it keeps the padding from every level or upright side, and the padding
+   plus 1/256 of a unit from every slanted or curved one. One with less to spare there may count or
+   not, and sizes aren't tried in turn for the sake of those.
 7. Connectors end on the outline.
 8. Hyphens are added only where they pay: if no shape fits without them, or if the smallest that may
    use them is shorter than the smallest that uses none, by at least the caller's percentage of
-   that. A label fails to fit only if neither shape exists.
+   that. Shapes under the least size don't count for either. A label fails to fit only if neither
+   shape exists.
+9. No side that grows is shorter than its least size.
+10. With no least size, or one that the shape without it already meets, the answer is exactly the
+    one without it.
 
 ## Other rules
 - Offsets are 1/32 of a line apart. Where they're counted from depends on where the outline is
