@@ -18,6 +18,26 @@ pub fn Sizing.size_at(self, length: Side) -> (Side, Side) {
   }
 }
 
+// Returns the length from which no side that grows is under its least size. Returns none if even
+// the largest shape has such a side.
+pub fn Sizing.length_to_reach(self, least_width: Side, least_height: Side) -> Side? {
+  claim every length: Side {
+    (width, height) = @size_at(length)
+    @reaches(width, height, least_width, least_height)
+      == (result is some(least) and length >= least)
+  }
+
+  // A shorter side is rounded up, so it's long enough once it's past the unit before.
+  match self {
+    :width(_) => least_height
+    :height(_) => least_width
+    :proportions(across, down) if across >= down => {
+      Side.of(max(least_width, (least_height - 1) * across / down + 1))
+    }
+    :proportions(across, down) => Side.of(max(least_height, (least_width - 1) * down / across + 1))
+  }
+}
+
 pub spec fn Sizing.allows(self, width: Int, height: Int) -> Bool {
   match self {
     :width(fixed) => width == fixed
@@ -34,4 +54,15 @@ pub spec fn Sizing.length_of(self, width: Int, height: Int) -> Int {
     :height(_) => width
     :proportions(_, _) => max(width, height)
   }
+}
+
+// No side that grows is shorter than its least size.
+pub spec fn Sizing.reaches(
+  self,
+  width: Int,
+  height: Int,
+  least_width: Int,
+  least_height: Int,
+) -> Bool {
+  (self is :width(_) or width >= least_width) and (self is :height(_) or height >= least_height)
 }
