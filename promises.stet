@@ -196,10 +196,11 @@ spec fn are_stacked(lines: [Line]) -> Bool {
   }
 }
 
-spec fn is_best_for(layout: Layout, words: [Word], job: Job, percent: Int) -> Bool {
+spec fn is_best_for(layout: Layout, words: [Word], job: Job, percent: Int, least: Int) -> Bool {
   frame = Frame { width: layout.width, height: layout.height, padding: job.padding }
   any block: Block {
-    (job.is_plain_choice(frame, block, percent) or job.is_hyphenated_choice(frame, block, percent))
+    (job.is_plain_choice(frame, block, percent, least)
+        or job.is_hyphenated_choice(frame, block, percent, least))
       and layout.lines.size == block.runs.size
       and every i, run in block.runs {
         layout.lines[i].shows(words, run, block.top + i * job.line_height, job.line_height)

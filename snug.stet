@@ -113,12 +113,17 @@ pub Problem is Shown {
 //
 // Hyphens are only added if the label doesn't fit without them, or if they make the side that grows
 // shorter, and by at least hyphen_saving percent.
+//
+// Shapes that are narrower than least_width or lower than least_height don't count, but a least
+// size for a side that's fixed is ignored.
 pub fn fit(
   label: Label,
   outline: Outline,
   sizing: Sizing,
   padding: F64 = 0.0,
   hyphen_saving: Percent = 10,
+  least_width: Side = 1,
+  least_height: Side = 1,
 ) -> Layout fails Problem {
   claim if succeeds { keeps_clear_of(result, outline, ticks.rounded_up(padding)) }
   claim if succeeds { has_each_word_once(result.lines, label.words) }
@@ -127,28 +132,36 @@ pub fn fit(
   claim if succeeds { are_as_large_as_their_words(result.lines, label) }
   claim if succeeds { are_stacked(result.lines) }
   claim if succeeds { sizing.allows(result.width, result.height) }
+  claim if succeeds {
+    sizing.reaches(result.width, result.height, least_width, least_height)
+  }
 
-  // The size before this one was too small, and a label is only refused if the largest is too.
+  // The size before this one was under the least or too small, and a label is only refused if the
+  // largest is too.
+  spec reached = sizing.length_to_reach(least_width, least_height)
   claim if job_for(label, outline, sizing, padding) returns asked {
     if succeeds {
       length = sizing.length_of(result.width, result.height)
-      asked.is_least_plain(length, hyphen_saving)
-        or asked.is_least_hyphenated(length, hyphen_saving)
+      reached is some(least)
+        and (asked.is_least_plain(length, hyphen_saving, least)
+          or asked.is_least_hyphenated(length, hyphen_saving, least))
     } else {
-      fails :does_not_fit and asked.never_fits()
+      fails :does_not_fit and (reached is none or asked.never_fits())
     }
   }
 
   // Of the layouts that are tried at this size, the lines are those of the best. With hyphens, they
   // take its rows, and no other way to fill those is better.
   claim if succeeds and job_for(label, outline, sizing, padding) returns asked {
-    label.words.is_empty() or is_best_for(result, label.words, asked, hyphen_saving)
+    label.words.is_empty()
+      or (reached is some(least) and is_best_for(result, label.words, asked, hyphen_saving, least))
   }
 
   // A reader only gets a hyphen that pays.
   claim if succeeds and job_for(label, outline, sizing, padding) returns asked {
     if any line in result.lines { line.has_added_hyphen } {
-      asked.is_least_hyphenated(sizing.length_of(result.width, result.height), hyphen_saving)
+      length = sizing.length_of(result.width, result.height)
+      reached is some(least) and asked.is_least_hyphenated(length, hyphen_saving, least)
     }
   }
 
@@ -160,7 +173,8 @@ pub fn fit(
   claim if fails :bad_padding { not ticks.is_length(padding) }
 
   job = job_for(label, outline, sizing, padding)
-  (frame, block) = job.smallest(hyphen_saving) else fail :does_not_fit
+  least = sizing.length_to_reach(least_width, least_height) else fail :does_not_fit
+  (frame, block) = job.smallest(hyphen_saving, least) else fail :does_not_fit
   lines = if label.words.is_empty() { List() } else { lines_of(label, job, block) }
 
   border = borders.of(job.figure, frame)

@@ -29,23 +29,25 @@ pub data Block { top: Ticks, runs: List<Run> }
 type Ruling { top: Ticks, rows: List<Span?> }
 
 // Adds hyphens only if they save at least min_saving of the shape's length, or if nothing fits
-// without them. Returns none if the passage doesn't fit even in the largest shape.
-pub fn Job.smallest(self, min_saving: Percent) -> (Frame, Block)? {
+// without them. Lengths under least don't count. Returns none if the passage doesn't fit even in
+// the largest shape.
+pub fn Job.smallest(self, min_saving: Percent, least: Side = 1) -> (Frame, Block)? {
   proved require not @passage.may_hyphenate
   claim if result is some((frame, _)) {
     @sizing.allows(frame.width, frame.height) and frame.padding == @padding
   }
 
   claim if result is some((frame, block)) {
-    @is_plain_choice(frame, block, min_saving) or @is_hyphenated_choice(frame, block, min_saving)
+    @is_plain_choice(frame, block, min_saving, least)
+      or @is_hyphenated_choice(frame, block, min_saving, least)
   } else {
     @never_fits()
   }
 
-  plain = @least_length()
+  plain = @least_length(least)
   if @passage.has_hyphen_places() {
     hyphenated = @with_hyphens()
-    if hyphenated.least_length() is some(length) and pays(length, plain, min_saving) {
+    if hyphenated.least_length(least) is some(length) and pays(length, plain, min_saving) {
       (frame, full) = hyphenated.placed_at(length)
       return (frame, hyphenated.with_fewest_hyphens(frame, full))
     }
@@ -63,14 +65,34 @@ fn pays(hyphenated: Side, plain: Side?, min_saving: Percent) -> Bool {
   hyphenated < length and 100 * (length - hyphenated) >= min_saving * length
 }
 
-// Returns the least length of the side that grows at which the passage fits.
-fn Job.least_length(self) -> Side? {
-  claim @is_too_small(if result is some(length) { length - 1 } else { max_units })
+// Returns the first length of the side that grows, from least on, at which the passage fits.
+fn Job.least_length(self, least: Side) -> Side? {
+  claim if result is some(length) { @needs(length, least) } else { @is_too_small(max_units) }
+
+  // Which hairline fits are found depends on where a search starts. So this one starts from
+  // nothing, or else a least size could change a shape that already meets it.
+  least_room = @passage.least_room()
+  snug = try @length_above(0, least_room)
+  if snug >= least { return snug }
+  if @has_room(@frame_at(least), least_room) { least } else { @length_above(least, least_room) }
+}
+
+// Returns the first length above start at which the passage fits.
+fn Job.length_above(self, start: Size, least_room: Int) -> Side? {
+  proved require least_room == 0 or @passage.is_stuck_in(least_room - 1)
+  proved require start <= max_units
+  proved require start == 0 or every trial: Trial { @rules_out(@frame_at(start), trial) }
+  claim if result is some(length) {
+    length > start and @is_too_small(length - 1)
+  } else {
+    @is_too_small(max_units)
+  }
 
   // A row that keeps its distance from the origin only gains room as a convex shape is stretched.
   // So halving the range finds the size that growing a unit at a time would, but for hairline fits.
-  least_room = @passage.least_room()
-  too_small = max_units.partition_point(below => not @has_room(@frame_at(below + 1), least_room))
+  too_small = start + (max_units - start).partition_point(below => {
+    not @has_room(@frame_at(start + below + 1), least_room)
+  })
 
   // This takes the claim from the one length that was tried to all the shorter ones.
   proof shorter_is_too_small(self, too_small)
@@ -297,14 +319,26 @@ pub spec fn Job.holds(self, frame: Frame, block: Block) -> Bool {
   }
 }
 
-pub spec fn Job.is_plain_choice(self, frame: Frame, block: Block, percent: Int) -> Bool {
-  @is_least_plain(@sizing.length_of(frame.width, frame.height), percent)
+pub spec fn Job.is_plain_choice(
+  self,
+  frame: Frame,
+  block: Block,
+  percent: Int,
+  least: Int,
+) -> Bool {
+  @is_least_plain(@sizing.length_of(frame.width, frame.height), percent, least)
     and @holds(frame, block)
     and @is_best(frame, @figure.waist(frame), block)
 }
 
-pub spec fn Job.is_hyphenated_choice(self, frame: Frame, block: Block, percent: Int) -> Bool {
-  @is_least_hyphenated(@sizing.length_of(frame.width, frame.height), percent)
+pub spec fn Job.is_hyphenated_choice(
+  self,
+  frame: Frame,
+  block: Block,
+  percent: Int,
+  least: Int,
+) -> Bool {
+  @is_least_hyphenated(@sizing.length_of(frame.width, frame.height), percent, least)
     and @with_hyphens().holds(frame, block)
     and @with_hyphens().is_in_best_rows(frame, block)
     and @with_hyphens().has_fewest_hyphens(frame, block)

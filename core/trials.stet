@@ -65,22 +65,27 @@ pub spec fn Job.is_too_small(self, length: Int) -> Bool {
   }
 }
 
+// This is the least length that counts, or it's above that and the one just below it is too small.
+spec fn Job.needs(self, length: Int, least: Int) -> Bool {
+  length == least or (length > least and @is_too_small(length - 1))
+}
+
 // This is the least length with no hyphens, and the least with them doesn't save enough.
-pub spec fn Job.is_least_plain(self, length: Int, percent: Int) -> Bool {
-  @is_too_small(length - 1)
+pub spec fn Job.is_least_plain(self, length: Int, percent: Int, least: Int) -> Bool {
+  @needs(length, least)
     and if @passage.has_hyphen_places() {
       any other in 1..=max_units + 1 {
-        @with_hyphens().is_too_small(other - 1) and not saves(other, length, percent)
+        @with_hyphens().needs(other, least) and not saves(other, length, percent)
       }
     }
 }
 
 // This is the least length with hyphens. None fits without them, or this one saves enough.
-pub spec fn Job.is_least_hyphenated(self, length: Int, percent: Int) -> Bool {
+pub spec fn Job.is_least_hyphenated(self, length: Int, percent: Int, least: Int) -> Bool {
   @passage.has_hyphen_places()
-    and @with_hyphens().is_too_small(length - 1)
+    and @with_hyphens().needs(length, least)
     and (@is_too_small(max_units)
-      or any other in 1..=max_units { @is_too_small(other - 1) and saves(length, other, percent) })
+      or any other in 1..=max_units { @needs(other, least) and saves(length, other, percent) })
 }
 
 spec fn saves(shorter: Int, longer: Int, percent: Int) -> Bool {
