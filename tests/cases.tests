@@ -1,6 +1,6 @@
 // Generated calls of fit, and plain geometry in floats that shares nothing with the package's own.
 import random
-import snug { Label, Layout, Outline, Part, Percent, Sizing, Word }
+import snug { Label, Layout, Outline, Part, Percent, Side, Sizing, Word }
 
 type Tenths = Int where 0 <= it <= 400
 type Term = Int where 1 <= it <= 5
@@ -46,7 +46,15 @@ pub type Kind =
 
 type Growth = proportions(Term, Term) | width(Fixed) | height(Fixed)
 
-pub data Case { label: Label, kind: Kind, sizing: Sizing, margin: F64, saving: Percent = 10 }
+pub data Case {
+  label: Label,
+  kind: Kind,
+  sizing: Sizing,
+  margin: F64,
+  saving: Percent = 10,
+  least_width: Side = 1,
+  least_height: Side = 1,
+}
 
 // A short label with a small padding, for a test to take as its parameter.
 pub type Small {
@@ -136,6 +144,41 @@ pub fn draw_kind(edit rng: random.Rng) -> Kind {
   }
 }
 
+// Gives the case a least size that's under, at, just over or far over the one that it has without.
+pub fn Case.with_least_size(self, seed: u32) -> Case {
+  // The case may have been drawn from the same seed.
+  var rng = random.new(~seed)
+  (width, height) = @layout().map(layout => (layout.width, layout.height)) else (100, 100)
+  Case {
+    ..self,
+    least_width: draw_least(width, edit rng),
+    least_height: draw_least(height, edit rng),
+  }
+}
+
+fn draw_least(side: Side, edit rng: random.Rng) -> Side {
+  least = match rng.below(7) {
+    0 => 1
+    1 => 1 + rng.below(side)
+    2 => side
+    3 => side + 1 + rng.below(3)
+    4 => side + rng.below(side / 4 + 1)
+    5 => side + rng.below(side)
+    else => side + rng.below(2000)
+  }
+
+  min(least, 1_000_000)
+}
+
+// Whether a shape is wide and high enough.
+pub fn Case.is_large_enough(self, width: Int, height: Int) -> Bool {
+  match @sizing {
+    :width(_) => height >= @least_height
+    :height(_) => width >= @least_width
+    :proportions(_, _) => width >= @least_width and height >= @least_height
+  }
+}
+
 // These go clockwise. An ellipse has none.
 pub fn Case.grid_corners(self) -> List<(Int, Int)> {
   match @kind {
@@ -164,7 +207,11 @@ pub fn Case.layout(self) -> Layout? {
     :leaning(_) | :part_of_ring(_) | :flat_ended(_) => :polygon(@grid_corners())
   }
 
-  snug.fit(@label, outline, @sizing, @margin, @saving) catch :does_not_fit { return none }
+  snug.fit(
+    @label, outline, @sizing, @margin, @saving, @least_width, @least_height,
+  ) catch :does_not_fit {
+    return none
+  }
 }
 
 // The outline's corners at a size.

@@ -37,8 +37,8 @@ test "a target may be inside or very far away, but has to give a direction" {
   expect layout.border.connector_toward(at(1.0, F64.infinity())) is none
 }
 
-test "connectors and corners are on the outline" (small: Small, right: i8, down: i8) {
-  case = small.case()
+test "connectors and corners are on the outline" (small: Small, right: i8, down: i8, seed: u32) {
+  case = each(small.case(), small.case().with_least_size(seed))
   layout = case.layout() else return
   center = layout.border.center()
   expect case.overshoot(layout, center.x, center.y) < 0.0
@@ -60,8 +60,8 @@ test "connectors and corners are on the outline" (small: Small, right: i8, down:
   for point in points { expect case.overshoot(layout, point.x, point.y).abs() < 1e-9 }
 }
 
-test "the border is the outline that was asked for, at the shape's size" (small: Small) {
-  case = small.case()
+test "the border is the outline that was asked for, at the shape's size" (small: Small, seed: u32) {
+  case = each(small.case(), small.case().with_least_size(seed))
   layout = case.layout() else return
   (width, height) = (F64(layout.width), F64(layout.height))
   if case.kind is :ellipse {

@@ -62,6 +62,13 @@ test "text hangs from a bowl's level rim" {
   expect snug.fit(label_of(10, 16.0), bowl, :height(40), padding: 5.0).lines[0].y == 5.0
 }
 
+test "a short label goes to the middle of the largest shape, however far that is from its waist" {
+  (label, triangle) = (label_of(3, 1.0), Outline.polygon([(1, 0), (2, 1), (0, 1)]))
+  layout = snug.fit(label, triangle, :proportions(1, 1), least_height: 1_000_000)
+  expect (layout.width, layout.height) == (1_000_000, 1_000_000)
+  expect layout.lines.map(line => (line.x, line.y)) == [(499_955.5, 499_999.5)]
+}
+
 type Length = Int where 0 <= it <= 1_000_000
 
 test "nothing overflows, however large or thin the shape is" (
@@ -70,6 +77,7 @@ test "nothing overflows, however large or thin the shape is" (
   padding_share: u8,
   triangle: [Length; 6]?,
   sizing: Sizing,
+  least: (Side, Side),
 ) {
   words = widths.map(width => Word { text: "w", width: F64(width) })
   label = Label { words, space_width: 1.0, line_height: F64(line_height) }
@@ -79,7 +87,19 @@ test "nothing overflows, however large or thin the shape is" (
     none => :ellipse
   }
 
-  layout = snug.fit(label, outline, sizing, padding) catch :does_not_fit | :not_convex { return }
+  (least_width, least_height) = each((Side(1), Side(1)), least)
+  layout = snug.fit(
+    label,
+    outline,
+    sizing,
+    padding,
+    10,
+    least_width,
+    least_height,
+  ) catch :does_not_fit | :not_convex {
+    return
+  }
+
   for line in layout.lines {
     expect padding <= line.x and line.x + line.width + padding <= F64(layout.width)
     expect padding <= line.y and line.y + line.height + padding <= F64(layout.height)

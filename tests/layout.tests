@@ -15,6 +15,10 @@ test "so are those of larger labels and shapes" (stress: Stress, seed: u32) {
 
 test "so are those of words in parts" (seed: u32) { check_lines(Stress.split_words.case(seed)) }
 
+test "so are those of a shape with a least size" (stress: Stress, seed: u32) {
+  check_lines(stress.case(seed).with_least_size(seed))
+}
+
 fn check_lines(case: Case) {
   layout = case.layout() else return
   expect_clear_of_outline(case, layout)

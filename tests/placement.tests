@@ -149,6 +149,16 @@ test "so they are when a word exactly fills the room between upright sides" {
   check_placement(Case { label, kind: :rectangle, sizing: :width(4), margin: 0.0 })
 }
 
+test "so they are in a shape that has grown to a least size" (small: Small, seed: u32) {
+  set_time_limit(120s)
+  check_placement(small.case().with_least_size(seed))
+}
+
+test "and with a large padding or words in parts, in such a shape" (seed: u32) {
+  set_time_limit(120s)
+  check_placement(each(Stress.large_padding, Stress.split_words).case(seed).with_least_size(seed))
+}
+
 test "words in parts take the rows that full lines would, with the fewest hyphens" (seed: u32) {
   set_time_limit(120s)
   check_placement(Stress.split_words.case(seed))

@@ -27,8 +27,8 @@ fn fits_somewhere(pieces: [Piece], widths: [F64]) -> Bool {
   false
 }
 
-// Whether the label fits with this much to spare from slanted and curved sides, when the side that
-// grows has this length.
+// Whether the shape is large enough when the side that grows has this length, and the label fits it
+// with this much to spare from slanted and curved sides.
 fn could_fit(case: Case, length: Int, spare: F64 = hairline, may_hyphenate: Bool = false) -> Bool {
   (width, height) = match case.sizing {
     :width(fixed) => (Int(fixed), length)
@@ -36,6 +36,7 @@ fn could_fit(case: Case, length: Int, spare: F64 = hairline, may_hyphenate: Bool
     :proportions(x, y) => ((length * x).ceil_div(max(x, y)), (length * y).ceil_div(max(x, y)))
   }
 
+  if not case.is_large_enough(width, height) { return false }
   shape = shape_of(case, width, height)
   (origin, line_height) = (shape.origin(case), case.label.line_height)
   pieces = pieces_of(case.label, may_hyphenate)
@@ -147,14 +148,46 @@ test "rounding may pass over a smaller size in which the words have only a hairl
   expect case.layout() is some(layout) and (layout.width, layout.height) == (31, 498)
   for height in [496, 497] { expect could_fit(case, height, spare: -1e-9) }
   expect_smallest(case)
+  for least_height in 490..=498 {
+    expect Case { ..case, least_height }.layout() == case.layout()
+  }
 }
 
 test "the shape with hyphens is taken only where it saves enough, and both are the smallest" (
   seed: u32,
 ) {
   set_time_limit(120s)
-  case = Stress.split_words.case(seed)
+  expect_hyphens_to_pay(Stress.split_words.case(seed))
+}
 
+test "a shape is the smallest of those that meet its least size" (small: Small, seed: u32) {
+  set_time_limit(120s)
+  expect_smallest(small.case().with_least_size(seed))
+}
+
+test "so it is with a large padding, or where a fixed dimension is barely enough" (seed: u32) {
+  set_time_limit(120s)
+  var rng = random.new(seed)
+  case = if rng.below(2) == 0 { Stress.large_padding.case(seed) } else { draw_tight_case(edit rng) }
+  expect_smallest(case.with_least_size(seed))
+}
+
+test "hyphens have to save enough among the shapes that meet it" (seed: u32) {
+  set_time_limit(120s)
+  expect_hyphens_to_pay(Stress.split_words.case(seed).with_least_size(seed))
+}
+
+test "a least size that a shape already meets changes nothing, even in a hairline fit" (seed: u32) {
+  set_time_limit(120s)
+  var rng = random.new(seed)
+  case = each(draw_tight_case(edit rng), Stress.split_words.case(seed))
+  layout = case.layout() else return
+  least_width = max(layout.width - rng.below(1 << rng.below(8)), 1)
+  least_height = max(layout.height - rng.below(1 << rng.below(8)), 1)
+  expect Case { ..case, least_width, least_height }.layout() == layout
+}
+
+fn expect_hyphens_to_pay(case: Case) {
   // Any saving is enough at a percentage of 0, and none is at 100.
   hyphenated = Case { ..case, saving: 0 }.layout()
   var plain = Case { ..case, saving: 100 }.layout()
