@@ -282,3 +282,29 @@ spec fn Line.shows(self, words: [Word], run: Run, top: Int, height: Int) -> Bool
     and ticks.nearest(@width) == run.width
     and ticks.nearest(@height) == height
 }
+
+// A least size that a shape already meets doesn't change it, and doesn't get its label refused.
+pub proof fn met_least_size_changes_nothing(
+  label: Label,
+  outline: Outline,
+  sizing: Sizing,
+  padding: F64,
+  saving: Percent,
+  least_width: Side,
+  least_height: Side,
+) {
+  claim if fit(label, outline, sizing, padding, saving) returns free
+      and fit(label, outline, sizing, padding, saving, least_width, least_height) returns held {
+    if sizing.reaches(free.width, free.height, least_width, least_height) { identical(held, free) }
+  }
+
+  claim if fit(label, outline, sizing, padding, saving) returns free
+      and fit(label, outline, sizing, padding, saving, least_width, least_height) fails {
+    not sizing.reaches(free.width, free.height, least_width, least_height)
+  }
+
+  if job_for(label, outline, sizing, padding) returns job
+      and sizing.length_to_reach(least_width, least_height) is some(least) {
+    search.met_least_changes_nothing(job, saving, least)
+  }
+}

@@ -248,3 +248,22 @@ proof fn block_fills_its_rows(job: Job, frame: Frame, block: Block, rows: [Span?
 
   claim job.passage.are_full(block.runs, rows, 0)
 }
+
+// A least length that the shape already has changes nothing.
+pub proof fn met_least_changes_nothing(job: Job, min_saving: Percent, least: Side) {
+  require not job.passage.may_hyphenate
+  claim if job.smallest(min_saving) returns free and job.smallest(min_saving, least) returns held {
+    if free is some((frame, _)) and job.sizing.length_of(frame.width, frame.height) >= least {
+      identical(held, free)
+    }
+  }
+
+  only_short_lengths_change(job, least)
+  only_short_lengths_change(job.with_hyphens(), least)
+}
+
+proof fn only_short_lengths_change(job: Job, least: Side) {
+  claim if job.least_length(1) returns free and job.least_length(least) returns held {
+    held == free or (free is some(length) and length < least)
+  }
+}
