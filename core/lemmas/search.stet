@@ -257,13 +257,4 @@ pub proof fn met_least_changes_nothing(job: Job, min_saving: Percent, least: Sid
       identical(held, free)
     }
   }
-
-  only_short_lengths_change(job, least)
-  only_short_lengths_change(job.with_hyphens(), least)
-}
-
-proof fn only_short_lengths_change(job: Job, least: Side) {
-  claim if job.least_length(1) returns free and job.least_length(least) returns held {
-    held == free or (free is some(length) and length < least)
-  }
 }
