@@ -5,13 +5,16 @@ import snug { Label, Layout, Outline, Point, Sizing }
 // At 14 pixels, the usual monospaced fonts have characters that are at most this wide.
 const char_width = 8.45
 
+// This keeps a short label's shape from looking lost beside the others.
+const least_width = 110
+
 // A layout, and where its top left corner is on the page.
 data Node { layout: Layout, x: F64, y: F64 }
 
 fn node_at(x: F64, y: F64, text: Str, outline: Outline, sizing: Sizing) -> Node {
   words = snug.measure_with_places(text, word => char_width * F64(word.char_count()))
   label = Label { words, space_width: char_width, line_height: 17.0 }
-  layout = snug.fit(label, outline, sizing, padding: 5.0)
+  layout = snug.fit(label, outline, sizing, padding: 5.0, least_width: least_width)
   center = layout.border.center()
   Node { layout, x: x - center.x, y: y - center.y }
 }
@@ -68,9 +71,10 @@ fn chart() -> Html {
     node_at(410.0, 300.0, "No:\nask the supplier for what's missing", hexagon, :height(64)),
     node_at(650.0, 290.0, customs, :diamond, :width(130)),
     node_at(860.0, 290.0, "The parcel goes out with the next van", :ellipse, :proportions(1, 1)),
+    node_at(860.0, 100.0, "Done", :ellipse, :proportions(3, 2)),
   ]
 
-  arrows = [(0, 1), (1, 2), (1, 4), (4, 3), (4, 2), (2, 5), (5, 6)].map(
+  arrows = [(0, 1), (1, 2), (1, 4), (4, 3), (4, 2), (2, 5), (5, 6), (6, 7)].map(
     ((from, to)) => arrow(nodes[from], nodes[to])
   )
   """
