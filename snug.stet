@@ -165,8 +165,8 @@ pub fn fit(
     }
   }
 
-  // A bad measurement is always refused, and a good one is never blamed.
-  claim if succeeds { label.is_valid() and ticks.is_length(padding) }
+  // A bad measurement is always named, and a good one is never blamed.
+  claim if succeeds or fails :does_not_fit { label.is_valid() and ticks.is_length(padding) }
   claim if fails :bad_word_width(i) { 0 <= i < label.words.size and not label.words[i].is_valid() }
   claim if fails :bad_space_width { not ticks.is_length(label.space_width) }
   claim if fails :bad_line_height { not 1.0 <= label.line_height <= 1e6 }

@@ -94,6 +94,11 @@ test "a label doesn't fit if a side would pass a million, but a bad measurement 
   ) fails :bad_word_width(0)
 }
 
+test "so is a bad polygon" {
+  dented = Outline.polygon([(0, 0), (2, 1), (4, 0), (2, 4)])
+  expect fit_text("OK", dented, :proportions(1, 2), width: 500_001) fails :not_convex
+}
+
 test "a least size doesn't help a fixed side that's too small" {
   expect fit_text("OK", :rectangle, :width(25), width: 200, height: 200) fails :does_not_fit
 }
