@@ -45,16 +45,38 @@ demo/main.stet draws a whole flowchart:
 | `sizing` | `:proportions(3, 2)`, `:width(120)` or `:height(60)`. With proportions, the shorter side is rounded up to a whole unit. |
 | `padding` | The least straight distance from any line's rectangle to the nearest point of the outline. It's 0 if you leave it out. |
 | `hyphen_saving` | By how many percent hyphens have to shorten the shape before they're added. It's 10 if you leave it out. Its type is `Percent`, a whole number from 0 to 100, so check one that comes from outside with `Percent.of(n)`. |
+| `least_width`, `least_height` | How wide and how high the shape has to be, however short its label is. Give either or both, as below. |
 
 Shapes grow in whole units, so use a small unit such as pixels. Measurements may have fractions,
 which are rounded up to 1/1024. A line is at least 1 unit high, and no length is over 1,000,000,
-which keeps the arithmetic exact. A sizing's numbers have the type `Side`, from 1 to 1,000,000, so
-check one that comes from outside with `Side.of(n)`. Leave room for the rounding in a fixed
-dimension: five lines of 14.4 need a height of 73, and not 72.
+which keeps the arithmetic exact. A sizing's numbers and a least size have the type `Side`, from 1
+to 1,000,000, so check one that comes from outside with `Side.of(n)`. Leave room for the rounding in
+a fixed dimension: five lines of 14.4 need a height of 73, and not 72.
 
 `fit` fails with a `Problem` that names a bad measurement or polygon. Words are only split at their
 places, so it fails with `:does_not_fit` if a fixed dimension is too small even then. If it's only
 just large enough, the other one can get very long.
+
+## A least size
+
+A short label's shape can look lost in a chart. "OK" gets a diamond of 58 by 39, but this makes it
+120 by 80:
+
+```stet
+layout = snug.fit(label, :diamond, :proportions(3, 2), padding: 5.0, least_width: 120)
+```
+
+- A shape that's too narrow or too low goes on growing, through the same sizes, until it's wide and
+  high enough and holds the label. With proportions the shorter side is still rounded up, so a least
+  height of 80 gives that diamond a width of 119.
+- A least size for a side that's fixed is ignored, so one setting can serve a whole chart. One that
+  the shape already meets changes nothing, and leaving one out is the same as giving 1.
+- The lines, the border and the connectors are those of the final size, so a larger shape may take
+  fewer lines.
+- Hyphens have to pay among the sizes that aren't under the least. If a label needs a width of 90
+  with a hyphen and 100 without, a least width of 95 gives it 100, since 95 saves only 5%.
+- If a side would have to pass 1,000,000, `fit` fails with `:does_not_fit`. A bad measurement or
+  polygon is named first.
 
 ## Splitting words
 
@@ -97,7 +119,7 @@ Positions are measured from the top left corner of the shape's bounding box, wit
 
 | Field | What it is |
 |-|-|
-| `width`, `height` | The smallest size that fits, over every line count and vertical offsets of 1/32 of a line, with hyphens only if they pay. Its two limits are below. |
+| `width`, `height` | The smallest size that fits and isn't under the least, over every line count and vertical offsets of 1/32 of a line, with hyphens only if they pay. Its two limits are below. |
 | `lines` | Each line's `text`, the range `start..end` of the words that it has any of, and its rectangle: `x`, `y`, `width` and `height`. `first_part` and `last_part` are indexes into the parts of its first and last word, or 0 for a word with none. If `has_added_hyphen` is true, the text and the width include that hyphen. A label with no words has no lines, and room for a blank one. |
 | `connectors` | The outline's points straight above, right of, below and left of the center of its area: `top`, `right`, `bottom` and `left`. |
 | `border` | What to draw: `:ellipse(center, radius_x, radius_y)` or `:polygon(center, corners)`. `border.connector_toward(point)` is where a connector from `border.center()` toward that point meets the outline. |
@@ -130,6 +152,9 @@ seconds, or longer:
 
 - Thousands of lines. In a shape that's much taller than its text, the time grows with the square of
   the number of words or parts, to 45 s for 20,000 words in a height of 1,000,000.
+- Thousands of words with a least size that's far more than they need, for the same reason. At a
+  least size of 1,000,000, ten words take under a millisecond, a thousand take 70 ms, and ten
+  thousand take 5 s.
 - A padding of tens of thousands of lines' height.
 - A hairline polygon that's hundreds of thousands of lines high.
 
@@ -149,9 +174,13 @@ These hold whenever `fit` returns a layout:
   space between words, and then that hyphen. It's as wide as its parts, spaces and hyphen, has the
   label's line height, and touches the line above.
 - The shape has the proportions, the width or the height that was asked for.
+- No side that grows is shorter than its least size.
 
-A bad measurement is always refused, and a good one is never named as the problem. Measuring a row's
-room never overflows.
+If the shape that a label gets with no least size already meets one, then giving that one returns
+exactly the same layout.
+
+A bad measurement is always refused, and never with `:does_not_fit`. A good one is never named as
+the problem. Measuring a row's room never overflows.
 
 ### The smallest shape
 
@@ -164,22 +193,24 @@ it's at one of the 32 offsets, and it's near the waist: within the padding, plus
 word or part and one more. If the shape that may use hyphens is taken, the next points are about all
 layouts, and otherwise they're about those that add no hyphen.
 
-- No layout that's tried fits the size just below the one that's returned. If `fit` fails with
-  `:does_not_fit`, none fits the largest size, with hyphens or without.
-- No other way to break the lines fits that size or any smaller one, at those offsets, however far
-  from the waist. **This supposes** that rows only get narrower away from the roomiest, which is
-  near the waist, and that no row has less room at that size than at the smaller one. A convex shape
-  is like that, but rounding can make either false by a step or so of the grid, and it usually does
-  between slanted parallel sides. Then only the point above is proved. That a smaller size can only
-  be a hairline fit is tested.
+- Either the size just below the one that's returned is under the least, or no layout that's tried
+  fits it. If `fit` fails with `:does_not_fit`, either the largest size is under the least, or none
+  fits it, with hyphens or without.
+- Unless that size is under the least, no other way to break the lines fits it or any smaller one,
+  at those offsets, however far from the waist. **This supposes** that rows only get narrower away
+  from the roomiest, which is near the waist, and that no row has less room at that size than at the
+  smaller one. A convex shape is like that, but rounding can make either false by a step or so of
+  the grid, and it usually does between slanted parallel sides. Then only the point above is proved.
+  That a smaller size can only be a hairline fit is tested.
 - The lines that are returned are in the rows of a layout whose lines each run as far as they may,
   at one of the offsets. No layout that's tried at that size comes before it by the rule for ties in
   NOTES.md. In the shape without hyphens, they're that layout's own lines.
 - In the other shape, no way to put a line in each of those rows adds fewer hyphens, or adds as few
   and is longer in the first line that differs.
 
-Hyphens are added where they pay, and only there. A size is *needed* if the one just below it is too
-small, in the sense of the first two points, which suppose as much here as they do there.
+Hyphens are added where they pay, and only there. A size is *needed* if it's the first that isn't
+under the least, or if it's a later one and the one just below it is too small, in the sense of the
+first two points, which suppose as much here as they do there.
 
 - If a hyphen is added, then without hyphens the label either doesn't fit the largest size, or needs
   one on which the returned shape saves at least the percentage.
@@ -192,12 +223,14 @@ small, in the sense of the first two points, which suppose as much here as they 
   right. A model in plain geometry tries every way to break the lines, at every offset, in a sample
   of smaller sizes. It allows 1/256 of a unit at slanted and curved sides, and nothing at the
   others. It takes up to a thousand words, or thirty in parts, or a padding of up to 150, or a fixed
-  width or height that's barely enough. Single rows are checked to half of that allowance, at sizes
-  and paddings up to the limits, and with sides that are all but level, upright or parallel.
+  width or height that's barely enough. Labels of up to six words, or thirty in parts, are also
+  tried with a least size. Single rows are checked to half of that allowance, at sizes and paddings
+  up to the limits, and with sides that are all but level, upright or parallel.
 - The two things that are supposed above: exactly for diamonds and rectangles, and to within
   rounding for other outlines.
 - That a line is centered in its row, and that the rule for ties also holds for rows far from the
-  waist, even where a word fits by a step of the grid.
+  waist, even where a word fits by a step of the grid. In a lopsided outline, a least size often
+  puts the text in such rows.
 - That a label with no words gets room for a blank line.
 - That a convex polygon is accepted, and any other is refused.
 - The border and the connectors, which are worked out in floats.
