@@ -160,9 +160,9 @@ seconds, or longer:
 
 ## What's proved
 
-The proofs work on a grid of 1/1024 of a unit. They start from your measurements, rounded up to that
-grid, and end at the floats that `fit` returns, which lie on it. The claims are on `fit`, and their
-terms are in promises.stet, core/trials.stet and core/hyphens.stet.
+The proofs work on a grid of 1/1024 of a unit. Your measurements are rounded up to that grid, and
+the lines that `fit` returns lie exactly on it. The claims are on `fit`, and their terms are in
+promises.stet, core/trials.stet and core/hyphens.stet.
 
 These hold whenever `fit` returns a layout:
 
@@ -176,46 +176,41 @@ These hold whenever `fit` returns a layout:
 - The shape has the proportions, the width or the height that was asked for.
 - No side that grows is shorter than its least size.
 
-If the shape that a label gets with no least size already meets one, then giving that one returns
-exactly the same layout.
+A least size that the label's shape already meets changes nothing in the layout.
 
 A bad measurement is always refused, and never with `:does_not_fit`. A good one is never named as
-the problem. Measuring a row's room never overflows.
+the problem. Measuring the room for a line never overflows.
 
 ### The smallest shape
 
-These take three things as the package works them out: each row's room, the outline's waist (the
-height at which it's widest), and where offsets are counted from. That those are right is only
-tested.
+A *row* is a strip of the shape that's one line high, and its *room* is how wide a line can be
+there. The *waist* is the height at which the outline is widest. The rules below trust the package
+to work out the room, the waist and where offsets are counted from. That it does is only tested.
 
-A layout is *tried* if each of its lines runs to the furthest point where it may end and still fit,
-it's at one of the 32 offsets, and it's near the waist: within the padding, plus a line for each
-word or part and one more. If the shape that may use hyphens is taken, the next points are about all
-layouts, and otherwise they're about those that add no hyphen.
+The search *tries* a layout if it's at one of the 32 offsets, each line takes all the text that fits
+its row, and the rows are near the waist. Near means within the padding, plus a line for each word
+or part and one more. A size is *too small* if none of those layouts fits it.
 
-- Either the size just below the one that's returned is under the least, or no layout that's tried
-  fits it. If `fit` fails with `:does_not_fit`, either the largest size is under the least, or none
-  fits it, with hyphens or without.
-- Unless that size is under the least, no other way to break the lines fits it or any smaller one,
-  at those offsets, however far from the waist. **This supposes** that rows only get narrower away
-  from the roomiest, which is near the waist, and that no row has less room at that size than at the
-  smaller one. A convex shape is like that, but rounding can make either false by a step or so of
-  the grid, and it usually does between slanted parallel sides. Then only the point above is proved.
-  That a smaller size can only be a hairline fit is tested.
-- The lines that are returned are in the rows of a layout whose lines each run as far as they may,
-  at one of the offsets. No layout that's tried at that size comes before it by the rule for ties in
-  NOTES.md. In the shape without hyphens, they're that layout's own lines.
-- In the other shape, no way to put a line in each of those rows adds fewer hyphens, or adds as few
-  and is longer in the first line that differs.
+- **Size.** The size just below the one that's returned is too small, or is under the least size.
+  Layouts that add hyphens only count here if `fit` takes the shape with hyphens.
+- **Refusal.** The search only gives up if the largest size is too small, with hyphens and without,
+  or is under the least size. That `:does_not_fit` never comes from anywhere but the search and the
+  least size is only tested.
+- **Position.** The text takes the rows of a layout whose lines take all that fits. No layout that's
+  tried at that size beats it: the one nearest the middle wins, then the one with fewer lines, and
+  then the higher one.
+- **Breaks.** In the shape without hyphens, each line takes all that fits. In the shape with them,
+  the lines add as few hyphens as they can without leaving one of those rows empty. Where that
+  leaves a choice, the earlier lines take all that they can.
+- **Hyphens.** They're only added if they shorten the shape by at least your percentage, or if the
+  largest size is too small without them. A label only gets the shape without hyphens if they'd save
+  nothing, or less than that percentage. Sizes under the least don't count in the comparison.
 
-Hyphens are added where they pay, and only there. A size is *needed* if it's the first that isn't
-under the least, or if it's a later one and the one just below it is too small, in the sense of the
-first two points, which suppose as much here as they do there.
-
-- If a hyphen is added, then without hyphens the label either doesn't fit the largest size, or needs
-  one on which the returned shape saves at least the percentage.
-- If a label with hyphen places gets the shape without them, then with hyphens it either doesn't fit
-  the largest size, or needs one that doesn't pay.
+These rules share one gap. When a size is too small, you'd expect that no other line breaks fit it
+either, in any rows at those offsets, and that no smaller size fits. That's proved only **if** rows
+get narrower away from the roomiest, which is near the waist, and no row loses room as the shape
+grows. Every convex shape is like that, but rounding can spoil it by a step or so of the grid, and
+usually does between slanted parallel sides. That only a hairline fit is then missed is tested.
 
 ## What's only tested
 
@@ -226,13 +221,13 @@ first two points, which suppose as much here as they do there.
   width or height that's barely enough. Labels of up to six words, or thirty in parts, are also
   tried with a least size. Single rows are checked to half of that allowance, at sizes and paddings
   up to the limits, and with sides that are all but level, upright or parallel.
-- The two things that are supposed above: exactly for diamonds and rectangles, and to within
-  rounding for other outlines.
+- That rows get narrower away from the roomiest, and lose no room as the shape grows: exactly for
+  diamonds and rectangles, and to within rounding for other outlines.
 - That a line is centered in its row, and that the rule for ties also holds for rows far from the
   waist, even where a word fits by a step of the grid. In a lopsided outline, a least size often
   puts the text in such rows.
 - That a label with no words gets room for a blank line.
-- That a convex polygon is accepted, and any other is refused.
+- That the built-in outlines and convex polygons are accepted, and any other polygon is refused.
 - The border and the connectors, which are worked out in floats.
 - `measure`, `measure_with_places` and `Word.of_parts`, and so where the places in a text are.
 - That the search doesn't overflow at the largest sizes, and that it finds the lines again once it
