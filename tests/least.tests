@@ -51,6 +51,18 @@ test "a least size that's met changes nothing, and a larger one may take fewer l
   expect larger.places() == [(38.0, 51.0), (56.0, 67.0)]
 }
 
+fn fit_question(line_height: F64, least_width: Side) -> Layout {
+  label = Label { ..label_of("Is the order paid?"), line_height }
+  snug.fit(label, :diamond, :proportions(3, 2), padding: 5.0, least_width: least_width)
+}
+
+test "a label that fits one centered line gets it, though its offset is rounded" {
+  layout = fit_question(19.2, 200)
+  expect layout.size() == (200, 134) and layout.places() == [(34.0, 57.3994140625)]
+  smaller = fit_question(each(15.6, 21.6), 186)
+  expect smaller.size() == (186, 124) and smaller.lines.map(line => line.x) == [27.0]
+}
+
 test "a least width is ignored if the width is fixed" {
   layout = fit_text("OK", :diamond, :width(120), width: 200, height: 60)
   expect layout.size() == (120, 60) and layout.places() == [(52.0, 22.0)]
