@@ -144,6 +144,12 @@ pub fn draw_kind(edit rng: random.Rng) -> Kind {
   }
 }
 
+// Makes the line height any on the grid, so that most offsets have to be rounded.
+pub fn Case.with_uneven_lines(self, seed: u32) -> Case {
+  line_height = @label.line_height + F64(seed % 32) / 1024.0
+  Case { ..self, label: Label { ..@label, line_height } }
+}
+
 // Gives the case a least size that's under, at, just over or far over the one that it has without.
 pub fn Case.with_least_size(self, seed: u32) -> Case {
   // The case may have been drawn from the same seed.

@@ -1,9 +1,10 @@
 // Checks the rules in NOTES.md that say where the lines go, once the shape's size is known.
+import random
 import snug { Label, Layout, Word }
 
-import ./cases { Case, Small, Stress }
+import ./cases { Case, Kind, Small, Stress, draw_kind }
 import ./pieces { Piece, line_ends, pieces_of, range_of }
-import ./rooms { Room, Shape, hairline, shape_of }
+import ./rooms { Room, Shape, hairline, rounded_down, shape_of }
 
 // The rows of a case's outline at its final size. Rounding may put the package's rooms anywhere
 // between the inner and the outer ones.
@@ -87,20 +88,33 @@ fn expect_centered_lines(rows: Rows, layout: Layout) {
   }
 }
 
-// The cases' line heights are multiples of 1/32, so every offset here is exact.
-fn expect_nearest_to_middle(rows: Rows, pieces: [Piece], label: Label, layout: Layout) {
-  (height, step) = (F64(layout.height), label.line_height / 32.0)
-  chosen = rank(height, label, layout.lines[0].y, layout.lines.size)
+// Returns where each offset from the origin is between two heights, before it's rounded. A line's
+// height is on the grid, so these floats are exact.
+fn Rows.offsets(self, origin: F64, from: F64, to: F64) -> List<F64> {
+  step = @line_height / 32.0
+  var found = List<F64>(), y = origin + ((from - origin) / step).ceil() * step
+  while y <= to {
+    found.push(y)
+    y += step
+  }
+
+  found
+}
+
+fn expect_nearest_to_middle(rows: Rows, pieces: [Piece], case: Case, layout: Layout) {
+  (height, label, origin) = (F64(layout.height), case.label, rows.shape.origin(case))
+  y = layout.lines[0].y
+  ranks = rows.offsets(origin, y, y + 1.0)
+    .filter(top => rounded_down(top) == y)
+    .map(top => rank(height, label, top, layout.lines.size))
+  chosen = ranks.min_by(found => found) else panic("the first line is at an offset")
 
   // A block that starts above this is further from the middle, even with a piece to a line.
   highest = max(height / 2.0 - chosen.0 - F64(pieces.size) * label.line_height / 2.0, 0.0)
-  var top = layout.lines[0].y - ((layout.lines[0].y - highest) / step).floor() * step
-  while top <= height / 2.0 + chosen.0 {
-    if rows.line_count(pieces, top) is some(count) {
+  for top in rows.offsets(origin, highest, height / 2.0 + chosen.0) {
+    if rows.line_count(pieces, rounded_down(top)) is some(count) {
       expect chosen <= rank(height, label, top, count)
     }
-
-    top += step
   }
 }
 
@@ -113,10 +127,6 @@ fn check_placement(case: Case) {
   layout = case.layout() else return
   shape = shape_of(case, layout.width, layout.height)
   rows = Rows { shape, line_height: case.label.line_height }
-  step = case.label.line_height / 32.0
-  steps = (layout.lines[0].y - shape.origin(case)) / step
-  expect (steps - steps.round()).abs() * step <= 1.0 / 1024.0
-
   has_hyphens = layout.lines.any(line => line.has_added_hyphen)
   pieces = pieces_of(case.label, may_hyphenate: has_hyphens)
   if has_hyphens {
@@ -126,7 +136,7 @@ fn check_placement(case: Case) {
   }
 
   expect_centered_lines(rows, layout)
-  expect_nearest_to_middle(rows, pieces, case.label, layout)
+  expect_nearest_to_middle(rows, pieces, case, layout)
 }
 
 test "full lines are centered in their rows, at the offset nearest the middle" (small: Small) {
@@ -162,4 +172,24 @@ test "and with a large padding or words in parts, in such a shape" (seed: u32) {
 test "words in parts take the rows that full lines would, with the fewest hyphens" (seed: u32) {
   set_time_limit(120s)
   check_placement(Stress.split_words.case(seed))
+}
+
+// Ties are common in a shape that has grown a little, where text can be centered in several ways.
+test "layouts are ranked by where their offsets are before they're rounded" (seed: u32) {
+  set_time_limit(120s)
+  var rng = random.new(seed)
+  words =
+    List.filled_by(2 + rng.below(6), i => Word { text: "w{i}", width: F64(rng.between(8, 60)) })
+  label = Label { words, space_width: 4.0, line_height: F64(rng.between(10, 24)) }
+  kind = if rng.below(2) == 0 { Kind.diamond } else { draw_kind(edit rng) }
+  case = Case { label, kind, sizing: :proportions(3, 2), margin: 5.0 }.with_uneven_lines(seed)
+  layout = case.layout() else panic("a shape with proportions grows until it fits")
+  for more in 0..60 by 12 {
+    check_placement(Case { ..case, least_width: layout.width + more })
+  }
+}
+
+test "so they are with any sizing, and with words in parts" (seed: u32) {
+  set_time_limit(120s)
+  check_placement(Stress.split_words.case(seed).with_uneven_lines(seed).with_least_size(seed))
 }
