@@ -33,7 +33,8 @@
 - Offsets, and the height that they're counted from, are rounded down to 1/1024 of a unit.
 - Rows are chosen with each line running to the furthest point where it may end and still fit. Of
   those layouts that fit the shape, the one nearest its middle wins, then the one with fewer lines,
-  and then the higher one.
+  and then the higher one. How near it is goes by where its offset would put it before the offset
+  is rounded down.
 - The text is then broken into those same rows, none left empty, with as few added hyphens as
   possible. Where that leaves a choice, the first line takes all that it can, then the second, and
   so on.

@@ -198,7 +198,7 @@ or part and one more. A size is *too small* if none of those layouts fits it.
   least size is only tested.
 - **Position.** The text takes the rows of a layout whose lines take all that fits. No layout that's
   tried at that size beats it: the one nearest the middle wins, then the one with fewer lines, and
-  then the higher one.
+  then the higher one. How near it is goes by its offset before that's rounded to the grid.
 - **Breaks.** In the shape without hyphens, each line takes all that fits. In the shape with them,
   the lines add as few hyphens as they can without leaving one of those rows empty. Where that
   leaves a choice, the earlier lines take all that they can.

@@ -21,8 +21,9 @@ pub data Job {
   padding: Ticks,
 }
 
-// Lines that are stacked from top downward.
-pub data Block { top: Ticks, runs: List<Run> }
+// Lines that are stacked from top downward. exact_top is where their offset would put them if it
+// weren't rounded down, in 32nds of a tick.
+pub data Block { top: Ticks, exact_top: Int, runs: List<Run> }
 
 // The rows that lines can take at one offset. A block may start in any of them, and its line count
 // is however many it then takes.
@@ -116,7 +117,7 @@ fn Job.with_fewest_hyphens(self, frame: Frame, full: Block) -> Block {
 
   rows = @figure.rows(frame, full.top, @line_height, full.runs.size)
   proof block_fills_its_rows(self, frame, full, rows)
-  Block { top: full.top, runs: @passage.with_fewest_hyphens(full.runs, rows) }
+  Block { ..full, runs: @passage.with_fewest_hyphens(full.runs, rows) }
 }
 
 fn Job.frame_at(self, length: Side) -> Frame {
@@ -166,7 +167,8 @@ fn Job.best_block(self, frame: Frame) -> Block? {
   // block that's left could win. Each step covers those centered within half a reach of it.
   nearest = @room_nearest_middle(frame, best)
   var gone = 0
-  while (2 * nearest - height).abs() + 2 * gone - reach <= @rank(frame, best).0 {
+  while ((2 * nearest - height).abs() + 2 * gone - reach) * offsets_per_line
+      <= @rank(frame, best).0 {
     centers: List<Int> = if gone == 0 { [nearest] } else { [nearest - gone, nearest + gone] }
     for center in centers {
       if center == waist { continue }
@@ -222,7 +224,9 @@ fn Job.best_around(self, frame: Frame, center: Int) -> Block? {
 
       decreases ruling.rows.size - from
 
-      block = Block { top: ruling.top + row * @line_height, runs }
+      top = ruling.top + row * @line_height
+      exact_top = top * offsets_per_line + offset * @line_height % offsets_per_line
+      block = Block { top, exact_top, runs }
       proof trials_can_start(self, frame, center, offset, ruling)
       proof block_stands_for_its_row(self, frame, center, offset, ruling, row, block)
       if best is not some(other) or @rank(frame, block) < @rank(frame, other) { best = block }
@@ -236,10 +240,10 @@ fn Job.best_around(self, frame: Frame, center: Int) -> Block? {
 }
 
 // Among blocks that fit the same frame, the nearest to its middle wins, then the one with fewer
-// lines, and then the higher one.
+// lines, and then the higher one. The distance is exact, so that rounding can't break a tie.
 fn Job.rank(self, frame: Frame, block: Block) -> (Int, Int, Int) {
-  below = frame.height * per_unit - block.top - block.runs.size * @line_height
-  ((block.top - below).abs(), block.runs.size, block.top)
+  spare = (frame.height * per_unit - block.runs.size * @line_height) * offsets_per_line
+  ((2 * block.exact_top - spare).abs(), block.runs.size, block.top)
 }
 
 // Returns the first row at or after from in which the passage can start, and its lines from there.

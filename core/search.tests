@@ -50,7 +50,8 @@ fn draw_band(edit rng: random.Rng) -> Figure {
 // A short label in a tall shape. Some of its words fill the room at the waist, to within a tick.
 fn draw_tight_job(edit rng: random.Rng) -> Job {
   figure = draw_band(edit rng)
-  (line_height, padding) = (rng.between(8, 20) * per_unit, rng.below(3) * 2 * per_unit)
+  line_height = rng.between(8, 20) * per_unit + rng.below(2) * rng.below(per_unit)
+  padding = rng.below(3) * 2 * per_unit
   frame = Frame { width: rng.between(30, 120), height: rng.between(200, 1200), padding }
   top = max(figure.waist(frame) - line_height, padding)
   room = figure.span(frame, top, top + line_height).map(span => span.right - span.left) else 0
@@ -85,12 +86,13 @@ fn expect_best_row(asked: Job) {
 
   var places = List<(Int, Int, Int)>()
   for offset in 0..32 {
-    first = (asked.origin(frame) + offset * line_height / 32).floor_mod(line_height)
+    exact_first = (32 * asked.origin(frame) + offset * line_height).floor_mod(32 * line_height)
+    first = exact_first / 32
     rows = asked.figure.rows(frame, first, line_height, (height - first) / line_height)
     for row in 0..rows.size {
       :fits(runs) = asked.passage.wrap(rows[row..]) else continue
-      top = first + row * line_height
-      places.push(((2 * top + runs.size * line_height - height).abs(), runs.size, top))
+      distance = (2 * exact_first + 32 * ((2 * row + runs.size) * line_height - height)).abs()
+      places.push((distance, runs.size, first + row * line_height))
     }
   }
 

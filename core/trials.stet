@@ -13,6 +13,11 @@ spec fn Job.top_of(self, frame: Frame, row: Row) -> Int {
   @origin(frame) + row.offset * @line_height / 32 + row.index * @line_height
 }
 
+// Where the row would start if its offset weren't rounded down, in 32nds of a tick.
+spec fn Job.exact_top_of(self, frame: Frame, row: Row) -> Int {
+  32 * @origin(frame) + row.offset * @line_height + 32 * row.index * @line_height
+}
+
 spec fn Job.room(self, frame: Frame, row: Row) -> Int {
   opaque
 
@@ -130,25 +135,29 @@ spec fn Job.is_full_at_an_offset(self, frame: Frame, block: Block) -> Bool {
   opaque
 
   any first: Row {
-    0 <= first.offset < 32 and block.top == @top_of(frame, first) and every i, run in block.runs {
-      run.end == @passage.line_end(run.start, @room(frame, first.below(i)))
-    }
+    0 <= first.offset < 32
+      and block.top == @top_of(frame, first)
+      and block.exact_top == @exact_top_of(frame, first)
+      and every i, run in block.runs {
+        run.end == @passage.line_end(run.start, @room(frame, first.below(i)))
+      }
   }
 }
 
-// The block is nearer the frame's middle, or as near with fewer lines, or as long and no lower.
+// Before offsets are rounded, the block is nearer the frame's middle, or as near with fewer lines,
+// or as long and no lower.
 spec fn Job.beats(self, frame: Frame, best: Block?, trial: Trial) -> Bool {
   block = best else return false
-  top = @top_of(frame, trial.first)
-  ours = @twice_distance_from_middle(frame, block.top, block.runs.size)
-  theirs = @twice_distance_from_middle(frame, top, trial.runs.size)
+  ours = @distance_from_middle(frame, block.exact_top, block.runs.size)
+  theirs = @distance_from_middle(frame, @exact_top_of(frame, trial.first), trial.runs.size)
   if ours != theirs { return ours < theirs }
   if block.runs.size != trial.runs.size { return block.runs.size < trial.runs.size }
-  block.top <= top
+  block.top <= @top_of(frame, trial.first)
 }
 
-spec fn Job.twice_distance_from_middle(self, frame: Frame, top: Int, line_count: Int) -> Int {
-  (2 * top + line_count * @line_height - frame.height * per_unit).abs()
+// This is in 64ths of a tick.
+spec fn Job.distance_from_middle(self, frame: Frame, exact_top: Int, line_count: Int) -> Int {
+  (2 * exact_top + 32 * (line_count * @line_height - frame.height * per_unit)).abs()
 }
 
 // The next two are true of any convex shape, but rounding can make either false by a tick or so.

@@ -216,13 +216,16 @@ proof fn block_stands_for_its_row(
     0 <= offset < 32,
     0 <= row < ruling.rows.size
   require block.top == ruling.top + row * job.line_height
+  require block.exact_top == 32 * block.top + offset * job.line_height % 32
   require job.passage.is_split_into(block.runs), job.passage.are_full(block.runs, ruling.rows, row)
 
   spec first = job.first_row(frame, offset, ruling).below(row)
   claim job.is_full_at_an_offset(frame, block)
   claim every trial: Trial {
     if trial.first == first and job.is_tried(frame, center, trial) {
-      job.top_of(frame, trial.first) == block.top and trial.runs.size == block.runs.size
+      job.top_of(frame, trial.first) == block.top
+        and job.exact_top_of(frame, trial.first) == block.exact_top
+        and trial.runs.size == block.runs.size
     }
   }
 
