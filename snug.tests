@@ -89,13 +89,27 @@ test "text rests on a card's bottom with fixed proportions too" {
   expect layout.lines.map(line => line.y) == [5.0, 21.0, 37.0]
 }
 
+const off_page = Outline.polygon([(0, 0), (2, 0), (2, 2), (1, 3), (0, 2)])
+
 test "text hangs from an off-page connector's top" {
-  layout = fit_box([80.0, 40.0], :polygon([(0, 0), (2, 0), (2, 2), (1, 3), (0, 2)]), :width(100))
+  layout = fit_box([80.0, 40.0], off_page, :width(100))
   expect (layout.width, layout.height) == (100, 49)
   expect layout.places() == [(10.0, 5.0), (30.0, 21.0)]
 }
 
-test "a card of a fixed height counts its offsets from the middle" {
+test "it rests against the flat end with a fixed height too, whichever way up that is" {
+  upside_down = Outline.polygon([(0, 3), (2, 3), (2, 1), (1, 0), (0, 1)])
+  (outline, height, width, place) = each(
+    (off_page, Side(28), 302, (135.0, 5.0)),
+    (upside_down, Side(28), 302, (135.0, 6.0)),
+    (off_page, Side(29), 158, (63.0, 5.0)),
+  )
+
+  layout = fit_box([32.0], outline, :height(height), line_height: 17.0)
+  expect (layout.width, layout.height) == (width, height) and layout.places() == [place]
+}
+
+test "a card of a fixed height also counts its offsets from the middle" {
   layout = fit_box([40.0], card, :height(40), line_height: 14.5)
   expect (layout.width, layout.height) == (50, 40) and layout.places() == [(5.0, 12.75)]
 }
