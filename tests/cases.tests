@@ -135,7 +135,7 @@ pub fn draw_kind(edit rng: random.Rng) -> Kind {
     1 => :diamond
     2 => :rectangle
     3 => :leaning(1 + rng.below(5))
-    4 | 5 => :flat_ended(rng.below(flat_ended.size))
+    4 | 5 => draw_flat_ended(edit rng)
     else => {
       var is_kept = [false; 12]
       for edit flag in is_kept { flag = rng.below(3) == 0 }
@@ -143,6 +143,8 @@ pub fn draw_kind(edit rng: random.Rng) -> Kind {
     }
   }
 }
+
+pub fn draw_flat_ended(edit rng: random.Rng) -> Kind { :flat_ended(rng.below(flat_ended.size)) }
 
 // Makes the line height any on the grid, so that most offsets have to be rounded.
 pub fn Case.with_uneven_lines(self, seed: u32) -> Case {

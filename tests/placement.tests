@@ -88,30 +88,33 @@ fn expect_centered_lines(rows: Rows, layout: Layout) {
   }
 }
 
-// Returns where each offset from the origin is between two heights, before it's rounded. A line's
+// Returns where each offset from an origin is between two heights, before it's rounded. A line's
 // height is on the grid, so these floats are exact.
-fn Rows.offsets(self, origin: F64, from: F64, to: F64) -> List<F64> {
+fn Rows.offsets(self, origins: [F64], from: F64, to: F64) -> List<F64> {
   step = @line_height / 32.0
-  var found = List<F64>(), y = origin + ((from - origin) / step).ceil() * step
-  while y <= to {
-    found.push(y)
-    y += step
+  var found = List<F64>()
+  for origin in origins {
+    var y = origin + ((from - origin) / step).ceil() * step
+    while y <= to {
+      found.push(y)
+      y += step
+    }
   }
 
   found
 }
 
 fn expect_nearest_to_middle(rows: Rows, pieces: [Piece], case: Case, layout: Layout) {
-  (height, label, origin) = (F64(layout.height), case.label, rows.shape.origin(case))
+  (height, label, origins) = (F64(layout.height), case.label, rows.shape.origins(case))
   y = layout.lines[0].y
-  ranks = rows.offsets(origin, y, y + 1.0)
+  ranks = rows.offsets(origins, y, y + 1.0)
     .filter(top => rounded_down(top) == y)
     .map(top => rank(height, label, top, layout.lines.size))
   chosen = ranks.min_by(found => found) else panic("the first line is at an offset")
 
   // A block that starts above this is further from the middle, even with a piece to a line.
   highest = max(height / 2.0 - chosen.0 - F64(pieces.size) * label.line_height / 2.0, 0.0)
-  for top in rows.offsets(origin, highest, height / 2.0 + chosen.0) {
+  for top in rows.offsets(origins, highest, height / 2.0 + chosen.0) {
     if rows.line_count(pieces, rounded_down(top)) is some(count) {
       expect chosen <= rank(height, label, top, count)
     }

@@ -85,15 +85,17 @@ pub fn Shape.widest(self) -> (F64, F64) {
   (widest[0], widest[widest.size - 1])
 }
 
-// The y that NOTES.md says offsets are counted from.
-pub fn Shape.origin(self, case: Case) -> F64 {
+// Each y that NOTES.md says offsets are counted from.
+pub fn Shape.origins(self, case: Case) -> List<F64> {
   (first, last) = @widest()
-  if last == 0.0 { return @padding }
-  if first == @height { return @height - @padding }
-  if case.sizing is :height(_) { return @height / 2.0 }
-  if first == 0.0 and last < @height { return @padding }
-  if first > 0.0 and last == @height { return @height - @padding }
-  rounded_down((first + last) / 2.0)
+  if last == 0.0 { return [@padding] }
+  if first == @height { return [@height - @padding] }
+
+  var found = List<F64>()
+  if case.sizing is :height(_) { found.push(@height / 2.0) }
+  if first == 0.0 and last < @height { found.push(@padding) }
+  if first > 0.0 and last == @height { found.push(@height - @padding) }
+  if found.is_empty() { [rounded_down((first + last) / 2.0)] } else { found }
 }
 
 // Where a polygon's sides are at this height.

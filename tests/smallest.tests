@@ -1,8 +1,8 @@
 // Compares fit with a model that tries every way to break the lines, at every offset.
 import random
-import snug { Label, Layout, Word }
+import snug { Label, Layout, Sizing, Word }
 
-import ./cases { Case, Small, Stress, draw_kind }
+import ./cases { Case, Small, Stress, draw_flat_ended, draw_kind }
 import ./pieces { Piece, line_ends, pieces_of }
 import ./rooms { Shape, hairline, rounded_down, shape_of }
 
@@ -38,15 +38,16 @@ fn could_fit(case: Case, length: Int, spare: F64 = hairline, may_hyphenate: Bool
 
   if not case.is_large_enough(width, height) { return false }
   shape = shape_of(case, width, height)
-  (origin, line_height) = (shape.origin(case), case.label.line_height)
-  pieces = pieces_of(case.label, may_hyphenate)
-  if fits_around(pieces, line_height, shape, origin, spare) { return true }
-
-  // A fixed height counts from its middle, which may be many rows from the widest.
+  (pieces, line_height) = (pieces_of(case.label, may_hyphenate), case.label.line_height)
   (first, last) = shape.widest()
-  rows_away = (((first + last) / 2.0 - origin) / line_height).round()
-  rows_away != 0.0
-    and fits_around(pieces, line_height, shape, origin + rows_away * line_height, spare)
+  shape.origins(case).any(origin => {
+    if fits_around(pieces, line_height, shape, origin, spare) { return true }
+
+    // An origin may be many rows from the widest.
+    rows_away = (((first + last) / 2.0 - origin) / line_height).round()
+    rows_away != 0.0
+      and fits_around(pieces, line_height, shape, origin + rows_away * line_height, spare)
+  })
 }
 
 // Tries the rows near this y, at each offset from it.
@@ -139,6 +140,21 @@ test "nor where a fixed dimension is barely enough" (seed: u32) {
   set_time_limit(120s)
   var rng = random.new(seed)
   expect_smallest(draw_tight_case(edit rng))
+}
+
+test "an outline with one wide end is no wider for being given the height that it came to" (
+  seed: u32,
+) {
+  set_time_limit(120s)
+  var rng = random.new(seed)
+  words =
+    List.filled_by(1 + rng.below(4), i => Word { text: "w{i}", width: F64(rng.between(8, 60)) })
+  label = Label { words, space_width: 4.0, line_height: F64(rng.between(100, 240)) / 10.0 }
+  sizing = Sizing.width(rng.between(100, 400))
+  case = Case { label, kind: draw_flat_ended(edit rng), sizing, margin: F64(rng.below(8)) }
+  free = case.layout() else return
+  expect Case { ..case, sizing: :height(free.height) }.layout() is some(fixed)
+    and fixed.width <= free.width
 }
 
 test "rounding may pass over a smaller size in which the words have only a hairline to spare" {
