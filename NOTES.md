@@ -26,9 +26,10 @@
 - Offsets are 1/32 of a line apart. Where they're counted from depends on where the outline is
   widest, which may be all along a stretch between parallel sides. The first of these applies:
   - If it's widest only at its top or its bottom, as a triangle is, from the padding at that end.
-  - With a fixed height, from the middle.
   - If it's widest along a stretch that reaches its top or its bottom but not both, as a card is,
-    from the padding at that end.
+    from the padding at that end. With a fixed height, they're counted from the middle as well, and
+    the smallest shape and the rule for ties are taken over both sets.
+  - With a fixed height, from the middle.
   - From the height at which it's widest, or the middle of that stretch.
 - Offsets, and the height that they're counted from, are rounded down to 1/1024 of a unit.
 - Rows are chosen with each line running to the furthest point where it may end and still fit. Of

@@ -124,9 +124,8 @@ Positions are measured from the top left corner of the shape's bounding box, wit
 | `connectors` | The outline's points straight above, right of, below and left of the center of its area: `top`, `right`, `bottom` and `left`. |
 | `border` | What to draw: `:ellipse(center, radius_x, radius_y)` or `:polygon(center, corners)`. `border.connector_toward(point)` is where a connector from `border.center()` toward that point meets the outline. |
 
-With a fixed width or fixed proportions, text can rest against a flat top or bottom if no part of
-the outline is wider than that end, as in a flowchart's card or off-page connector. The size has two
-limits:
+With any sizing, text can rest against a flat top or bottom if the outline is widest there and
+narrower at its other end, as a flowchart's card or off-page connector is. The size has two limits:
 
 - An outline that has a flat end but is widest elsewhere can still be a unit too high, since no
   offset need put text right against that end. Offsets are 1/32 of a line apart, so it can be more
@@ -185,11 +184,13 @@ the problem. Measuring the room for a line never overflows.
 
 A *row* is a strip of the shape that's one line high, and its *room* is how wide a line can be
 there. The *waist* is the height at which the outline is widest. The rules below trust the package
-to work out the room, the waist and where offsets are counted from. That it does is only tested.
+to work out the room, the waist, where offsets are counted from and whether there's a second set of
+them. That it does is only tested.
 
-The search *tries* a layout if it's at one of the 32 offsets, each line takes all the text that fits
-its row, and the rows are near the waist. Near means within the padding, plus a line for each word
-or part and one more. A size is *too small* if none of those layouts fits it.
+The search *tries* a layout if it's at one of the offsets, each line takes all the text that fits
+its row, and the rows are near the waist. There are 32 offsets, and with a fixed height there may be
+32 more from a wide end. Near means within the padding, plus a line for each word or part and one
+more. A size is *too small* if none of those layouts fits it.
 
 - **Size.** The size just below the one that's returned is too small, or is under the least size.
   Layouts that add hyphens only count here if `fit` takes the shape with hyphens.

@@ -138,7 +138,7 @@ fn Job.has_room(self, frame: Frame, least_room: Int) -> Bool {
   }
 
   waist = @figure.waist(frame)
-  for offset in 0..offsets_per_line {
+  for offset in 0..@offset_count(frame) {
     invariant every trial: Trial {
       if trial.first.offset < offset { @rules_out(frame, trial) }
     }
@@ -201,7 +201,7 @@ fn Job.best_around(self, frame: Frame, center: Int) -> Block? {
   claim if result is some(block) { @holds(frame, block) and @is_best(frame, center, block) }
 
   var best: Block? = none
-  for offset in 0..offsets_per_line {
+  for offset in 0..@offset_count(frame) {
     invariant if best is some(block) {
       @holds(frame, block) and @is_full_at_an_offset(frame, block)
     }
@@ -289,7 +289,7 @@ fn Job.ruling(self, frame: Frame, center: Int, offset: Int) -> Ruling {
   highest = max(center - reach, @padding)
   lowest = min(center + reach, frame.height * per_unit - @padding)
 
-  on_rule = @origin(frame) + offset * @line_height / offsets_per_line
+  on_rule = @origin(frame, offset >= offsets_per_line) + offset * @line_height / offsets_per_line
   top = highest + (on_rule - highest).floor_mod(@line_height)
   if top > lowest { return Ruling { top: 0, rows: [] } }
 
@@ -307,12 +307,19 @@ fn Job.ruling(self, frame: Frame, center: Int, offset: Int) -> Ruling {
 fn Job.reach(self) -> Int { (@passage.pieces.size + 1) * @line_height + @padding }
 
 // Returns the y that offsets are counted from. A fixed height may be just enough for its lines, so
-// then one offset has to put them exactly in the middle, or against the padding. A height that
-// grows is least with the lines against a wide end, as in a card.
-fn Job.origin(self, frame: Frame) -> Int {
-  is_from_middle = @sizing is :height(_) and not @figure.is_widest_at_an_end()
+// then one offset has to put them exactly in the middle, or against the padding. A shape is often
+// least with the lines against a wide end, as in a card, so a second set is counted from there.
+fn Job.origin(self, frame: Frame, is_second_set: Bool = false) -> Int {
+  is_from_middle = @sizing is :height(_) and not @figure.is_widest_at_an_end() and not is_second_set
   if is_from_middle { return frame.height * per_unit / 2 }
   @figure.wide_end(frame) else @figure.waist(frame)
+}
+
+// The second set of offsets is left out if it would only repeat the rows of the first.
+fn Job.offset_count(self, frame: Frame) -> Int {
+  has_second_set = @figure.wide_end(frame) is some(end)
+    and (end - @origin(frame)) * offsets_per_line % @line_height != 0
+  if has_second_set { 2 * offsets_per_line } else { offsets_per_line }
 }
 
 // The block has the whole passage, and each of its lines is clear of the outline.

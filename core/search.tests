@@ -85,8 +85,9 @@ fn expect_best_row(asked: Job) {
   (height, line_height) = (frame.height * per_unit, asked.line_height)
 
   var places = List<(Int, Int, Int)>()
-  for offset in 0..32 {
-    exact_first = (32 * asked.origin(frame) + offset * line_height).floor_mod(32 * line_height)
+  for offset in 0..asked.offset_count(frame) {
+    exact_first =
+      (32 * asked.origin(frame, offset >= 32) + offset * line_height).floor_mod(32 * line_height)
     first = exact_first / 32
     rows = asked.figure.rows(frame, first, line_height, (height - first) / line_height)
     for row in 0..rows.size {
@@ -115,7 +116,7 @@ fn job_of(case: Case) -> Job {
 // Returns the top and the room of each row at this offset, for count rows each side of the origin.
 fn Job.rooms(self, frame: Frame, offset: Int, count: Int) -> List<(Int, Int)> {
   List.filled_by(2 * count, at => {
-    top = @origin(frame) + offset * @line_height / 32 + (at - count) * @line_height
+    top = @origin(frame, offset >= 32) + offset * @line_height / 32 + (at - count) * @line_height
     span = if 0 <= top <= max_ticks - @line_height {
       @figure.span(frame, top, top + @line_height)
     } else {
@@ -172,7 +173,7 @@ fn expect_convex_rooms(case: Case, length: Side, growth: Side, offset: Int) {
 }
 
 type Length = Int where 1 <= it <= 200
-type Offset = Int where 0 <= it < 32
+type Offset = Int where 0 <= it < 64
 
 test "rows narrow away from the waist, and gain room as a shape grows" (
   small: Small,

@@ -1,7 +1,8 @@
 // The terms that the search's claims are written in.
 part of search
 
-// One of the rows at an offset. Their index is 0 at the origin, and counts downward.
+// One of the rows at an offset. Their index counts downward from the origin, and offsets from 32 on
+// are those of the second set.
 pub spec data Row { offset: Int, index: Int }
 
 // A way to break the passage into lines, and the row that the first of them takes.
@@ -10,12 +11,12 @@ pub spec data Trial { first: Row, runs: List<Run> }
 spec fn Row.below(self, count: Int) -> Row { Row { offset: @offset, index: @index + count } }
 
 spec fn Job.top_of(self, frame: Frame, row: Row) -> Int {
-  @origin(frame) + row.offset * @line_height / 32 + row.index * @line_height
+  @origin(frame, row.offset >= 32) + row.offset * @line_height / 32 + row.index * @line_height
 }
 
 // Where the row would start if its offset weren't rounded down, in 32nds of a tick.
 spec fn Job.exact_top_of(self, frame: Frame, row: Row) -> Int {
-  32 * @origin(frame) + row.offset * @line_height + 32 * row.index * @line_height
+  32 * @origin(frame, row.offset >= 32) + row.offset * @line_height + 32 * row.index * @line_height
 }
 
 spec fn Job.room(self, frame: Frame, row: Row) -> Int {
@@ -26,7 +27,7 @@ spec fn Job.room(self, frame: Frame, row: Row) -> Int {
 
 // The trial has the whole passage, and no line is wider than its row's room.
 spec fn Job.fits(self, frame: Frame, trial: Trial) -> Bool {
-  0 <= trial.first.offset < 32
+  0 <= trial.first.offset < @offset_count(frame)
     and trial.runs.size > 0
     and @passage.is_split_into(trial.runs)
     and every i, run in trial.runs { run.width <= @room(frame, trial.first.below(i)) }
@@ -135,7 +136,7 @@ spec fn Job.is_full_at_an_offset(self, frame: Frame, block: Block) -> Bool {
   opaque
 
   any first: Row {
-    0 <= first.offset < 32
+    0 <= first.offset < @offset_count(frame)
       and block.top == @top_of(frame, first)
       and block.exact_top == @exact_top_of(frame, first)
       and every i, run in block.runs {
@@ -170,7 +171,7 @@ spec fn Job.narrows_from_waist(self, frame: Frame) -> Bool {
 
   waist = @figure.waist(frame)
   every row: Row {
-    if 0 <= row.offset < 32 {
+    if 0 <= row.offset < @offset_count(frame) {
       (top, room) = (@top_of(frame, row), @room(frame, row))
       not @is_dip(frame, row)
         and (top < waist + @padding or @room(frame, row.below(1)) <= room)
@@ -196,6 +197,6 @@ spec fn Job.gains_room(self, smaller: Frame, larger: Frame) -> Bool {
   opaque
 
   every row: Row {
-    if 0 <= row.offset < 32 { @room(smaller, row) <= @room(larger, row) }
+    if 0 <= row.offset < @offset_count(smaller) { @room(smaller, row) <= @room(larger, row) }
   }
 }

@@ -177,7 +177,7 @@ proof fn trial_is_placed(job: Job, frame: Frame, center: Int, ruling: Ruling, tr
 proof fn ruling_has_no_dips(job: Job, frame: Frame, center: Int, offset: Int, ruling: Ruling) {
   require job.lists_rows(frame, center, offset, ruling),
     job.narrows_from_waist(frame),
-    0 <= offset < 32
+    0 <= offset < job.offset_count(frame)
   claim wrap.has_no_dips(ruling.rows)
 }
 
@@ -213,7 +213,7 @@ proof fn block_stands_for_its_row(
   block: Block,
 ) {
   require job.lists_rows(frame, center, offset, ruling),
-    0 <= offset < 32,
+    0 <= offset < job.offset_count(frame),
     0 <= row < ruling.rows.size
   require block.top == ruling.top + row * job.line_height
   require block.exact_top == 32 * block.top + offset * job.line_height % 32
