@@ -78,6 +78,38 @@ test "Japanese wraps, and no line starts with its full stop" {
   expect whole_words(text) == [Word { text, width: 208.0 }]
 }
 
+test "an arrow isn't split, unless the writer marks a place in it" {
+  layout = fit_words(split_words("Is node->next null?"), :rectangle, :proportions(3, 2))
+  expect layout.size() == (90, 60) and layout.texts() == ["Is", "node->next", "null?"]
+  expect layout.places() == [(37.0, 6.0), (5.0, 22.0), (25.0, 38.0)]
+  marked = fit_words(split_words("Is node-^>next null?"), :rectangle, :proportions(3, 2))
+  expect marked.size() == (86, 58) and marked.texts() == ["Is node-", ">next", "null?"]
+}
+
+test "no line starts with a small kana" {
+  words = split_words("エラーチェック")
+  expect words[0].parts.map(part => part.text) == ["エ", "ラー", "チェッ", "ク"]
+  layout = fit_words(words, :rectangle, :width(90))
+  expect layout.size() == (90, 42) and layout.texts() == ["エラー", "チェック"]
+  expect layout.places() == [(21.0, 5.0), (13.0, 21.0)]
+}
+
+test "a line may end after a long vowel" {
+  layout = fit_words(split_words("ユーザーデータベースサーバー"), :diamond, :width(120))
+  expect layout.size() == (120, 130) and layout.places()[0] == (44.0, 25.0)
+  expect layout.texts() == ["ユー", "ザー", "データベー", "スサー", "バー"]
+}
+
+test "an ideographic space is a space, but only where places are found" {
+  text = "注文\u{3000}確認"
+  narrow = fit_words(split_words(text), :rectangle, :width(50))
+  expect narrow.size() == (50, 42) and narrow.places() == [(9.0, 5.0), (9.0, 21.0)]
+  wide = fit_words(split_words(text), :rectangle, :width(100))
+  expect wide.size() == (100, 26) and wide.places() == [(16.0, 5.0)]
+  expect wide.texts() == ["注文 確認"] and wide.lines[0].width == 68.0
+  expect split_words(text).size == 2 and whole_words(text) == [Word { text, width: 80.0 }]
+}
+
 test "marks are dropped, and so is a word of only marks" {
   parts: List<Part> = [
     Part { text: "co", width: 16.0, hyphen_width: 8.0 },
