@@ -48,3 +48,39 @@ test "a word loses nothing but its marks, and no stretch is empty" (word: Text) 
   expect stretches.map(it => it.text).join("") == word.replace("\u{ad}", "").replace("\u{200b}", "")
   expect not stretches.any(it => it.text.is_empty())
 }
+
+// The kinds of character that the rules tell apart, with some of each.
+table Kind   | characters: Str {
+  other      | "a/<\u{30fb}\u{31f0}"
+  digit      | "09"
+  dash       | "-"
+  arrowhead  | ">"
+  syllable   | "在あつやわかアツヤワカケヴ"
+  small_kana | "ぁぃぅぇぉっゃゅょゎゕゖァィゥェォッャュョヮヵヶ"
+  long_vowel | "ー"
+  stop       | "、。，"
+}
+
+// Whether there's a place before the last of three characters, if no mark makes one.
+table is_place(first: Kind, second: Kind, third: Kind) -> Bool {
+  _               | _     | :small_kana                   => false
+  _               | :syllable or :small_kana or :long_vowel or :stop | :syllable => true
+  :digit or :dash | :dash | _                             => false
+  _               | :dash | :digit or :dash or :arrowhead => false
+  _               | :dash | _                             => true
+  _               | _     | _                             => false
+}
+
+test "every kind of character has the right place after every other, with or without a mark" {
+  (first, second, third) = (each(Kind.all), each(Kind.all), each(Kind.all))
+  is_free = is_place(first, second, third)
+  for before in second.characters.chars {
+    for after in third.characters.chars {
+      start = "{first.characters.char_list()[0]}{before}"
+      for mark in ["", "~", "^"] {
+        place = if is_free or mark == "^" { "|" } else { mark }
+        expect places_in("{start}{mark}{after}") == "{places_in(start)}{place}{after}"
+      }
+    }
+  }
+}

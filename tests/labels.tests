@@ -148,3 +148,9 @@ test "text with no places is measured as measure does" (picks: List<Pick>) {
   text = picks.map(pick => Text(["a", "1-1", " ", "\t", "\n", "\r\n", "\r"][pick])).join("")
   expect split_words(text) == whole_words(text)
 }
+
+test "an ideographic space does whatever an ordinary one would" (picks: List<Pick>) {
+  text = picks.map(pick => Text(["注", "a-", " ", "\u{3000}", "\n", "\r", "~"][pick])).join("")
+  ordinary = text.char_list().map(it => if it == '\u{3000}' { Text(" ") } else { "{it}" }).join("")
+  expect split_words(text) == split_words(ordinary)
+}
