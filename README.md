@@ -94,14 +94,18 @@ word = Word.of_parts([
 `fit` reads a word's parts in place of its own `text` and `width`. A part's or a hyphen's width is
 rounded and limited as a word's is, and a bad one is that word's `:bad_word_width`.
 
-`measure_with_places` does what `measure` does, and also finds these places in each word:
+`measure_with_places` does what `measure` does, but takes an ideographic space (U+3000) for an
+ordinary one, and also finds these places in each word:
 
 - A soft hyphen (U+00AD) is a place that adds a hyphen, and a zero-width space (U+200B) is one that
-  adds nothing. Both marks are dropped before the next two rules apply, as is a word of only marks.
+  adds nothing. Both marks are dropped before the other rules apply, as is a word of only marks.
 - There's a place that adds nothing after a "-" that has a character on each side, if neither is "-"
-  or a digit from 0 to 9.
+  or a digit from 0 to 9, and the second isn't ">".
 - There's one before a Chinese character (U+4E00 to U+9FFF) or a kana (U+3041 to U+3096, U+30A1 to
-  U+30FA) that follows another of these, or follows U+3001, U+3002 or U+FF0C.
+  U+30FA) that follows another of these, or follows U+3001, U+3002, U+FF0C or the long-vowel mark
+  (U+30FC).
+- But only a mark makes a place before a small kana, which is one of
+  ぁぃぅぇぉっゃゅょゎゕゖァィゥェォッャュョヮヵヶ.
 
 Places that coincide are one, which adds a hyphen only if all do. There's none at a word's start or
 end, and a word with no place has no parts. There's no dictionary, so put in the soft hyphens

@@ -193,11 +193,12 @@ pub fn measure(text: Str, width_of: fn(Str) -> F64) -> List<Word> {
 }
 
 // Does what measure does, and also splits each word into parts: at a soft hyphen or a zero-width
-// space, after a "-" that isn't beside a digit, and between Chinese characters or kana. Each part
-// is measured alone, and so is "-".
+// space, after a "-" that isn't beside a digit or in "->", and between Chinese characters or kana,
+// but not before a small kana. Each part is measured alone, and so is "-". An ideographic space
+// counts as an ordinary one.
 pub fn measure_with_places(text: Str, width_of: fn(Str) -> F64) -> List<Word> {
   hyphen_width = width_of("-")
-  words_in(text, word => {
+  words_in(text.replace("\u{3000}", " "), word => {
     parts = places.split(word).map(stretch => Part {
       text: stretch.text,
       width: width_of(stretch.text),

@@ -26,7 +26,7 @@ pub fn split(word: Str) -> List<Stretch> {
 
   var stretches = List<Stretch>()
   for at, character in characters {
-    if at == 0 or follows_dash(characters, at) or starts_syllable(characters, at) {
+    if at == 0 or has_place_before(characters, at) {
       stretches.push(Stretch {})
     } else if marks[at] != :unmarked {
       stretches[stretches.size - 1].adds_hyphen = marks[at] == :hyphen
@@ -39,21 +39,33 @@ pub fn split(word: Str) -> List<Stretch> {
   stretches
 }
 
-// This leaves dates, negative numbers and "--" whole.
+// Whether there's a place here without a mark. A small kana belongs to the sound before it.
+fn has_place_before(characters: [Char], at: Size) -> Bool {
+  (follows_dash(characters, at) or starts_syllable(characters, at))
+    and not is_small_kana(characters[at])
+}
+
+// This leaves dates, negative numbers, "--" and "->" whole.
 fn follows_dash(characters: [Char], at: Size) -> Bool {
   at >= 2
     and characters[at - 1] == '-'
     and characters[at - 2] is not ('-' | '0'..='9')
-    and characters[at] is not ('-' | '0'..='9')
+    and characters[at] is not ('-' | '>' | '0'..='9')
 }
 
-// The three others are the comma and the full stop of Japanese, and the comma of Chinese.
+// The four others are the comma, the full stop and the long-vowel mark of Japanese, and the comma
+// of Chinese.
 fn starts_syllable(characters: [Char], at: Size) -> Bool {
   before = characters[at - 1]
   is_chinese_or_kana(characters[at])
-    and (is_chinese_or_kana(before) or before is '\u{3001}' | '\u{3002}' | '\u{ff0c}')
+    and (is_chinese_or_kana(before) or before is '\u{3001}' | '\u{3002}' | '\u{30fc}' | '\u{ff0c}')
 }
 
 fn is_chinese_or_kana(character: Char) -> Bool {
   character is '\u{4e00}'..='\u{9fff}' | '\u{3041}'..='\u{3096}' | '\u{30a1}'..='\u{30fa}'
+}
+
+fn is_small_kana(character: Char) -> Bool {
+  character is 'ぁ' | 'ぃ' | 'ぅ' | 'ぇ' | 'ぉ' | 'っ' | 'ゃ' | 'ゅ' | 'ょ' | 'ゎ' | 'ゕ' | 'ゖ'
+    | 'ァ' | 'ィ' | 'ゥ' | 'ェ' | 'ォ' | 'ッ' | 'ャ' | 'ュ' | 'ョ' | 'ヮ' | 'ヵ' | 'ヶ'
 }

@@ -27,8 +27,10 @@ test "marks are dropped before a dash's neighbors are looked at" {
 }
 
 test "Chinese characters and kana have places between them, to the ends of their ranges" {
-  letter = each("\u{4e00}", "\u{9fff}", "\u{3041}", "\u{3096}", "\u{30a1}", "\u{30fa}")
+  letter = each("\u{4e00}", "\u{9fff}", "\u{3042}", "\u{3094}", "\u{30a2}", "\u{30fa}")
   expect places_in("在{letter}在") == "在|{letter}|在"
+  small = each("\u{3041}", "\u{3096}", "\u{30a1}")
+  expect places_in("在{small}在") == "在{small}|在"
 }
 
 test "what's just outside those ranges has no place on either side" {
