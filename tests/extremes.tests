@@ -30,6 +30,13 @@ test "it's refused without a long search if none of its hyphens fits" {
   expect snug.fit(one_long_word(1e6), :rectangle, :width(10_000)) fails :does_not_fit
 }
 
+test "a word of three thousand parts is fitted to a diamond without a long search" {
+  parts = List.filled(3000, Part { text: "w", width: 20.0, hyphen_width: 8.0 })
+  label = Label { words: [Word.of_parts(parts)], space_width: 4.0, line_height: 16.0 }
+  layout = snug.fit(label, :diamond, :proportions(3, 2), padding: 5.0)
+  expect (layout.width, layout.height, layout.lines.size) == (1756, 1171, 68)
+}
+
 test "a huge padding in a narrow shape is refused without a long search" {
   expect snug.fit(label_of(1, 1.0), :ellipse, :width(120), padding: 250_000.0) fails :does_not_fit
 }
