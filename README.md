@@ -148,13 +148,16 @@ Ten thousand words take about 30 ms with fixed proportions.
 With places, the time goes by the number of parts, and hyphen places take a second search. Ten words
 of three parts still take under a millisecond. Ten thousand take 20 to 60 ms with fixed proportions,
 0.1 s in a rectangle of width 120, and 2 s in a diamond of width 200. Japanese text of 130,000
-characters takes about 50 ms with fixed proportions.
+characters takes about 50 ms with fixed proportions. One word of 3,000 parts takes under 0.1 s in a
+diamond or an ellipse. One of 30,000 takes under a second, or 6 s with a thousand corners.
 
 There's no limit on work, so a server that fits strangers' labels needs one of its own. These take
 seconds, or longer:
 
 - Thousands of lines. In a shape that's much taller than its text, the time grows with the square of
-  the number of words or parts, to 45 s for 20,000 words in a height of 1,000,000.
+  the number of words or parts, to 45 s for 20,000 words in a height of 1,000,000. The shape
+  without hyphens is always looked for, and one very long word makes that tall. So a word of 30,000
+  parts among ten thousand others takes over a second.
 - Thousands of words with a least size that's far more than they need, for the same reason. At a
   least size of 1,000,000, ten words take under a millisecond, a thousand take 70 ms, and ten
   thousand take 5 s.

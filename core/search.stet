@@ -2,7 +2,7 @@
 import ./figure { Figure }
 import ./sizing { Sizing }
 import ./ticks { Frame, Side, Span, Ticks, max_ticks, max_units, per_unit }
-import ./wrap { Passage, Run }
+import ./wrap { Chunk, Passage, Run }
 
 part trials, lemmas/search
 
@@ -72,15 +72,13 @@ fn Job.least_length(self, least: Side) -> Side? {
 
   // Which hairline fits are found depends on where a search starts. So this one starts from
   // nothing, or else a least size could change a shape that already meets it.
-  least_room = @passage.least_room()
-  snug = try @length_above(0, least_room)
+  snug = try @length_above(0)
   if snug >= least { return snug }
-  if @has_room(@frame_at(least), least_room) { least } else { @length_above(least, least_room) }
+  if @has_room(@frame_at(least)) { least } else { @length_above(least) }
 }
 
 // Returns the first length above start at which the passage fits.
-fn Job.length_above(self, start: Size, least_room: Int) -> Side? {
-  proved require least_room == 0 or @passage.is_stuck_in(least_room - 1)
+fn Job.length_above(self, start: Size) -> Side? {
   proved require start <= max_units
   proved require start == 0 or every trial: Trial { @rules_out(@frame_at(start), trial) }
   claim if result is some(length) {
@@ -91,9 +89,8 @@ fn Job.length_above(self, start: Size, least_room: Int) -> Side? {
 
   // A row that keeps its distance from the origin only gains room as a convex shape is stretched.
   // So halving the range finds the size that growing a unit at a time would, but for hairline fits.
-  too_small = start + (max_units - start).partition_point(below => {
-    not @has_room(@frame_at(start + below + 1), least_room)
-  })
+  too_small = start
+    + (max_units - start).partition_point(below => not @has_room(@frame_at(start + below + 1)))
 
   // This takes the claim from the one length that was tried to all the shorter ones.
   proof shorter_is_too_small(self, too_small)
@@ -125,12 +122,15 @@ fn Job.frame_at(self, length: Side) -> Frame {
   Frame { width, height, padding: @padding }
 }
 
-fn Job.has_room(self, frame: Frame, least_room: Int) -> Bool {
+fn Job.has_room(self, frame: Frame) -> Bool {
   proved require frame.padding == @padding
-  proved require least_room == 0 or @passage.is_stuck_in(least_room - 1)
   claim result or every trial: Trial { @rules_out(frame, trial) }
 
+  // A whole search could share these, but then met_least_changes_nothing isn't proved.
+  chunks = @passage.chunks()
+
   // A frame that's too narrow may still be very tall, and this saves measuring all its rows.
+  least_room = @passage.least_room(chunks)
   most_room = frame.width * per_unit - 2 * @padding
   if least_room > most_room {
     proof narrow_frame_cannot_fit(self, frame, least_room)
@@ -144,7 +144,7 @@ fn Job.has_room(self, frame: Frame, least_room: Int) -> Bool {
     }
 
     ruling = @ruling(frame, waist, offset)
-    if @first_fit(ruling.rows, 0) is not none { return true }
+    if @first_fit(chunks, ruling.rows, 0) is not none { return true }
     proof offset_is_ruled_out(self, frame, offset, ruling)
   }
 
@@ -158,21 +158,21 @@ fn Job.best_block(self, frame: Frame) -> Block? {
 
   // The rows around the waist decide whether the passage fits. But a tall, lopsided shape may have
   // room that's nearer its middle than any of them.
-  waist = @figure.waist(frame)
-  var best = try @best_around(frame, waist)
+  (chunks, waist) = (@passage.chunks(), @figure.waist(frame))
+  var best = try @best_around(chunks, frame, waist)
   (reach, height) = (@reach(), frame.height * per_unit)
   if reach >= height { return best }
 
   // Between parallel sides, rounding may leave few rows with room. So this works outward until no
   // block that's left could win. Each step covers those centered within half a reach of it.
-  nearest = @room_nearest_middle(frame, best)
+  nearest = @room_nearest_middle(frame, best, @passage.least_room(chunks))
   var gone = 0
   while ((2 * nearest - height).abs() + 2 * gone - reach) * offsets_per_line
       <= @rank(frame, best).0 {
     centers: List<Int> = if gone == 0 { [nearest] } else { [nearest - gone, nearest + gone] }
     for center in centers {
       if center == waist { continue }
-      other = @best_around(frame, center) else continue
+      other = @best_around(chunks, frame, center) else continue
       if @rank(frame, other) < @rank(frame, best) { best = other }
     }
 
@@ -183,9 +183,8 @@ fn Job.best_block(self, frame: Frame) -> Block? {
 }
 
 // Goes from the block's widest line toward the frame's middle, and returns the y at the center of a
-// row beyond which none has the least room that the passage needs.
-fn Job.room_nearest_middle(self, frame: Frame, block: Block) -> Int {
-  needed = @passage.least_room()
+// row beyond which none has the room that's needed.
+fn Job.room_nearest_middle(self, frame: Frame, block: Block, needed: Int) -> Int {
   from = block.top + (block.runs.find_max_by(run => run.width) else 0) * @line_height
   distance = frame.height * per_unit / 2 - @line_height / 2 - from
   gone = distance.abs().partition_point(gone => {
@@ -196,8 +195,8 @@ fn Job.room_nearest_middle(self, frame: Frame, block: Block) -> Int {
   from + gone * distance.sign() + @line_height / 2
 }
 
-fn Job.best_around(self, frame: Frame, center: Int) -> Block? {
-  proved require frame.padding == @padding
+fn Job.best_around(self, chunks: [Chunk], frame: Frame, center: Int) -> Block? {
+  proved require frame.padding == @padding and @passage.has_chunks(chunks)
   claim if result is some(block) { @holds(frame, block) and @is_best(frame, center, block) }
 
   var best: Block? = none
@@ -215,7 +214,7 @@ fn Job.best_around(self, frame: Frame, center: Int) -> Block? {
     ruling = @ruling(frame, center, offset)
     spec first = @first_row(frame, offset, ruling)
     var from: Size = 0
-    while @first_fit(ruling.rows, from) is some((row, runs)) {
+    while @first_fit(chunks, ruling.rows, from) is some((row, runs)) {
       invariant every trial: Trial {
         is_seen = trial.first.offset < offset
           or (trial.first.offset == offset and trial.first.index < first.index + from)
@@ -247,7 +246,8 @@ fn Job.rank(self, frame: Frame, block: Block) -> (Int, Int, Int) {
 }
 
 // Returns the first row at or after from in which the passage can start, and its lines from there.
-fn Job.first_fit(self, rows: [Span?], from: Size) -> (Size, List<Run>)? {
+fn Job.first_fit(self, chunks: [Chunk], rows: [Span?], from: Size) -> (Size, List<Run>)? {
+  proved require @passage.has_chunks(chunks)
   claim if result is some((row, runs)) {
     from <= row < rows.size and @passage.is_split_into(runs) and wrap.are_within(runs, rows[row..])
   }
@@ -262,15 +262,15 @@ fn Job.first_fit(self, rows: [Span?], from: Size) -> (Size, List<Run>)? {
     decreases rows.size - row
 
     proof wrap.rest_wraps_alike(@passage, rows, row)
-    match take @passage.wrap(rows[row..]) {
+    match take @passage.wrap(chunks, rows[row..]) {
       :fits(runs) => return (row, runs)
-      // Starting lower can't end any higher, and a block has at most one line for each piece.
+      // Starting lower can't end any higher, and a block has at most one line for each chunk.
       :leaves_gap(rows_needed) => {
-        proof wrap.skipped_rows_cannot_start(@passage, rows, row, row + rows_needed - 1)
-        row += max(rows_needed - @passage.pieces.size, 1)
+        proof wrap.skipped_rows_cannot_start(@passage, chunks, rows, row, row + rows_needed - 1)
+        row += max(rows_needed - chunks.size, 1)
       }
       :overflows => {
-        proof wrap.skipped_rows_cannot_start(@passage, rows, row, rows.size)
+        proof wrap.skipped_rows_cannot_start(@passage, chunks, rows, row, rows.size)
         break
       }
     }

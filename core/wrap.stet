@@ -1,7 +1,7 @@
 // Breaks text into lines, where each line has a width of its own to fill.
-import ./ticks { Span, Ticks }
+import ./ticks { Span, Ticks, max_ticks }
 
-part hyphens, lemmas/hyphens, lemmas/wrap
+part chunks, hyphens, lemmas/hyphens, lemmas/wrap
 
 // Whether a line may end after a piece, must end there, or has to add a hyphen to do so.
 pub type Joint = free | forced_break | hyphen(width: Ticks)
@@ -21,7 +21,8 @@ pub type Wrapped =
 
 // Puts as many pieces as will fit in each row, from the first row on. A row is none if it has no
 // room even for a blank line.
-pub fn Passage.wrap(self, rows: [Span?]) -> Wrapped {
+pub fn Passage.wrap(self, chunks: [Chunk], rows: [Span?]) -> Wrapped {
+  proved require @has_chunks(chunks)
   claim if result is :fits(runs) { @is_split_into(runs) and are_within(runs, rows) }
   claim if result is :fits(runs) { @are_full(runs, rows, 0) }
   claim (result is :overflows) == (@placed(rows, 0, rows.size) < @pieces.size)
@@ -32,87 +33,69 @@ pub fn Passage.wrap(self, rows: [Span?]) -> Wrapped {
   }
 
   var runs = List<Run>(), next: Size = 0, used: Size = 0
-  runs.reserve(min(rows.size, @pieces.size))
+  runs.reserve(min(rows.size, chunks.size))
   for at, row in rows {
-    invariant used == at and runs.size <= used and next == @placed(rows, 0, used)
+    invariant used == at and runs.size <= used and @start_of(chunks, next) == @placed(rows, 0, used)
     invariant runs.size < used or @are_full(runs, rows, 0)
     invariant runs.size == used or any i in 0..used { @is_gap(rows, 0, i) }
-    invariant next <= @pieces.size and @begins_with(runs, next)
+    invariant next <= chunks.size and @begins_with(runs, @start_of(chunks, next))
     invariant runs.size < used or are_within(runs, rows)
 
-    if next == @pieces.size { break }
+    if next == chunks.size { break }
     used += 1
-    if row is some(span) and @fill(span, next) is some(run) {
+    if row is some(span) and @fill(chunks, span, next) is some((run, after)) {
       runs.push(run)
-      next = run.end
+      next = after
     }
   }
 
   proof placed_grows(self, rows, 0, used, rows.size)
-  if next < @pieces.size { return :overflows }
+  if next < chunks.size { return :overflows }
   if runs.size < used { :leaves_gap(used) } else { :fits(runs) }
 }
 
-// Returns the longest line that begins with the piece at start, centered in the span.
-fn Passage.fill(self, span: Span, start: Size) -> Run? {
-  require start < @pieces.size
-  claim @is_filled_by(span, start, result)
+// Returns the longest line that begins with the first chunk, centered in the span, and the index of
+// the chunk after it.
+fn Passage.fill(self, chunks: [Chunk], span: Span, first: Size) -> (Run, Size)? {
+  require first < chunks.size
+  proved require @has_chunks(chunks)
+  claim if result is some((run, after)) {
+    @is_filled_by(span, chunks[first].start, run)
+      and after <= chunks.size
+      and run.end == @start_of(chunks, after)
+  } else {
+    @line_end(chunks[first].start, span.right - span.left) == chunks[first].start
+  }
 
-  room = span.right - span.left
-  var width = @pieces[start].width, end = start + 1
+  (start, room) = (chunks[first].start, span.right - span.left)
+  var width = chunks[first].width, advance: Int = chunks[first].advance, after = first + 1
   if width > room { return none }
-  while end < @pieces.size and @pieces[end - 1].joint is not :forced_break {
-    decreases @pieces.size - end
+  while after < chunks.size and not chunks[after - 1].ends_line {
+    invariant first < after <= chunks.size and width <= room
+    invariant @may_be_line(start, chunks[after - 1].end)
+      and width == @width_of(start, chunks[after - 1].end)
+    invariant advance == @pieces[start..chunks[after - 1].end].sum(piece => piece.width + piece.gap)
+    invariant @line_end(start, room)
+      == if chunks[after - 1].ends_line {
+        chunks[after - 1].end
+      } else {
+        @line_end(chunks[after - 1].end, room - advance)
+      }
 
-    wider = width + @pieces[end - 1].gap + @pieces[end].width
+    decreases chunks.size - after
+
+    wider = advance + chunks[after].width
     if wider > room { break }
     width = wider
-    end += 1
+    advance += chunks[after].advance
+    after += 1
   }
 
-  proof full_line_stops(self, start, end, room)
-
-  // Hyphens are only looked at now, since the rest of a word may be narrower than one.
-  if @pieces[end - 1].joint is :hyphen(_) { return @cut_back(span, start, end, width) }
-
-  proof full_line_is_longest(self, start, end, room)
-  centered(span, start, end, width)
-}
-
-// Takes pieces off a line until it may end. It begins with those in start..furthest, which are
-// full_width wide.
-fn Passage.cut_back(self, span: Span, start: Size, furthest: Size, full_width: Ticks) -> Run? {
-  require start < furthest <= @pieces.size
-  proved require @is_unbroken(start, furthest) and full_width == @bare_width(start, furthest)
-  proved require full_width <= span.right - span.left
-  proved require @line_end(start, span.right - span.left) <= furthest
-  claim if result is some(run) { run.end <= furthest }
-  claim @is_filled_by(span, start, result)
-
-  var width = full_width, end = furthest
-  while not @can_end_with(@pieces[end - 1], span.right - span.left - width) {
-    invariant start < end <= furthest and width == @bare_width(start, end) <= full_width
-    invariant @line_end(start, span.right - span.left) <= end
-    decreases end
-
-    proof full_line_fits(self, start, span.right - span.left)
-    end -= 1
-    if end == start { return none }
-    width -= @pieces[end - 1].gap + @pieces[end].width
-  }
-
-  proof full_line_is_longest(self, start, end, span.right - span.left)
-  centered(span, start, end, width + @pieces[end - 1].hyphen_width())
+  (centered(span, start, chunks[after - 1].end, width), after)
 }
 
 fn centered(span: Span, start: Size, end: Size, width: Ticks) -> Run {
   Run { start, end, left: span.left + ((span.right - span.left - width) >> 1), width }
-}
-
-// Whether a line may end with this piece, if that leaves it this much room.
-fn Passage.can_end_with(self, piece: Piece, spare: Int) -> Bool {
-  :hyphen(width) = piece.joint else return true
-  @may_hyphenate and width <= spare
 }
 
 fn Piece.hyphen_width(self) -> Ticks {
@@ -123,30 +106,6 @@ pub fn Passage.has_hyphen_places(self) -> Bool {
   claim result == any piece in @pieces { piece.joint is :hyphen(_) }
 
   @pieces.any(piece => piece.joint is :hyphen(_))
-}
-
-// However the passage is broken, some line is at least this wide.
-pub fn Passage.least_room(self) -> Int {
-  claim result == 0 or @is_stuck_in(result - 1)
-
-  // shortest is the width of the shortest line that begins with the piece.
-  var most = 0, shortest = 0
-  for at, piece in reverse @pieces {
-    invariant @line_end(at, shortest - 1) == at
-
-    rest = piece.gap + shortest
-    shortest = piece.width + if @can_end_with(piece, rest) { piece.hyphen_width() } else { rest }
-    proof line_end_grows(
-      self,
-      at + 1,
-      shortest - 1 - piece.width - piece.gap,
-      at + 1,
-      rest - piece.gap - 1,
-    )
-    most = max(most, shortest)
-  }
-
-  most
 }
 
 // The runs are lines that have every piece once, in order.
@@ -189,13 +148,10 @@ pub spec fn Passage.bare_width(self, start: Int, end: Int) -> Int {
   @pieces[start..end - 1].sum(piece => piece.width + piece.gap) + @pieces[end - 1].width
 }
 
-// The line is the longest that begins at start, and is centered in the span. It's none if none
-// fits.
-spec fn Passage.is_filled_by(self, span: Span, start: Int, line: Run?) -> Bool {
-  end = @line_end(start, span.right - span.left)
-  run = line else return end == start
+// The line is the longest that begins at start, and is centered in the span.
+spec fn Passage.is_filled_by(self, span: Span, start: Int, run: Run) -> Bool {
   run.start == start
-    and run.end == end
+    and run.end == @line_end(start, span.right - span.left)
     and @is_line(run)
     and is_within(run, span)
     and is_centered(run, span)

@@ -48,23 +48,48 @@ proof fn starting_higher_places_more(
   }
 }
 
-proof fn each_row_takes_a_piece(passage: Passage, rows: [Span?], from: Int, to: Int) {
-  require 0 <= from <= to <= rows.size, passage.can_start(rows, from)
-  decreases to - from
-  claim passage.placed(rows, from, to) >= min(to - from, passage.pieces.size)
+// A full line that starts with a chunk ends with one, and this is the index of the next.
+spec fn chunk_after_line(passage: Passage, chunks: [Chunk], first: Int, room: Int) -> Int {
+  require passage.has_chunks(chunks), 0 <= first <= chunks.size, room <= max_ticks
+  decreases chunks.size - first
+  claim first <= result <= chunks.size
+  claim passage.line_end(passage.start_of(chunks, first), room) == passage.start_of(chunks, result)
 
-  if from < to { each_row_takes_a_piece(passage, rows, from, to - 1) }
+  if first == chunks.size or room < chunks[first].width { return first }
+  if chunks[first].ends_line { return first + 1 }
+  chunk_after_line(passage, chunks, first + 1, room - chunks[first].advance)
 }
 
-// If pieces are still left at `to`, no block can start from here until a piece to a line would pass
+// Each row of a block takes at least one chunk, until none is left.
+spec fn chunks_placed(passage: Passage, chunks: [Chunk], rows: [Span?], from: Int, to: Int) -> Int {
+  require passage.has_chunks(chunks), 0 <= from <= to <= rows.size, passage.can_start(rows, from)
+  decreases to - from
+  claim min(to - from, chunks.size) <= result <= chunks.size
+  claim passage.placed(rows, from, to) == passage.start_of(chunks, result)
+
+  if from == to { return 0 }
+  above = chunks_placed(passage, chunks, rows, from, to - 1)
+  chunk_after_line(passage, chunks, above, room_in(rows[to - 1]))
+}
+
+// If pieces are still left at `to`, no block can start from here until a chunk to a line would pass
 // it.
-pub proof fn skipped_rows_cannot_start(passage: Passage, rows: [Span?], from: Int, to: Int) {
+pub proof fn skipped_rows_cannot_start(
+  passage: Passage,
+  chunks: [Chunk],
+  rows: [Span?],
+  from: Int,
+  to: Int,
+) {
+  require passage.has_chunks(chunks)
   require 0 <= from <= to <= rows.size, passage.placed(rows, from, to) < passage.pieces.size
   claim every row in from..rows.size {
-    if row + passage.pieces.size <= to or to == rows.size { not passage.can_start(rows, row) }
+    if row + chunks.size <= to or to == rows.size { not passage.can_start(rows, row) }
   } by {
     starting_higher_places_more(passage, rows, from, row, to)
-    if row <= to and passage.can_start(rows, row) { each_row_takes_a_piece(passage, rows, row, to) }
+    if row <= to and passage.can_start(rows, row) {
+      prove chunks_placed(passage, chunks, rows, row, to) < chunks.size
+    }
   }
 }
 
@@ -141,33 +166,6 @@ proof fn full_line_is_longest(passage: Passage, start: Int, end: Int, room: Int)
   if start + 1 < end {
     used = passage.pieces[start].width + passage.pieces[start].gap
     full_line_is_longest(passage, start + 1, end, room - used)
-  }
-}
-
-proof fn full_line_fits(passage: Passage, start: Int, room: Int) {
-  decreases passage.pieces.size - start
-
-  spec end = passage.line_end(start, room)
-  claim end == start or (passage.may_be_line(start, end) and passage.width_of(start, end) <= room)
-
-  if 0 <= start < passage.pieces.size {
-    piece = passage.pieces[start]
-    full_line_fits(passage, start + 1, room - piece.width - piece.gap)
-  }
-}
-
-// A full line doesn't get past a forced break, or a piece that's too wide even with no hyphen.
-proof fn full_line_stops(passage: Passage, start: Int, end: Int, room: Int) {
-  require 0 <= start < end <= passage.pieces.size
-  require end == passage.pieces.size
-    or passage.pieces[end - 1].joint is :forced_break
-    or passage.bare_width(start, end + 1) > room
-  decreases end - start
-  claim passage.line_end(start, room) <= end
-
-  piece = passage.pieces[start]
-  if start + 1 < end {
-    full_line_stops(passage, start + 1, end, room - piece.width - piece.gap)
   }
 }
 
