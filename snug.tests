@@ -119,6 +119,21 @@ test "so does a rectangle, which is widest at both ends" {
   expect (layout.width, layout.height) == (100, 25) and layout.places() == [(30.0, 5.25)]
 }
 
+// A triangle that points down, with its top corners cut off.
+const blunt = Outline.polygon([(1, 0), (39, 0), (40, 1), (20, 40), (0, 1)])
+
+test "a flat end that isn't the widest has no offset of its own, which can cost several units" {
+  layout = fit_box([112.0], blunt, :width(130))
+  expect (layout.width, layout.height) == (130, 260)
+  sharper = Outline.polygon([(1, 0), (99, 0), (100, 1), (50, 100), (0, 1)])
+  expect fit_box([112.0], sharper, :width(128)).height == 387
+}
+
+test "with a fixed height it can double the width, or get the label refused" {
+  expect fit_box([112.0], blunt, :height(28), line_height: 17.0).width == 6118
+  expect fit_box([20_000.0], blunt, :height(28), line_height: 17.0) fails :does_not_fit
+}
+
 test "a fixed height that's just enough is used, wherever the outline is widest" {
   coffin = Outline.polygon([(1, 0), (5, 0), (6, 2), (5, 7), (1, 7), (0, 2)])
   expect fit(label_of([30.0]), coffin, :height(16), padding: 3.0).lines[0].y == 3.0

@@ -2,7 +2,7 @@
 import random
 import snug { Label, Layout, Sizing, Word }
 
-import ./cases { Case, Small, Stress, draw_flat_ended, draw_kind }
+import ./cases { Case, Small, Stress, draw_flat_ended, draw_kind, stretched_corners }
 import ./pieces { Piece, line_ends, pieces_of }
 import ./rooms { Shape, hairline, rounded_down, shape_of }
 
@@ -27,15 +27,18 @@ fn fits_somewhere(pieces: [Piece], widths: [F64]) -> Bool {
   false
 }
 
-// Whether the shape is large enough when the side that grows has this length, and the label fits it
-// with this much to spare from slanted and curved sides.
-fn could_fit(case: Case, length: Int, spare: F64 = hairline, may_hyphenate: Bool = false) -> Bool {
-  (width, height) = match case.sizing {
+fn size_at(case: Case, length: Int) -> (Int, Int) {
+  match case.sizing {
     :width(fixed) => (Int(fixed), length)
     :height(fixed) => (length, Int(fixed))
     :proportions(x, y) => ((length * x).ceil_div(max(x, y)), (length * y).ceil_div(max(x, y)))
   }
+}
 
+// Whether the shape is large enough when the side that grows has this length, and the label fits it
+// with this much to spare from slanted and curved sides.
+fn could_fit(case: Case, length: Int, spare: F64 = hairline, may_hyphenate: Bool = false) -> Bool {
+  (width, height) = size_at(case, length)
   if not case.is_large_enough(width, height) { return false }
   shape = shape_of(case, width, height)
   (pieces, line_height) = (pieces_of(case.label, may_hyphenate), case.label.line_height)
@@ -155,6 +158,51 @@ test "an outline with one wide end is no wider for being given the height that i
   free = case.layout() else return
   expect Case { ..case, sizing: :height(free.height) }.layout() is some(fixed)
     and fixed.width <= free.width
+}
+
+// This knows nothing of where offsets are counted from, and tries heights between them.
+test "no smaller shape has room for the lines to move by 1/32 of a line, at any height" (
+  small: Small,
+  seed: u32,
+) {
+  set_time_limit(120s)
+  case = small.case().with_uneven_lines(seed)
+  layout = case.layout() else return
+  (width, height) = size_at(case, length_of(case, layout) - 1)
+  if width == 0 or height == 0 { return }
+
+  (shape, line_height) = (shape_of(case, width, height), case.label.line_height)
+  (pieces, first) = (pieces_of(case.label, may_hyphenate: false), layout.lines[0].y)
+  var rng = random.new(seed)
+  for _ in 0..100 {
+    from = first + (rng.float() - 4.0) * line_height
+    widths = List.filled_by(pieces.size + 8, row => {
+      top = from + F64(row) * line_height
+      shape.room(top, top + line_height * 33.0 / 32.0, hairline).width()
+    })
+
+    expect not fits_somewhere(pieces, widths)
+  }
+}
+
+const blunt = [(1, 0), (39, 0), (40, 1), (20, 40), (0, 1)]
+
+test "the shapes that the README says would have room do have it" {
+  (corners, width, height, line_height, word) = each(
+    (blunt, 130, 255, 16.0, 112.0),
+    (blunt, 3061, 28, 17.0, 112.0),
+    (blunt, 550_000, 28, 17.0, 20_000.0),
+    ([(1, 0), (99, 0), (100, 1), (50, 100), (0, 1)], 128, 380, 16.0, 112.0),
+  )
+
+  shape = Shape {
+    corners: stretched_corners(corners, width, height),
+    width: F64(width),
+    height: F64(height),
+    padding: 5.0,
+  }
+
+  expect shape.room(5.0, 5.0 + line_height, 0.0).width() >= word
 }
 
 test "rounding may pass over a smaller size in which the words have only a hairline to spare" {
