@@ -131,9 +131,14 @@ Positions are measured from the top left corner of the shape's bounding box, wit
 With any sizing, text can rest against a flat top or bottom if the outline is widest there and
 narrower at its other end, as a flowchart's card or off-page connector is. The size has two limits:
 
-- An outline that has a flat end but is widest elsewhere can still be a unit too high, since no
-  offset need put text right against that end. Offsets are 1/32 of a line apart, so it can be more
-  with very tall lines.
+- Offsets are 1/32 of a line apart, so text can be up to that far from its best place. A size is
+  sure to be found if the lines would have room in it to move by that much. What the difference
+  costs depends on the outline, and **has no limit in units**. It shows most in an outline that has
+  a flat end but is widest elsewhere, since no offset need put text right against that end. Take a
+  word of 112 and a padding of 5, in `:polygon([(1, 0), (39, 0), (40, 1), (20, 40), (0, 1)])`:
+  - With lines of 16 and `:width(130)`, it's 260 high, though it would fit against the top at 255.
+  - With lines of 17 and `:height(28)`, it's 6,118 wide, though it would fit there at 3,061. With a
+    fixed height, a label can even be refused though it would fit between two offsets.
 - Rounding may decide a hairline fit. Once measurements have been rounded up, a layout that's tried
   counts as fitting if it keeps the padding from every level or upright side, and the padding plus
   1/256 of a unit from every slanted or curved one. No shape is known to need more. A layout with
@@ -229,6 +234,7 @@ usually does between slanted parallel sides. That only a hairline fit is then mi
   width or height that's barely enough. Labels of up to six words, or thirty in parts, are also
   tried with a least size. Single rows are checked to half of that allowance, at sizes and paddings
   up to the limits, and with sides that are all but level, upright or parallel.
+- That a size is found if the lines would have room in it to move by 1/32 of a line.
 - That rows get narrower away from the roomiest, and lose no room as the shape grows: exactly for
   diamonds and rectangles, and to within rounding for other outlines.
 - That a line is centered in its row, and that the rule for ties also holds for rows far from the
