@@ -56,12 +56,7 @@ pub fn Passage.least_room(self, chunks: [Chunk]) -> Int {
   claim result == 0 or @is_stuck_in(result - 1)
 
   var most = 0
-  for chunk in chunks {
-    invariant most == 0 or @is_stuck_in(most - 1)
-
-    prove @line_end(chunk.start, chunk.width - 1) == chunk.start
-    most = max(most, chunk.width)
-  }
+  for chunk in chunks { most = max(most, chunk.width) }
 
   most
 }

@@ -56,8 +56,6 @@ proof fn band_is_listed(
     if row.offset == offset and job.is_in_reach(frame, center, row) and job.room(frame, row) >= 0 {
       0 <= row.index - first.index < ruling.rows.size
     }
-  } by {
-    prove job.top_of(frame, row) == ruling.top + (row.index - first.index) * job.line_height
   }
 }
 
