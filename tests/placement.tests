@@ -1,4 +1,4 @@
-// Checks the rules in NOTES.md that say where the lines go, once the shape's size is known.
+// Checks the rules in README.md and NOTES.md for where the lines go, once the size is known.
 import random
 import snug { Label, Layout, Word }
 
