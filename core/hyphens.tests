@@ -4,11 +4,9 @@ fn hyphen_count(text: Passage, runs: [Run]) -> Int {
   runs.count(run => text.pieces[run.end - 1].joint is :hyphen(_))
 }
 
-fn spans(widths: [Ticks]) -> List<Span?> { widths.map(right => some(Span { left: 0, right })) }
-
 fn rebroken(text: Passage, widths: [Ticks]) -> List<Run> {
-  :fits(full) = text.wrap(text.chunks(), spans(widths)) else panic("it fits")
-  text.with_fewest_hyphens(full, spans(widths[..full.size]))
+  :fits(full) = text.wrapped(rows_of(widths)) else panic("it fits")
+  text.with_fewest_hyphens(full, rows_of(widths[..full.size]))
 }
 
 const whole = Piece { width: 10, gap: 2 }
@@ -67,7 +65,7 @@ test "no other way to fill the rows has fewer hyphens, or as few and longer firs
 
     text = Passage { pieces: pieces + [Piece { width: 3, gap: 1 }], may_hyphenate: true }
     widths = List.filled_by(12, _ => Ticks(rng.between(5, 20)))
-    :fits(full) = text.wrap(text.chunks(), spans(widths)) else continue
+    :fits(full) = text.wrapped(rows_of(widths)) else continue
     runs = rebroken(text, widths)
     expect best_by_trying_all(text, widths[..full.size], 0)
       == (hyphen_count(text, runs), runs.map(run => -run.end))

@@ -1,7 +1,9 @@
+import /tests/helpers { with_marks }
+
 // In a word, ~ stands for a soft hyphen and ^ for a zero-width space. In the answer, ~ is a place
 // that adds a hyphen and | is one that adds nothing.
 fn places_in(word: Str) -> Text {
-  stretches = split(word.replace("~", "\u{ad}").replace("^", "\u{200b}"))
+  stretches = split(with_marks(word))
   stretches.map(it => it.text + if it.adds_hyphen { "~" } else { "|" }).join("").trim_suffix("|")
 }
 

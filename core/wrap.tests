@@ -2,14 +2,14 @@ fn passage(widths: [Ticks]) -> Passage {
   Passage { pieces: widths.map(width => Piece { width, gap: 2 }) }
 }
 
-fn rows(widths: [Ticks]) -> List<Span?> { widths.map(right => some(Span { left: 0, right })) }
+fn rows_of(widths: [Ticks]) -> List<Span?> { widths.map(right => some(Span { left: 0, right })) }
 
 fn Passage.wrapped(self, spans: [Span?]) -> Wrapped { @wrap(@chunks(), spans) }
 
 fn Passage.room_needed(self) -> Int { @least_room(@chunks()) }
 
 test "each line is filled to its own row's width, and centered in it" {
-  expect passage([10, 10, 10, 10]).wrapped(rows([14, 22, 30, 99])) == :fits([
+  expect passage([10, 10, 10, 10]).wrapped(rows_of([14, 22, 30, 99])) == :fits([
     Run { start: 0, end: 1, left: 2, width: 10 },
     Run { start: 1, end: 3, left: 0, width: 22 },
     Run { start: 3, end: 4, left: 10, width: 10 },
@@ -19,15 +19,15 @@ test "each line is filled to its own row's width, and centered in it" {
 test "a forced break ends a line that has room for more" {
   var text = passage([10, 10, 10])
   text.pieces[0].joint = :forced_break
-  expect text.wrapped(rows([99, 99])) is :fits([Run { end: 1, .. }, Run { end: 3, .. }])
+  expect text.wrapped(rows_of([99, 99])) is :fits([Run { end: 1, .. }, Run { end: 3, .. }])
 }
 
 test "a row can't be left empty" {
-  expect passage([10, 20]).wrapped(rows([10, 19, 20])) == :leaves_gap(3)
+  expect passage([10, 20]).wrapped(rows_of([10, 19, 20])) == :leaves_gap(3)
   expect passage([0]).wrapped([none, Span { left: 5, right: 5 }]) == :leaves_gap(2)
 }
 
-expect passage([10, 10]).wrapped(rows([21])) == :overflows
+expect passage([10, 10]).wrapped(rows_of([21])) == :overflows
 expect passage([]).wrapped([]) == :fits([])
 
 // One word in three parts. The first place adds a hyphen of 8, and the second adds nothing.
@@ -42,30 +42,31 @@ fn split_word(may_hyphenate: Bool) -> Passage {
 }
 
 test "the parts on one line join with no space and no hyphen" {
-  expect split_word(each(false, true)).wrapped(rows([66]))
+  expect split_word(each(false, true)).wrapped(rows_of([66]))
     == :fits([Run { start: 0, end: 3, left: 0, width: 66 }])
 }
 
 test "a line may always end at a place that adds nothing" {
-  expect split_word(each(false, true)).wrapped(rows([65, 20]))
+  expect split_word(each(false, true)).wrapped(rows_of([65, 20]))
     is :fits([Run { end: 2, width: 46, .. }, Run { end: 3, width: 20, .. }])
 }
 
 test "a line that ends at a hyphen place is centered with its hyphen" {
-  expect split_word(true).wrapped(rows([45, 40])) == :fits([
+  expect split_word(true).wrapped(rows_of([45, 40])) == :fits([
     Run { start: 0, end: 1, left: 0, width: 44 },
     Run { start: 1, end: 3, left: 5, width: 30 },
   ])
 }
 
-expect split_word(true).wrapped(rows([43, 40])) == :overflows
-expect split_word(false).wrapped(rows([45, 40])) == :overflows
+expect split_word(true).wrapped(rows_of([43, 40])) == :overflows
+expect split_word(false).wrapped(rows_of([45, 40])) == :overflows
 expect (split_word(true).room_needed(), split_word(false).room_needed()) == (44, 46)
 
 test "a line runs on past a hyphen that doesn't fit, if the rest of its word does" {
   var text = split_word(true)
   text.pieces[1].width = 4
-  expect text.wrapped(rows([40, 40])) is :fits([Run { end: 2, width: 40, .. }, Run { end: 3, .. }])
+  expect text.wrapped(rows_of([40, 40]))
+    is :fits([Run { end: 2, width: 40, .. }, Run { end: 3, .. }])
   expect text.room_needed() == 40
 }
 

@@ -2,6 +2,8 @@
 import random
 import snug { Label, Layout, Outline, Part, Percent, Side, Sizing, Word }
 
+import ./helpers { card, off_page }
+
 type Tenths = Int where 0 <= it <= 400
 type Term = Int where 1 <= it <= 5
 type Fixed = Int where 15 <= it <= 120
@@ -25,10 +27,10 @@ const ring = [
 // Each is widest along a stretch that reaches just one end. Some of those are slanted, and one is
 // shorter than most paddings.
 const flat_ended: List<List<(Int, Int)>> = [
-  [(1, 0), (6, 0), (6, 4), (0, 4), (0, 1)],          // A card.
+  card,
   [(1, 0), (5, 0), (6, 1), (6, 4), (0, 4), (0, 1)],  // A loop limit.
   [(0, 1), (4, 0), (4, 3), (0, 3)],                  // A manual input.
-  [(0, 0), (2, 0), (2, 2), (1, 3), (0, 2)],          // An off-page connector.
+  off_page,
   [(0, 0), (8, 0), (8, 1), (4, 30), (0, 1)],
   [(0, 0), (6, 0), (7, 2), (5, 4), (1, 2)],
   [(0, 3), (3, 0), (3, 2), (2, 3)],

@@ -1,14 +1,13 @@
 import snug { Connectors, Label, Layout, Outline, Point, Word }
 
 import ./cases { Small }
+import ./helpers { at }
 import ./rooms { shape_of }
 
 fn around_a_word(outline: Outline) -> Layout {
   label = Label { words: [Word { text: "yes", width: 30.0 }], space_width: 4.0, line_height: 15.0 }
   snug.fit(label, outline, :proportions(2, 1))
 }
-
-fn at(x: F64, y: F64) -> Point { Point { x, y } }
 
 test "a diamond's connectors are at its tips" {
   layout = around_a_word(:diamond)

@@ -3,6 +3,7 @@ import random
 import snug { Label, Layout, Sizing, Word }
 
 import ./cases { Case, Small, Stress, draw_flat_ended, draw_kind, stretched_corners }
+import ./helpers { barely_blunt, blunt }
 import ./pieces { Piece, line_ends, pieces_of }
 import ./rooms { Shape, hairline, rounded_down, shape_of }
 
@@ -185,14 +186,12 @@ test "no smaller shape has room for the lines to move by 1/32 of a line, at any 
   }
 }
 
-const blunt = [(1, 0), (39, 0), (40, 1), (20, 40), (0, 1)]
-
 test "the shapes that the README says would have room do have it" {
   (corners, width, height, line_height, word) = each(
     (blunt, 130, 255, 16.0, 112.0),
     (blunt, 3061, 28, 17.0, 112.0),
     (blunt, 550_000, 28, 17.0, 20_000.0),
-    ([(1, 0), (99, 0), (100, 1), (50, 100), (0, 1)], 128, 380, 16.0, 112.0),
+    (barely_blunt, 128, 380, 16.0, 112.0),
   )
 
   shape = Shape {
