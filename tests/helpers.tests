@@ -31,6 +31,9 @@ pub fn label_of(words: [Word], line_height: F64 = 16.0) -> Label {
   Label { words, space_width: 4.0, line_height }
 }
 
+// A label whose lines are 10 high, which keeps the arithmetic easy to follow.
+pub fn ten_high(widths: [F64]) -> Label { label_of(numbered_words(widths), line_height: 10.0) }
+
 // Fits words as a flowchart would, with spaces of 4 and a padding of 5.
 pub fn fit_in_chart(
   words: [Word],

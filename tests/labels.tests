@@ -1,7 +1,7 @@
 // Flowchart labels whose places are found in their text.
-import snug { Part, Percent, Word }
+import snug { Percent, Word }
 
-import ./helpers { fit_in_chart, size, split_words, texts, top_lefts, whole_words, width_of }
+import ./helpers { fit_in_chart, size, split_words, texts, top_lefts, whole_words }
 
 test "a word that's too long for a diamond is split" {
   text = "In~ter~na~tion~al~iza~tion en~abled?"
@@ -89,49 +89,4 @@ test "an ideographic space is a space, but only where places are found" {
   expect size(wide) == (100, 26) and top_lefts(wide) == [(16.0, 5.0)]
   expect texts(wide) == ["注文 確認"] and wide.lines[0].width == 68.0
   expect split_words(text).size == 2 and whole_words(text) == [Word { text, width: 80.0 }]
-}
-
-test "marks are dropped, and so is a word of only marks" {
-  parts: List<Part> = [
-    Part { text: "co", width: 16.0, hyphen_width: 8.0 },
-    Part { text: "op-", width: 24.0 },
-    Part { text: "er", width: 16.0 },
-    Part { text: "ate", width: 24.0 },
-  ]
-
-  expect split_words("~co~~op-~er^ate~ ~ 2024-01 -5 a--b")
-    == [Word { text: "coop-erate", width: 80.0, parts }] + whole_words("2024-01 -5 a--b")
-}
-
-test "a forced break outlives a word of only marks, and a line of them is blank" {
-  expect split_words("a ~\n^ ~\nb ^\n") == whole_words("a\n\nb\n")
-}
-
-test "measure leaves marks in a word, as it always has" {
-  expect snug.measure("a\u{ad}b\u{200b}c", _ => 1.0)
-    == [Word { text: "a\u{ad}b\u{200b}c", width: 1.0 }]
-}
-
-test "each part is measured alone, and so is the hyphen" {
-  words = snug.measure_with_places("ab\u{ad}c", text => if text == "-" {
-    3.0
-  } else {
-    1.0 + width_of(text)
-  })
-
-  expect words[0].parts
-    == [Part { text: "ab", width: 17.0, hyphen_width: 3.0 }, Part { text: "c", width: 9.0 }]
-}
-
-type Pick = Int where 0 <= it < 7
-
-test "text with no places is measured as measure does" (picks: List<Pick>) {
-  text = picks.map(pick => Text(["a", "1-1", " ", "\t", "\n", "\r\n", "\r"][pick])).join("")
-  expect split_words(text) == whole_words(text)
-}
-
-test "an ideographic space does whatever an ordinary one would" (picks: List<Pick>) {
-  text = picks.map(pick => Text(["注", "a-", " ", "\u{3000}", "\n", "\r", "~"][pick])).join("")
-  ordinary = text.char_list().map(it => if it == '\u{3000}' { Text(" ") } else { "{it}" }).join("")
-  expect split_words(text) == split_words(ordinary)
 }

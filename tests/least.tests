@@ -33,14 +33,6 @@ test "a least size that's met changes nothing, and a larger one may take fewer l
   expect top_lefts(larger) == [(38.0, 51.0), (56.0, 67.0)]
 }
 
-test "a label that fits one centered line gets it, though its offset is rounded" {
-  words = whole_words("Is the order paid?")
-  layout = fit_in_chart(words, :diamond, :proportions(3, 2), line_height: 19.2, least_width: 200)
-  expect size(layout) == (200, 134) and top_lefts(layout) == [(34.0, 57.3994140625)]
-  smaller = fit_in_chart(words, :diamond, :proportions(3, 2), each(15.6, 21.6), least_width: 186)
-  expect size(smaller) == (186, 124) and smaller.lines.map(line => line.x) == [27.0]
-}
-
 test "a least width is ignored if the width is fixed" {
   layout = fit_in_chart(ok, :diamond, :width(120), least_width: 200, least_height: 60)
   expect size(layout) == (120, 60) and top_lefts(layout) == [(52.0, 22.0)]

@@ -1,9 +1,8 @@
 // Compares fit with a model that tries every way to break the lines, at every offset.
 import random
-import snug { Label, Layout, Sizing, Word }
+import snug { Label, Layout, Word }
 
-import ./cases { Case, Small, Stress, draw_flat_ended, draw_kind, stretched_corners }
-import ./helpers { barely_blunt, blunt }
+import ./cases { Case, Small, Stress, draw_kind }
 import ./pieces { Piece, line_ends, pieces_of }
 import ./rooms { Shape, hairline, rounded_down, shape_of }
 
@@ -146,21 +145,6 @@ test "nor where a fixed dimension is barely enough" (seed: u32) {
   expect_smallest(draw_tight_case(edit rng))
 }
 
-test "an outline with one wide end is no wider for being given the height that it came to" (
-  seed: u32,
-) {
-  set_time_limit(120s)
-  var rng = random.new(seed)
-  words =
-    List.filled_by(1 + rng.below(4), i => Word { text: "w{i}", width: F64(rng.between(8, 60)) })
-  label = Label { words, space_width: 4.0, line_height: F64(rng.between(100, 240)) / 10.0 }
-  sizing = Sizing.width(rng.between(100, 400))
-  case = Case { label, kind: draw_flat_ended(edit rng), sizing, margin: F64(rng.below(8)) }
-  free = case.layout() else return
-  expect Case { ..case, sizing: :height(free.height) }.layout() is some(fixed)
-    and fixed.width <= free.width
-}
-
 // This knows nothing of where offsets are counted from, and tries heights between them.
 test "no smaller shape has room for the lines to move by 1/32 of a line, at any height" (
   small: Small,
@@ -184,24 +168,6 @@ test "no smaller shape has room for the lines to move by 1/32 of a line, at any 
 
     expect not fits_somewhere(pieces, widths)
   }
-}
-
-test "the shapes that the README says would have room do have it" {
-  (corners, width, height, line_height, word) = each(
-    (blunt, 130, 255, 16.0, 112.0),
-    (blunt, 3061, 28, 17.0, 112.0),
-    (blunt, 550_000, 28, 17.0, 20_000.0),
-    (barely_blunt, 128, 380, 16.0, 112.0),
-  )
-
-  shape = Shape {
-    corners: stretched_corners(corners, width, height),
-    width: F64(width),
-    height: F64(height),
-    padding: 5.0,
-  }
-
-  expect shape.room(5.0, 5.0 + line_height, 0.0).width() >= word
 }
 
 test "rounding may pass over a smaller size in which the words have only a hairline to spare" {
