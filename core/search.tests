@@ -185,7 +185,7 @@ test "rows narrow away from the waist, and gain room as a shape grows" (
   expect_convex_rooms(small.case(), length, growth, offset)
 }
 
-test "so they do with a large padding" (seed: u32, growth: Length, offset: Offset) {
+test "rows narrow and gain room with a large padding" (seed: u32, growth: Length, offset: Offset) {
   case = Stress.large_padding.case(seed)
   expect_convex_rooms(case, each(100, 300, 500, 1000, 3000), growth, offset)
 }

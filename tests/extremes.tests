@@ -28,7 +28,7 @@ test "a word of many parts is split into long lines without trying every pair of
   expect 500_000.0 - 26.0 < layout.lines[0].width
 }
 
-test "it's refused without a long search if none of its hyphens fits" {
+test "a word of many parts is refused without a long search if none of its hyphens fits" {
   expect snug.fit(one_long_word(1e6), :rectangle, :width(10_000)) fails :does_not_fit
 }
 

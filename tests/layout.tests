@@ -9,13 +9,18 @@ test "a short label's lines are clear of the outline, and hold their words" (sma
   check_lines(small.case())
 }
 
-test "so are those of larger labels and shapes" (stress: Stress, seed: u32) {
+test "lines are clear and hold their words in larger labels and shapes" (
+  stress: Stress,
+  seed: u32,
+) {
   check_lines(stress.case(seed))
 }
 
-test "so are those of words in parts" (seed: u32) { check_lines(Stress.split_words.case(seed)) }
+test "lines are clear and hold their words when those are in parts" (seed: u32) {
+  check_lines(Stress.split_words.case(seed))
+}
 
-test "so are those of a shape with a least size" (stress: Stress, seed: u32) {
+test "lines are clear and hold their words with a least size" (stress: Stress, seed: u32) {
   check_lines(stress.case(seed).with_least_size(seed))
 }
 

@@ -16,7 +16,7 @@ test "a short label's shape grows to the least width, with its border and connec
   expect layout.border == :polygon(at(60.0, 40.0), [top, right, bottom, left])
 }
 
-test "with both least sizes it grows until it meets both, and the shorter side is rounded up" {
+test "a shape grows until it meets both least sizes, and its shorter side is rounded up" {
   high = fit_in_chart(ok, :diamond, :proportions(3, 2), least_width: 100, least_height: 80)
   expect size(high) == (119, 80) and top_lefts(high) == [(51.5, 32.0)]
   wide = fit_in_chart(ok, :diamond, :proportions(3, 2), least_width: 121, least_height: 80)
@@ -69,7 +69,7 @@ test "a label doesn't fit if a side would pass a million, but a bad measurement 
   expect fit_in_chart([bad], :rectangle, tall, least_width: 500_001) fails :bad_word_width(0)
 }
 
-test "so is a bad polygon" {
+test "a bad polygon is named before a least size is found to be too large" {
   tall = Sizing.proportions(1, 2)
   expect fit_in_chart(ok, :polygon(dented), tall, least_width: 500_001) fails :not_convex
 }

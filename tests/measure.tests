@@ -52,7 +52,7 @@ test "measure gives back every word and every newline, in order" (pieces: List<P
   expect found.join(" ") == text.replace("\n", " NEWLINE ").words().list().join(" ")
 }
 
-test "measure leaves marks in a word, as it always has" {
+test "measure leaves marks in a word" {
   expect snug.measure("a\u{ad}b\u{200b}c", _ => 1.0)
     == [Word { text: "a\u{ad}b\u{200b}c", width: 1.0 }]
 }

@@ -21,7 +21,7 @@ test "a card is no higher than a rectangle, whichever way up it is" {
   expect (layout.width, layout.height, layout.lines[0].y) == (100, 26, 5.0)
 }
 
-test "so it is with several lines" {
+test "several lines make a card no higher than a rectangle" {
   layout = fit_in_chart(numbered_words([60.0, 60.0, 60.0]), :polygon(card), :width(100))
   expect size(layout) == (100, 58)
   expect layout.lines.map(line => line.y) == [5.0, 21.0, 37.0]
@@ -36,7 +36,7 @@ test "a card lines up with a rectangle whenever its text is clear of the cut" {
     == snug.fit(label, :rectangle, :width(width), padding).height
 }
 
-test "text rests on a card's bottom with fixed proportions too" {
+test "text rests on a card's bottom with fixed proportions" {
   layout =
     fit_in_chart(numbered_words([60.0, 15.0, 82.5, 52.5]), :polygon(card), :proportions(2, 1))
   expect size(layout) == (115, 58)
@@ -50,7 +50,7 @@ test "text hangs from an off-page connector's top" {
   expect top_lefts(layout) == [(10.0, 5.0), (30.0, 21.0)]
 }
 
-test "it rests against the flat end with a fixed height too, whichever way up that is" {
+test "text rests against a connector's flat end with a fixed height, whichever way up that is" {
   upside_down = Outline.polygon([(0, 3), (2, 3), (2, 1), (1, 0), (0, 1)])
   (outline, height, width, top_left) = each(
     (Outline.polygon(off_page), Side(28), 302, (135.0, 5.0)),
@@ -67,7 +67,7 @@ test "a card of a fixed height also counts its offsets from the middle" {
   expect size(layout) == (50, 40) and top_lefts(layout) == [(5.0, 12.75)]
 }
 
-test "so does a rectangle, which is widest at both ends" {
+test "a rectangle, which is widest at both ends, counts its offsets from the middle" {
   layout = fit_in_chart(numbered_words([40.0]), :rectangle, :width(100), line_height: 14.5)
   expect size(layout) == (100, 25) and top_lefts(layout) == [(30.0, 5.25)]
 }
@@ -90,7 +90,7 @@ test "a flat end that isn't the widest has no offset of its own, which can cost 
   expect fit_in_chart(numbered_words([112.0]), :polygon(barely_blunt), :width(128)).height == 387
 }
 
-test "with a fixed height it can double the width, or get the label refused" {
+test "with a fixed height, a flat end that isn't the widest can double the width or refuse a label" {
   (word, outline) = (numbered_words([112.0]), Outline.polygon(blunt))
   expect fit_in_chart(word, outline, :height(28), line_height: 17.0).width == 6118
   long_word = numbered_words([20_000.0])

@@ -77,7 +77,7 @@ test "a hyphen that saves exactly a tenth is added, unless more is asked for" {
   expect snug.fit(label, :rectangle, :height(42), padding: 5.0, hyphen_saving: 11).width == 100
 }
 
-test "a hyphen that saves less isn't added" {
+test "a hyphen that saves less than a tenth isn't added" {
   label = label_of([word_of([70.0, 20.0], 11.0)])
   layout = snug.fit(label, :rectangle, :height(42), padding: 5.0)
   expect size(layout) == (100, 42)

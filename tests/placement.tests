@@ -147,27 +147,32 @@ test "full lines are centered in their rows, at the offset nearest the middle" (
   check_placement(small.case())
 }
 
-test "so they are with a large padding or a long label" (seed: u32) {
+test "lines are centered and nearest the middle with a large padding or a long label" (seed: u32) {
   set_time_limit(120s)
   check_placement(each(Stress.large_padding, Stress.long_label).case(seed))
 }
 
-test "so they are when a shape is much taller than its label" (seed: u32) {
+test "lines are centered and nearest the middle in a shape much taller than its label" (seed: u32) {
   set_time_limit(120s)
   check_placement(Stress.tall_shape.case(seed))
 }
 
-test "so they are when a word exactly fills the room between upright sides" {
+test "a word that exactly fills the room between upright sides is centered and nearest the middle" {
   label = Label { words: [Word { text: "w", width: 4.0 }], space_width: 6.44, line_height: 4.0 }
   check_placement(Case { label, kind: :rectangle, sizing: :width(4), margin: 0.0 })
 }
 
-test "so they are in a shape that has grown to a least size" (small: Small, seed: u32) {
+test "a short label is centered and nearest the middle in a shape that has grown to a least size" (
+  small: Small,
+  seed: u32,
+) {
   set_time_limit(120s)
   check_placement(small.case().with_least_size(seed))
 }
 
-test "and with a large padding or words in parts, in such a shape" (seed: u32) {
+test "lines are centered and nearest the middle at a least size, with a large padding or parts" (
+  seed: u32,
+) {
   set_time_limit(120s)
   check_placement(each(Stress.large_padding, Stress.split_words).case(seed).with_least_size(seed))
 }
@@ -192,7 +197,7 @@ test "layouts are ranked by where their offsets are before they're rounded" (see
   }
 }
 
-test "so they are with any sizing, and with words in parts" (seed: u32) {
+test "words in parts are ranked before their offsets are rounded, with any sizing" (seed: u32) {
   set_time_limit(120s)
   check_placement(Stress.split_words.case(seed).with_uneven_lines(seed).with_least_size(seed))
 }

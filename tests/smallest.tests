@@ -76,17 +76,17 @@ test "no way to break a short label fits a smaller shape, at any offset" (small:
   expect_smallest(small.case())
 }
 
-test "nor with a large padding" (seed: u32) {
+test "no smaller shape fits a label with a large padding" (seed: u32) {
   set_time_limit(120s)
   expect_smallest(Stress.large_padding.case(seed))
 }
 
-test "nor with a long label" (seed: u32) {
+test "no smaller shape fits a long label" (seed: u32) {
   set_time_limit(120s)
   expect_smallest(Stress.long_label.case(seed))
 }
 
-test "nor in a shape that's much taller than its label" (seed: u32) {
+test "no narrower shape fits where the height is much more than the label needs" (seed: u32) {
   set_time_limit(120s)
   expect_smallest(Stress.tall_shape.case(seed))
 }
@@ -139,7 +139,7 @@ fn tighten_height(edit case: Case, edit rng: random.Rng) {
   case.sizing = :height(height.to_int(1, 1000) else panic("it's a few lines"))
 }
 
-test "nor where a fixed dimension is barely enough" (seed: u32) {
+test "no smaller shape fits where a fixed dimension is barely enough" (seed: u32) {
   set_time_limit(120s)
   var rng = random.new(seed)
   expect_smallest(draw_tight_case(edit rng))
@@ -194,14 +194,16 @@ test "a shape is the smallest of those that meet its least size" (small: Small, 
   expect_smallest(small.case().with_least_size(seed))
 }
 
-test "so it is with a large padding, or where a fixed dimension is barely enough" (seed: u32) {
+test "a shape is the smallest that meets its least size, with a large padding or a tight fit" (
+  seed: u32,
+) {
   set_time_limit(120s)
   var rng = random.new(seed)
   case = if rng.below(2) == 0 { Stress.large_padding.case(seed) } else { draw_tight_case(edit rng) }
   expect_smallest(case.with_least_size(seed))
 }
 
-test "hyphens have to save enough among the shapes that meet it" (seed: u32) {
+test "hyphens have to save enough among the shapes that meet a least size" (seed: u32) {
   set_time_limit(120s)
   expect_hyphens_to_pay(Stress.split_words.case(seed).with_least_size(seed))
 }
