@@ -1,4 +1,4 @@
-import ./tests/helpers { dented, label_of, numbered_words, size, ten_high, texts }
+import ./tests/helpers { dented, label_of, numbered_words, size, ten_high, texts, whole_words }
 
 test "a diamond's middle line holds more words than those at its tips" {
   layout = fit(ten_high([20.0, 18.0, 18.0, 20.0]), :diamond, :proportions(1, 1))
@@ -66,6 +66,14 @@ test "a fixed dimension that's too small is refused" {
   expect fit(ten_high([30.0]), :rectangle, :height(13), padding: 2.0) fails :does_not_fit
 }
 
+test "a fixed height needs room for each line's height to be rounded up" {
+  label = label_of(whole_words("a\nb\nc\nd\ne"), line_height: 14.4)
+  expect fit(label, :rectangle, :height(72)) fails :does_not_fit
+  layout = fit(label, :rectangle, :height(73))
+  expect size(layout) == (8, 73)
+  expect layout.lines.map(line => line.height) == List.filled(5, 14.400390625)
+}
+
 test "a shape can grow to a million units and no further" {
   expect fit(ten_high([1e6]), :rectangle, :height(10)).width == 1_000_000
   expect fit(ten_high([1e6]), :rectangle, :height(20), padding: 0.5) fails :does_not_fit
@@ -91,6 +99,16 @@ test "a bad polygon is refused" {
   ) fails :corners_too_far_apart
 }
 
+test "a bad space is named first, then the line height, then the polygon and then the padding" {
+  var label = Label { words: whole_words("OK"), space_width: -1.0, line_height: 0.5 }
+  expect fit(label, :polygon(dented), :width(50), padding: -1.0) fails :bad_space_width
+  label.space_width = 4.0
+  expect fit(label, :polygon(dented), :width(50), padding: -1.0) fails :bad_line_height
+  label.line_height = 16.0
+  expect fit(label, :polygon(dented), :width(50), padding: -1.0) fails :not_convex
+  expect fit(label, :diamond, :width(50), padding: -1.0) fails :bad_padding
+}
+
 test "a problem's message gives the limit that was broken" {
   expect "{Problem.bad_word_width(3)}"
     == "the width of the word at index 3 must be from 0 to 1,000,000"
@@ -98,4 +116,8 @@ test "a problem's message gives the limit that was broken" {
   expect "{Problem.bad_line_height}" == "the line height must be from 1 to 1,000,000"
   expect "{Problem.bad_padding}" == "the padding must be from 0 to 1,000,000"
   expect "{Problem.corners_too_far_apart}" == "corners must be at most 1,000,000 apart"
+  expect "{Problem.not_convex}"
+    == "the corners must go once round a convex polygon that has an area"
+  expect "{Problem.does_not_fit}"
+    == "the label doesn't fit, even when the shape has grown to 1,000,000 units"
 }

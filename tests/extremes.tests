@@ -1,7 +1,7 @@
 import math { tau }
 import snug { Label, Outline, Part, Side, Sizing, Word }
 
-import ./helpers { fit_in_chart, label_of, size, top_lefts, triangle }
+import ./helpers { fit_in_chart, label_of, size, top_lefts, triangle, whole_words }
 
 fn varied_label(count: Size, line_height: F64) -> Label {
   words = List.filled_by(count, i => Word { text: "w", width: F64(10 + i * 37 % 60) })
@@ -68,6 +68,21 @@ test "a round polygon with a thousand corners gets the same size and breaks as a
 
 fn on_grid(value: F64) -> Int {
   (value * 500_000.0).round().to_int() else panic("it's finite")
+}
+
+// The curve x⁴ + y⁴ = 1, with its corners at even angles.
+fn squircle(count: Size) -> Outline {
+  :polygon(List.filled_by(count, i => {
+    angle = F64(i) * tau / F64(count)
+    radius = (angle.cos().powi(4) + angle.sin().powi(4)).pow(-0.25)
+    (on_grid(radius * angle.cos()), on_grid(radius * angle.sin()))
+  }))
+}
+
+test "a curve with too many corners is refused, since rounding them makes dents" {
+  layout = fit_in_chart(whole_words("OK"), squircle(360), :proportions(3, 2))
+  expect size(layout) == (40, 27) and top_lefts(layout) == [(12.0, 5.5)]
+  expect fit_in_chart(whole_words("OK"), squircle(380), :proportions(3, 2)) fails :not_convex
 }
 
 test "text hangs from a bowl's level rim" {

@@ -1,8 +1,9 @@
 // Shapes that are given a least width or a least height.
-import snug { Connectors, Part, Percent, Side, Sizing, Word }
+import snug { Connectors, Outline, Part, Percent, Side, Sizing, Word }
 
 import ./helpers {
-  at, dented, fit_in_chart, size, split_words, texts, top_lefts, triangle, whole_words,
+  at, dented, fit_in_chart, label_of, numbered_words, size, split_words, texts, top_lefts, triangle,
+  whole_words,
 }
 
 const ok: List<Word> = [Word { text: "OK", width: 16.0 }]
@@ -31,6 +32,15 @@ test "a least size that's met changes nothing, and a larger one may take fewer l
   larger = fit_in_chart(words, :diamond, :proportions(3, 2), least_width: 200)
   expect size(larger) == (200, 134) and texts(larger) == ["Is the order paid", "for in full?"]
   expect top_lefts(larger) == [(38.0, 51.0), (56.0, 67.0)]
+}
+
+test "a least size just over a hairline fit can lose that fit to rounding" {
+  label = label_of(numbered_words(List.filled(5, 10.0)))
+  leaning = Outline.polygon([(2, 0), (3, 0), (1, 1), (0, 1)])
+  layout = snug.fit(label, leaning, :width(31))
+  expect size(layout) == (31, 993)
+  expect snug.fit(label, leaning, :width(31), least_height: 993) == layout
+  expect size(snug.fit(label, leaning, :width(31), least_height: 994)) == (31, 995)
 }
 
 test "a least width is ignored if the width is fixed" {

@@ -1,7 +1,7 @@
 // The words that measure and measure_with_places make of a text.
-import snug { Label, Part, Word }
+import snug { Label, Layout, Part, Word }
 
-import ./helpers { split_words, texts, whole_words, width_of }
+import ./helpers { fit_in_chart, size, split_words, texts, top_lefts, whole_words, width_of }
 
 fn by_length(word: Str) -> F64 { F64(word.char_count()) }
 
@@ -30,6 +30,23 @@ test "a title that's measured in a font of its own keeps its newline" {
     snug.measure("Title\n", word => 2.0 * by_length(word)) + snug.measure("the body", by_length)
   label = Label { words, space_width: 1.0, line_height: 2.0 }
   expect texts(snug.fit(label, :rectangle, :width(50))) == ["Title", "the body"]
+}
+
+// Measures each run by itself, and joins their words.
+fn fit_runs(runs: [Str]) -> Layout {
+  fit_in_chart(runs.flat_map(run => whole_words(run)), :rectangle, :width(50))
+}
+
+test "runs that are cut after a newline join up, but a cut before one adds a blank line" {
+  after = fit_runs(["Title\n", "body"])
+  expect size(after) == (50, 42) and top_lefts(after) == [(5.0, 5.0), (9.0, 21.0)]
+  before = fit_runs(["Title", "\nbody"])
+  expect size(before) == (50, 58) and texts(before) == ["Title", "", "body"]
+}
+
+test "a run of only a space gives two spaces between its neighbors" {
+  layout = fit_runs(["a", " ", "b"])
+  expect texts(layout) == ["a  b"] and layout.lines[0].width == 24.0
 }
 
 table Piece | characters: Str {

@@ -4,8 +4,8 @@ import snug { Label, Outline, Side, Sizing, Word }
 
 import ./cases { Case, draw_flat_ended, stretched_corners }
 import ./helpers {
-  barely_blunt, blunt, card, fit_in_chart, label_of, numbered_words, off_page, size, ten_high,
-  texts, top_lefts,
+  barely_blunt, blunt, card, fit_in_chart, label_of, numbered_words, off_page, size, split_words,
+  ten_high, texts, top_lefts,
 }
 import ./rooms { Shape }
 
@@ -60,6 +60,15 @@ test "text rests against a connector's flat end with a fixed height, whichever w
 
   layout = fit_in_chart(numbered_words([32.0]), outline, :height(height), line_height: 17.0)
   expect size(layout) == (width, height) and top_lefts(layout) == [top_left]
+}
+
+test "hyphens are weighed between shapes whose text rests against a connector's flat end" {
+  (words, outline) = (split_words("Con~tin~ued over~leaf"), Outline.polygon(off_page))
+  split = fit_in_chart(words, outline, :height(48), line_height: 17.0)
+  expect size(split) == (133, 48) and texts(split) == ["Continued over-", "leaf"]
+  expect top_lefts(split) == [(8.5, 5.0), (50.5, 22.0)]
+  plain = fit_in_chart(words, outline, :height(48), line_height: 17.0, hyphen_saving: 12)
+  expect size(plain) == (150, 48) and texts(plain) == ["Continued overleaf"]
 }
 
 test "a card of a fixed height also counts its offsets from the middle" {

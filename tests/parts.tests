@@ -1,7 +1,7 @@
 // Words that are given in parts, and the hyphens that are added between them.
 import snug { Label, Layout, Line, Part, Percent, Word }
 
-import ./helpers { fit_in_chart, label_of, size, texts }
+import ./helpers { fit_in_chart, label_of, size, texts, top_lefts }
 
 // A word whose parts are "a", "b" and so on, with the same hyphen, or none, at each place.
 fn word_of(widths: [F64], hyphen_width: F64?) -> Word {
@@ -21,6 +21,17 @@ test "a word that's made of parts has their text and width" {
   word = word_of([30.0, 12.5], 8.0)
   expect (word.text, word.width, word.ends_line) == ("ab", 42.5, false)
   expect Word.of_parts([], ends_line: true) == Word { text: "", width: 0.0, ends_line: true }
+}
+
+test "a word's parts are read, and not its own text and width" {
+  parts: List<Part> = [
+    Part { text: "avail", width: 40.0, hyphen_width: 8.0 },
+    Part { text: "able?", width: 40.0 },
+  ]
+
+  layout = fit_in_chart([Word { text: "other", width: -1.0, parts }], :rectangle, :width(60))
+  expect size(layout) == (60, 42) and texts(layout) == ["avail-", "able?"]
+  expect top_lefts(layout) == [(6.0, 5.0), (10.0, 21.0)]
 }
 
 test "a place that adds nothing is used as freely as a space" {
