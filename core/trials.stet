@@ -103,6 +103,39 @@ pub spec fn Job.never_fits(self) -> Bool {
     and if @passage.has_hyphen_places() { @with_hyphens().is_too_small(max_units) }
 }
 
+// The block has the whole passage, and each of its lines is clear of the outline.
+pub spec fn Job.holds(self, frame: Frame, block: Block) -> Bool {
+  @passage.is_split_into(block.runs) and every i, run in block.runs {
+    top = block.top + i * @line_height
+    @figure.is_clear(frame, run.left, run.left + run.width, top, @line_height)
+  }
+}
+
+pub spec fn Job.is_plain_choice(
+  self,
+  frame: Frame,
+  block: Block,
+  percent: Int,
+  least: Int,
+) -> Bool {
+  @is_least_plain(@sizing.length_of(frame.width, frame.height), percent, least)
+    and @holds(frame, block)
+    and @is_best(frame, @figure.waist(frame), block)
+}
+
+pub spec fn Job.is_hyphenated_choice(
+  self,
+  frame: Frame,
+  block: Block,
+  percent: Int,
+  least: Int,
+) -> Bool {
+  @is_least_hyphenated(@sizing.length_of(frame.width, frame.height), percent, least)
+    and @with_hyphens().holds(frame, block)
+    and @with_hyphens().is_in_best_rows(frame, block)
+    and @with_hyphens().has_fewest_hyphens(frame, block)
+}
+
 // The block is one of the kind that's tried, and none that's in reach of the center comes before
 // it.
 pub spec fn Job.is_best(self, frame: Frame, center: Int, block: Block) -> Bool {
@@ -162,7 +195,7 @@ spec fn Job.distance_from_middle(self, frame: Frame, exact_top: Int, line_count:
 }
 
 // The next two are true of any convex shape, but rounding can make either false by a tick or so.
-// So they're conditions in the claims, and search.tests checks them.
+// So they're conditions in the claims, and trials.tests checks them.
 
 // No row has less room than both one above it and one below it. Beyond the padding's distance from
 // the waist, the next row out has no more.

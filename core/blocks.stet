@@ -1,0 +1,120 @@
+// Chooses where the lines go, in a shape whose size is known.
+part of search
+
+// Lines that are stacked from top downward. exact_top is where their offset would put them if it
+// weren't rounded down, in 32nds of a tick.
+pub data Block { top: Ticks, exact_top: Int, runs: List<Run> }
+
+// Among blocks that fit the same frame, the nearest to its middle wins, then the one with fewer
+// lines, and then the higher one. The distance is exact, so that rounding can't break a tie.
+fn Job.rank(self, frame: Frame, block: Block) -> (Int, Int, Int) {
+  spare = (frame.height * per_unit - block.runs.size * @line_height) * offsets_per_line
+  ((2 * block.exact_top - spare).abs(), block.runs.size, block.top)
+}
+
+fn Job.placed_at(self, length: Side) -> (Frame, Block) {
+  claim result.0 == @frame_at(length) and @holds(result.0, result.1)
+  claim @is_best(result.0, @figure.waist(result.0), result.1)
+
+  frame = @frame_at(length)
+  (frame, @best_block(frame) else panic("a frame that has room has a best block"))
+}
+
+fn Job.best_block(self, frame: Frame) -> Block? {
+  proved require frame.padding == @padding
+  claim if result is some(block) { @holds(frame, block) }
+  claim if result is some(block) { @is_best(frame, @figure.waist(frame), block) }
+
+  // The rows around the waist decide whether the passage fits. But a tall, lopsided shape may have
+  // room that's nearer its middle than any of them.
+  (chunks, waist) = (@passage.chunks(), @figure.waist(frame))
+  var best = try @best_around(chunks, frame, waist)
+  (reach, height) = (@reach(), frame.height * per_unit)
+  if reach >= height { return best }
+
+  // Between parallel sides, rounding may leave few rows with room. So this works outward until no
+  // block that's left could win. Each step covers those centered within half a reach of it.
+  nearest = @room_nearest_middle(frame, best, @passage.least_room(chunks))
+  var gone = 0
+  while ((2 * nearest - height).abs() + 2 * gone - reach) * offsets_per_line
+      <= @rank(frame, best).0 {
+    centers: List<Int> = if gone == 0 { [nearest] } else { [nearest - gone, nearest + gone] }
+    for center in centers {
+      if center == waist { continue }
+      other = @best_around(chunks, frame, center) else continue
+      if @rank(frame, other) < @rank(frame, best) { best = other }
+    }
+
+    gone += reach
+  }
+
+  best
+}
+
+// Goes from the block's widest line toward the frame's middle, and returns the y at the center of a
+// row beyond which none has the room that's needed.
+fn Job.room_nearest_middle(self, frame: Frame, block: Block, needed: Int) -> Int {
+  from = block.top + (block.runs.find_max_by(run => run.width) else 0) * @line_height
+  distance = frame.height * per_unit / 2 - @line_height / 2 - from
+  gone = distance.abs().partition_point(gone => {
+    top = from + (gone + 1) * distance.sign()
+    @figure.might_hold(frame, top, top + @line_height, needed)
+  })
+
+  from + gone * distance.sign() + @line_height / 2
+}
+
+fn Job.best_around(self, chunks: [Chunk], frame: Frame, center: Int) -> Block? {
+  proved require frame.padding == @padding and @passage.has_chunks(chunks)
+  claim if result is some(block) { @holds(frame, block) and @is_best(frame, center, block) }
+
+  var best: Block? = none
+  for offset in 0..@offset_count(frame) {
+    invariant if best is some(block) {
+      @holds(frame, block) and @is_full_at_an_offset(frame, block)
+    }
+
+    invariant every trial: Trial {
+      if trial.first.offset < offset and @is_tried(frame, center, trial) {
+        @beats(frame, best, trial)
+      }
+    }
+
+    ruling = @ruling(frame, center, offset)
+    spec first = @first_row(frame, offset, ruling)
+    var from: Size = 0
+    while @first_fit(chunks, ruling.rows, from) is some((row, runs)) {
+      invariant every trial: Trial {
+        is_seen = trial.first.offset < offset
+          or (trial.first.offset == offset and trial.first.index < first.index + from)
+        if is_seen and @is_tried(frame, center, trial) { @beats(frame, best, trial) }
+      }
+
+      decreases ruling.rows.size - from
+
+      top = ruling.top + row * @line_height
+      exact_top = top * offsets_per_line + offset * @line_height % offsets_per_line
+      block = Block { top, exact_top, runs }
+      proof trials_can_start(self, frame, center, offset, ruling)
+      proof block_stands_for_its_row(self, frame, center, offset, ruling, row, block)
+      if best is not some(other) or @rank(frame, block) < @rank(frame, other) { best = block }
+      from = row + 1
+    }
+
+    proof trials_can_start(self, frame, center, offset, ruling)
+  }
+
+  best
+}
+
+fn Job.with_fewest_hyphens(self, frame: Frame, full: Block) -> Block {
+  proved require @passage.may_hyphenate
+    and @holds(frame, full)
+    and @is_full_at_an_offset(frame, full)
+  claim @holds(frame, result) and @has_fewest_hyphens(frame, result)
+  claim result.top == full.top and result.runs.size == full.runs.size
+
+  rows = @figure.rows(frame, full.top, @line_height, full.runs.size)
+  proof block_fills_its_rows(self, frame, full, rows)
+  Block { ..full, runs: @passage.with_fewest_hyphens(full.runs, rows) }
+}

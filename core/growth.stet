@@ -1,0 +1,67 @@
+// Finds the length at which a growing shape first has room for the passage.
+part of search
+
+// Returns the first length of the side that grows, from least on, at which the passage fits.
+fn Job.least_length(self, least: Side) -> Side? {
+  claim if result is some(length) { @needs(length, least) } else { @is_too_small(max_units) }
+
+  // Which hairline fits are found depends on where a search starts. So this one starts from
+  // nothing, or else a least size could change a shape that already meets it.
+  snug = try @length_above(0)
+  if snug >= least { return snug }
+  if @has_room(@frame_at(least)) { least } else { @length_above(least) }
+}
+
+// Returns the first length above start at which the passage fits.
+fn Job.length_above(self, start: Size) -> Side? {
+  proved require start <= max_units
+  proved require start == 0 or every trial: Trial { @rules_out(@frame_at(start), trial) }
+  claim if result is some(length) {
+    length > start and @is_too_small(length - 1)
+  } else {
+    @is_too_small(max_units)
+  }
+
+  // A row that keeps its distance from the origin only gains room as a convex shape is stretched.
+  // So halving the range finds the size that growing a unit at a time would, but for hairline fits.
+  too_small = start
+    + (max_units - start).partition_point(below => not @has_room(@frame_at(start + below + 1)))
+
+  // This takes the claim from the one length that was tried to all the shorter ones.
+  proof shorter_is_too_small(self, too_small)
+  if too_small == max_units { none } else { too_small + 1 }
+}
+
+fn Job.frame_at(self, length: Side) -> Frame {
+  (width, height) = @sizing.size_at(length)
+  Frame { width, height, padding: @padding }
+}
+
+fn Job.has_room(self, frame: Frame) -> Bool {
+  proved require frame.padding == @padding
+  claim result or every trial: Trial { @rules_out(frame, trial) }
+
+  // A whole search could share these, but then met_least_changes_nothing isn't proved.
+  chunks = @passage.chunks()
+
+  // A frame that's too narrow may still be very tall, and this saves measuring all its rows.
+  least_room = @passage.least_room(chunks)
+  most_room = frame.width * per_unit - 2 * @padding
+  if least_room > most_room {
+    proof narrow_frame_cannot_fit(self, frame, least_room)
+    return false
+  }
+
+  waist = @figure.waist(frame)
+  for offset in 0..@offset_count(frame) {
+    invariant every trial: Trial {
+      if trial.first.offset < offset { @rules_out(frame, trial) }
+    }
+
+    ruling = @ruling(frame, waist, offset)
+    if @first_fit(chunks, ruling.rows, 0) is not none { return true }
+    proof offset_is_ruled_out(self, frame, offset, ruling)
+  }
+
+  false
+}
