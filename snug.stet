@@ -273,7 +273,7 @@ fn Label.passage(self) -> Passage fails Problem {
 
   if space is none { fail :bad_space_width }
   if pieces.is_empty() { pieces.push(wrap.Piece { width: 0, gap: 0 }) }
-  Passage { pieces }
+  Passage(pieces)
 }
 
 // Returns the index of the word and of the part for each of the passage's pieces.

@@ -27,21 +27,21 @@ fn Job.best_block(self, frame: Frame) -> Block? {
 
   // The rows around the waist decide whether the passage fits. But a tall, lopsided shape may have
   // room that's nearer its middle than any of them.
-  (chunks, waist) = (@passage.chunks(), @figure.waist(frame))
-  var best = try @best_around(chunks, frame, waist)
+  waist = @figure.waist(frame)
+  var best = try @best_around(frame, waist)
   (reach, height) = (@reach(), frame.height * per_unit)
   if reach >= height { return best }
 
   // Between parallel sides, rounding may leave few rows with room. So this works outward until no
   // block that's left could win. Each step covers those centered within half a reach of it.
-  nearest = @room_nearest_middle(frame, best, @passage.least_room(chunks))
+  nearest = @room_nearest_middle(frame, best, @passage.least_room())
   var gone = 0
   while ((2 * nearest - height).abs() + 2 * gone - reach) * offsets_per_line
       <= @rank(frame, best).0 {
     centers: List<Int> = if gone == 0 { [nearest] } else { [nearest - gone, nearest + gone] }
     for center in centers {
       if center == waist { continue }
-      other = @best_around(chunks, frame, center) else continue
+      other = @best_around(frame, center) else continue
       if @rank(frame, other) < @rank(frame, best) { best = other }
     }
 
@@ -64,8 +64,8 @@ fn Job.room_nearest_middle(self, frame: Frame, block: Block, needed: Int) -> Int
   from + gone * distance.sign() + @line_height / 2
 }
 
-fn Job.best_around(self, chunks: [Chunk], frame: Frame, center: Int) -> Block? {
-  proved require frame.padding == @padding and @passage.has_chunks(chunks)
+fn Job.best_around(self, frame: Frame, center: Int) -> Block? {
+  proved require frame.padding == @padding
   claim if result is some(block) { @holds(frame, block) and @is_best(frame, center, block) }
 
   var best: Block? = none
@@ -83,7 +83,7 @@ fn Job.best_around(self, chunks: [Chunk], frame: Frame, center: Int) -> Block? {
     ruling = @ruling(frame, center, offset)
     spec first = @first_row(frame, offset, ruling)
     var from: Size = 0
-    while @first_fit(chunks, ruling.rows, from) is some((row, runs)) {
+    while @first_fit(ruling.rows, from) is some((row, runs)) {
       invariant every trial: Trial {
         is_seen = trial.first.offset < offset
           or (trial.first.offset == offset and trial.first.index < first.index + from)

@@ -43,7 +43,7 @@ fn draw_tight_job(edit rng: random.Rng) -> Job {
   }
 
   rng.shuffle(edit words)
-  passage = Passage { pieces: words }
+  passage = Passage(words)
   Job { passage, line_height, figure, sizing: :height(frame.height), padding }
 }
 
@@ -59,7 +59,6 @@ fn expect_best_row(asked: Job) {
   (frame, chosen) = asked.smallest(10) else return
   (height, line_height) = (frame.height * per_unit, asked.line_height)
 
-  chunks = asked.passage.chunks()
   var places = List<(Int, Int, Int)>()
   for offset in 0..asked.offset_count(frame) {
     exact_first =
@@ -67,7 +66,7 @@ fn expect_best_row(asked: Job) {
     first = exact_first / 32
     rows = asked.figure.rows(frame, first, line_height, (height - first) / line_height)
     for row in 0..rows.size {
-      :fits(runs) = asked.passage.wrap(chunks, rows[row..]) else continue
+      :fits(runs) = asked.passage.wrap(rows[row..]) else continue
       distance = (2 * exact_first + 32 * ((2 * row + runs.size) * line_height - height)).abs()
       places.push((distance, runs.size, first + row * line_height))
     }

@@ -41,11 +41,8 @@ fn Job.has_room(self, frame: Frame) -> Bool {
   proved require frame.padding == @padding
   claim result or every trial: Trial { @rules_out(frame, trial) }
 
-  // A whole search could share these, but then met_least_changes_nothing isn't proved.
-  chunks = @passage.chunks()
-
   // A frame that's too narrow may still be very tall, and this saves measuring all its rows.
-  least_room = @passage.least_room(chunks)
+  least_room = @passage.least_room()
   most_room = frame.width * per_unit - 2 * @padding
   if least_room > most_room {
     proof narrow_frame_cannot_fit(self, frame, least_room)
@@ -59,7 +56,7 @@ fn Job.has_room(self, frame: Frame) -> Bool {
     }
 
     ruling = @ruling(frame, waist, offset)
-    if @first_fit(chunks, ruling.rows, 0) is not none { return true }
+    if @first_fit(ruling.rows, 0) is not none { return true }
     proof offset_is_ruled_out(self, frame, offset, ruling)
   }
 

@@ -104,7 +104,7 @@ fn Passage.lefts(self) -> List<Int> {
 
 fn Passage.line_width(self, lefts: [Int], start: Size, end: Size) -> Int {
   proved require @has_lefts(lefts) and start < end <= @pieces.size
-  claim result == @width_of(start, end)
+  claim result == width_of(@pieces, start, end)
 
   last = @pieces[end - 1]
   lefts[end - 1] - lefts[start] + last.width + last.hyphen_width()

@@ -5,7 +5,7 @@ fn hyphen_count(text: Passage, runs: [Run]) -> Int {
 }
 
 fn rebroken(text: Passage, widths: [Ticks]) -> List<Run> {
-  :fits(full) = text.wrapped(rows_of(widths)) else panic("it fits")
+  :fits(full) = text.wrap(rows_of(widths)) else panic("it fits")
   text.with_fewest_hyphens(full, rows_of(widths[..full.size]))
 }
 
@@ -13,13 +13,13 @@ const whole = Piece { width: 10, gap: 2 }
 const stem = Piece { width: 10, gap: 0, joint: :hyphen(1) }
 
 test "a line gives up a hyphen that the rows below make needless, and is centered again" {
-  text = Passage { pieces: [whole, stem, whole], may_hyphenate: true }
+  text = Passage([whole, stem, whole], may_hyphenate: true)
   expect rebroken(text, [24, 24])
     == [Run { start: 0, end: 1, left: 7, width: 10 }, Run { start: 1, end: 3, left: 2, width: 20 }]
 }
 
 test "no row is left empty to save a hyphen" {
-  text = Passage { pieces: [stem, whole], may_hyphenate: true }
+  text = Passage([stem, whole], may_hyphenate: true)
   expect rebroken(text, [11, 20]).map(run => run.end) == [1, 2]
 }
 
@@ -63,9 +63,9 @@ test "no other way to fill the rows has fewer hyphens, or as few and longer firs
       })
     }
 
-    text = Passage { pieces: pieces + [Piece { width: 3, gap: 1 }], may_hyphenate: true }
+    text = Passage(pieces + [Piece { width: 3, gap: 1 }], may_hyphenate: true)
     widths = List.filled_by(12, _ => Ticks(rng.between(5, 20)))
-    :fits(full) = text.wrapped(rows_of(widths)) else continue
+    :fits(full) = text.wrap(rows_of(widths)) else continue
     runs = rebroken(text, widths)
     expect best_by_trying_all(text, widths[..full.size], 0)
       == (hyphen_count(text, runs), runs.map(run => -run.end))

@@ -51,8 +51,7 @@ fn Job.offset_count(self, frame: Frame) -> Int {
 }
 
 // Returns the first row at or after from in which the passage can start, and its lines from there.
-fn Job.first_fit(self, chunks: [Chunk], rows: [Span?], from: Size) -> (Size, List<Run>)? {
-  proved require @passage.has_chunks(chunks)
+fn Job.first_fit(self, rows: [Span?], from: Size) -> (Size, List<Run>)? {
   claim if result is some((row, runs)) {
     from <= row < rows.size and @passage.is_split_into(runs) and wrap.are_within(runs, rows[row..])
   }
@@ -67,15 +66,15 @@ fn Job.first_fit(self, chunks: [Chunk], rows: [Span?], from: Size) -> (Size, Lis
     decreases rows.size - row
 
     proof wrap.rest_wraps_alike(@passage, rows, row)
-    match take @passage.wrap(chunks, rows[row..]) {
+    match take @passage.wrap(rows[row..]) {
       :fits(runs) => return (row, runs)
-      // Starting lower can't end any higher, and a block has at most one line for each chunk.
+      // Starting lower can't end any higher, so rows that are too far above that end are skipped.
       :leaves_gap(rows_needed) => {
-        proof wrap.skipped_rows_cannot_start(@passage, chunks, rows, row, row + rows_needed - 1)
-        row += max(rows_needed - chunks.size, 1)
+        proof wrap.skipped_rows_cannot_start(@passage, rows, row, row + rows_needed - 1)
+        row += max(rows_needed - @passage.most_full_lines(), 1)
       }
       :overflows => {
-        proof wrap.skipped_rows_cannot_start(@passage, chunks, rows, row, rows.size)
+        proof wrap.skipped_rows_cannot_start(@passage, rows, row, rows.size)
         break
       }
     }

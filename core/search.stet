@@ -5,7 +5,7 @@
 import ./figure { Figure }
 import ./sizing { Sizing }
 import ./ticks { Frame, Side, Span, Ticks, max_ticks, max_units, per_unit }
-import ./wrap { Chunk, Passage, Run }
+import ./wrap { Passage, Run }
 
 part growth, blocks, rulings, trials, lemmas/search
 
@@ -51,7 +51,7 @@ pub fn Job.smallest(self, min_saving: Percent, least: Side = 1) -> (Frame, Block
 }
 
 pub fn Job.with_hyphens(self) -> Job {
-  Job { ..self, passage: Passage { ..@passage, may_hyphenate: true } }
+  Job { ..self, passage: Passage(@passage.pieces, may_hyphenate: true) }
 }
 
 fn pays(hyphenated: Side, plain: Side?, min_saving: Percent) -> Bool {

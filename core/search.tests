@@ -2,7 +2,7 @@ import ./polygon { Polygon }
 import ./wrap { Piece }
 
 fn job(widths: [Int], take figure: Figure, sizing: Sizing) -> Job {
-  passage = Passage { pieces: widths.map(width => Piece { width: width * 1024, gap: 4096 }) }
+  passage = Passage(widths.map(width => Piece { width: width * 1024, gap: 4096 }))
   Job { passage, line_height: 10 * 1024, figure, sizing, padding: 0 }
 }
 

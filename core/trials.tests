@@ -5,7 +5,7 @@ import ./polygon { Polygon }
 
 fn job_of(case: Case) -> Job {
   Job {
-    passage: Passage { pieces: [] },
+    passage: Passage([]),
     line_height: LineHeight(ticks.from_units(case.label.line_height) else panic("it's valid")),
     figure: if case.kind is :ellipse { :ellipse } else { :polygon(Polygon(case.grid_corners())) },
     sizing: case.sizing,

@@ -9,7 +9,20 @@ pub type Joint = free | forced_break | hyphen(width: Ticks)
 // A stretch of text that's never split. The gap is the space after it, if its line goes on.
 pub data Piece { width: Ticks, gap: Ticks, joint: Joint = :free }
 
-pub data Passage { pieces: List<Piece>, may_hyphenate: Bool = false }
+// Lines are made of pieces. The chunks are worked out from those, and only make wrapping faster.
+pub type Passage {
+  pub readonly pieces: List<Piece>,
+  pub readonly may_hyphenate: Bool,
+  chunks: List<Chunk>,
+}
+  claim are_chunks_of(@chunks, @pieces, @may_hyphenate)
+
+pub fn Passage.new(take pieces: List<Piece>, may_hyphenate: Bool = false) -> Passage {
+  claim result.pieces == pieces and result.may_hyphenate == may_hyphenate
+
+  chunks = chunks_of(pieces, may_hyphenate)
+  Passage { pieces, may_hyphenate, chunks }
+}
 
 // A line of the pieces in start..end. Its width includes any hyphen that it adds.
 pub data Run { start: Size, end: Size, left: Ticks, width: Ticks }
@@ -21,8 +34,7 @@ pub type Wrapped =
 
 // Puts as many pieces as will fit in each row, from the first row on. A row is none if it has no
 // room even for a blank line.
-pub fn Passage.wrap(self, chunks: [Chunk], rows: [Span?]) -> Wrapped {
-  proved require @has_chunks(chunks)
+pub fn Passage.wrap(self, rows: [Span?]) -> Wrapped {
   claim if result is :fits(runs) { @is_split_into(runs) and are_within(runs, rows) }
   claim if result is :fits(runs) { @are_full(runs, rows, 0) }
   claim (result is :overflows) == (@placed(rows, 0, rows.size) < @pieces.size)
@@ -33,65 +45,65 @@ pub fn Passage.wrap(self, chunks: [Chunk], rows: [Span?]) -> Wrapped {
   }
 
   var runs = List<Run>(), next: Size = 0, used: Size = 0
-  runs.reserve(min(rows.size, chunks.size))
+  runs.reserve(min(rows.size, @chunks.size))
   for at, row in rows {
-    invariant used == at and runs.size <= used and @start_of(chunks, next) == @placed(rows, 0, used)
+    invariant used == at and runs.size <= used and @start_of(next) == @placed(rows, 0, used)
     invariant runs.size < used or @are_full(runs, rows, 0)
     invariant runs.size == used or any i in 0..used { @is_gap(rows, 0, i) }
-    invariant next <= chunks.size and @begins_with(runs, @start_of(chunks, next))
+    invariant next <= @chunks.size and @begins_with(runs, @start_of(next))
     invariant runs.size < used or are_within(runs, rows)
 
-    if next == chunks.size { break }
+    if next == @chunks.size { break }
     used += 1
-    if row is some(span) and @fill(chunks, span, next) is some((run, after)) {
+    if row is some(span) and @fill(span, next) is some((run, after)) {
       runs.push(run)
       next = after
     }
   }
 
   proof placed_grows(self, rows, 0, used, rows.size)
-  if next < chunks.size { return :overflows }
+  if next < @chunks.size { return :overflows }
   if runs.size < used { :leaves_gap(used) } else { :fits(runs) }
 }
 
 // Returns the longest line that begins with the first chunk, centered in the span, and the index of
 // the chunk after it.
-fn Passage.fill(self, chunks: [Chunk], span: Span, first: Size) -> (Run, Size)? {
-  require first < chunks.size
-  proved require @has_chunks(chunks)
+fn Passage.fill(self, span: Span, first: Size) -> (Run, Size)? {
+  require first < @chunks.size
   claim if result is some((run, after)) {
-    @is_filled_by(span, chunks[first].start, run)
-      and after <= chunks.size
-      and run.end == @start_of(chunks, after)
+    @is_filled_by(span, @chunks[first].start, run)
+      and after <= @chunks.size
+      and run.end == @start_of(after)
   } else {
-    @line_end(chunks[first].start, span.right - span.left) == chunks[first].start
+    @line_end(@chunks[first].start, span.right - span.left) == @chunks[first].start
   }
 
-  (start, room) = (chunks[first].start, span.right - span.left)
-  var width = chunks[first].width, advance: Int = chunks[first].advance, after = first + 1
+  (start, room) = (@chunks[first].start, span.right - span.left)
+  var width = @chunks[first].width, advance: Int = @chunks[first].advance, after = first + 1
   if width > room { return none }
-  while after < chunks.size and not chunks[after - 1].ends_line {
-    invariant first < after <= chunks.size and width <= room
-    invariant @may_be_line(start, chunks[after - 1].end)
-      and width == @width_of(start, chunks[after - 1].end)
-    invariant advance == @pieces[start..chunks[after - 1].end].sum(piece => piece.width + piece.gap)
+  while after < @chunks.size and not @chunks[after - 1].ends_line {
+    invariant first < after <= @chunks.size and width <= room
+    invariant @may_be_line(start, @chunks[after - 1].end)
+      and width == width_of(@pieces, start, @chunks[after - 1].end)
+    invariant advance
+      == @pieces[start..@chunks[after - 1].end].sum(piece => piece.width + piece.gap)
     invariant @line_end(start, room)
-      == if chunks[after - 1].ends_line {
-        chunks[after - 1].end
+      == if @chunks[after - 1].ends_line {
+        @chunks[after - 1].end
       } else {
-        @line_end(chunks[after - 1].end, room - advance)
+        @line_end(@chunks[after - 1].end, room - advance)
       }
 
-    decreases chunks.size - after
+    decreases @chunks.size - after
 
-    wider = advance + chunks[after].width
+    wider = advance + @chunks[after].width
     if wider > room { break }
     width = wider
-    advance += chunks[after].advance
+    advance += @chunks[after].advance
     after += 1
   }
 
-  (centered(span, start, chunks[after - 1].end, width), after)
+  (centered(span, start, @chunks[after - 1].end, width), after)
 }
 
 fn centered(span: Span, start: Size, end: Size, width: Ticks) -> Run {
@@ -123,29 +135,16 @@ spec fn pieces_before(runs: [Run], at: Int) -> Int {
 // A line has at least one piece and no forced break inside it, ends where it may, and is as wide as
 // its pieces.
 spec fn Passage.is_line(self, run: Run) -> Bool {
-  @may_be_line(run.start, run.end) and run.width == @width_of(run.start, run.end)
+  @may_be_line(run.start, run.end) and run.width == width_of(@pieces, run.start, run.end)
 }
 
 spec fn Passage.may_be_line(self, start: Int, end: Int) -> Bool {
-  @is_unbroken(start, end) and (@may_hyphenate or @pieces[end - 1].joint is not :hyphen(_))
+  may_be_line(@pieces, @may_hyphenate, start, end)
 }
 
-pub spec fn Passage.is_unbroken(self, start: Int, end: Int) -> Bool {
-  0 <= start < end <= @pieces.size
-    and every i in start..end - 1 { @pieces[i].joint is not :forced_break }
-}
-
-pub spec fn Passage.width_of(self, start: Int, end: Int) -> Int {
-  require 0 <= start < end <= @pieces.size
-
-  @bare_width(start, end) + if @pieces[end - 1].joint is :hyphen(width) { width } else { 0 }
-}
-
-// A line's width without its hyphen.
-pub spec fn Passage.bare_width(self, start: Int, end: Int) -> Int {
-  require 0 <= start < end <= @pieces.size
-
-  @pieces[start..end - 1].sum(piece => piece.width + piece.gap) + @pieces[end - 1].width
+// The end of the longest line that begins at start and fits the room. It's start if none fits.
+pub spec fn Passage.line_end(self, start: Int, room: Int) -> Int {
+  line_end(@pieces, @may_hyphenate, start, room)
 }
 
 // The line is the longest that begins at start, and is centered in the span.
@@ -177,20 +176,6 @@ spec fn is_within(run: Run, span: Span) -> Bool {
 // This is less than the width of any piece if the row has no room at all.
 pub spec fn room_in(row: Span?) -> Int {
   if row is some(span) { span.right - span.left } else { -1 }
-}
-
-// The end of the longest line that begins at start and fits the room. It's start if none fits.
-pub spec fn Passage.line_end(self, start: Int, room: Int) -> Int {
-  decreases @pieces.size - start
-  claim start <= result and (result == start or result <= @pieces.size)
-
-  if not 0 <= start < @pieces.size or @pieces[start].width > room { return start }
-  piece = @pieces[start]
-  if piece.joint is :forced_break { return start + 1 }
-  end = @line_end(start + 1, room - piece.width - piece.gap)
-  if end > start + 1 { return end }
-  :hyphen(hyphen) = piece.joint else return start + 1
-  if @may_hyphenate and piece.width + hyphen <= room { start + 1 } else { start }
 }
 
 // Each line has as many pieces as fit its row, where the first line is in the row at from.
@@ -229,4 +214,41 @@ pub spec fn has_no_dips(rows: [Span?]) -> Bool {
       }
     }
   }
+}
+
+// The rest take a passage's fields, since its chunks have to be described before it exists.
+
+spec fn may_be_line(pieces: [Piece], may_hyphenate: Bool, start: Int, end: Int) -> Bool {
+  is_unbroken(pieces, start, end) and (may_hyphenate or pieces[end - 1].joint is not :hyphen(_))
+}
+
+pub spec fn is_unbroken(pieces: [Piece], start: Int, end: Int) -> Bool {
+  0 <= start < end <= pieces.size
+    and every i in start..end - 1 { pieces[i].joint is not :forced_break }
+}
+
+spec fn width_of(pieces: [Piece], start: Int, end: Int) -> Int {
+  require 0 <= start < end <= pieces.size
+
+  bare_width(pieces, start, end) + if pieces[end - 1].joint is :hyphen(width) { width } else { 0 }
+}
+
+// A line's width without its hyphen.
+pub spec fn bare_width(pieces: [Piece], start: Int, end: Int) -> Int {
+  require 0 <= start < end <= pieces.size
+
+  pieces[start..end - 1].sum(piece => piece.width + piece.gap) + pieces[end - 1].width
+}
+
+spec fn line_end(pieces: [Piece], may_hyphenate: Bool, start: Int, room: Int) -> Int {
+  decreases pieces.size - start
+  claim start <= result and (result == start or result <= pieces.size)
+
+  if not 0 <= start < pieces.size or pieces[start].width > room { return start }
+  piece = pieces[start]
+  if piece.joint is :forced_break { return start + 1 }
+  end = line_end(pieces, may_hyphenate, start + 1, room - piece.width - piece.gap)
+  if end > start + 1 { return end }
+  :hyphen(hyphen) = piece.joint else return start + 1
+  if may_hyphenate and piece.width + hyphen <= room { start + 1 } else { start }
 }

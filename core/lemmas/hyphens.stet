@@ -13,7 +13,7 @@ spec fn Passage.has_lefts(self, lefts: [Int]) -> Bool {
 spec fn Passage.fits(self, start: Int, end: Int, room: Int) -> Bool {
   opaque
 
-  @is_unbroken(start, end) and @width_of(start, end) <= room
+  is_unbroken(@pieces, start, end) and width_of(@pieces, start, end) <= room
 }
 
 // The rows below can go on from the choice's end, and it counts their hyphens and its own.
@@ -22,7 +22,7 @@ spec fn Passage.leads_on(self, choice: Choice, below: Choices) -> Bool {
 }
 
 spec fn Passage.is_open(self, start: Int, choice: Choice, below: Choices) -> Bool {
-  @is_unbroken(start, choice.end) and @leads_on(choice, below)
+  is_unbroken(@pieces, start, choice.end) and @leads_on(choice, below)
 }
 
 spec fn Passage.has_all_that_fit(

@@ -234,7 +234,8 @@ proof fn lines_have_the_words(label: Label, job: Job, block: Block, lines: [Line
 
   prove every i, line in lines {
     run = block.runs[i]
-    label.width_of(line.first(), line.last()) == job.passage.bare_width(run.start, run.end)
+    label.width_of(line.first(), line.last())
+        == wrap.bare_width(job.passage.pieces, run.start, run.end)
       and every at in line.start..line.end - 1 { not label.words[at].ends_line }
   } by {
     pieces_are_the_parts(label, job.passage, block.runs[i].start, block.runs[i].end)
@@ -242,12 +243,14 @@ proof fn lines_have_the_words(label: Label, job: Job, block: Block, lines: [Line
 }
 
 proof fn pieces_are_the_parts(label: Label, passage: Passage, start: Int, end: Int) {
-  require label.words.size > 0, label.is_measured_by(passage), passage.is_unbroken(start, end)
+  require label.words.size > 0,
+    label.is_measured_by(passage),
+    wrap.is_unbroken(passage.pieces, start, end)
   decreases end - start
 
   spec first = position_at(label.words, start)
   spec last = position_at(label.words, end - 1)
-  claim label.width_of(first, last) == passage.bare_width(start, end)
+  claim label.width_of(first, last) == wrap.bare_width(passage.pieces, start, end)
   claim every at in first.word..last.word { not label.words[at].ends_line }
 
   positions_go_on(label.words, start, end - 1)

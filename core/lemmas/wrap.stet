@@ -49,46 +49,39 @@ proof fn starting_higher_places_more(
 }
 
 // A full line that starts with a chunk ends with one, and this is the index of the next.
-spec fn chunk_after_line(passage: Passage, chunks: [Chunk], first: Int, room: Int) -> Int {
-  require passage.has_chunks(chunks), 0 <= first <= chunks.size, room <= max_ticks
-  decreases chunks.size - first
-  claim first <= result <= chunks.size
-  claim passage.line_end(passage.start_of(chunks, first), room) == passage.start_of(chunks, result)
+spec fn chunk_after_line(passage: Passage, first: Int, room: Int) -> Int {
+  require 0 <= first <= passage.chunks.size, room <= max_ticks
+  decreases passage.chunks.size - first
+  claim first <= result <= passage.chunks.size
+  claim passage.line_end(passage.start_of(first), room) == passage.start_of(result)
 
-  if first == chunks.size or room < chunks[first].width { return first }
-  if chunks[first].ends_line { return first + 1 }
-  chunk_after_line(passage, chunks, first + 1, room - chunks[first].advance)
+  if first == passage.chunks.size or room < passage.chunks[first].width { return first }
+  if passage.chunks[first].ends_line { return first + 1 }
+  chunk_after_line(passage, first + 1, room - passage.chunks[first].advance)
 }
 
 // Each row of a block takes at least one chunk, until none is left.
-spec fn chunks_placed(passage: Passage, chunks: [Chunk], rows: [Span?], from: Int, to: Int) -> Int {
-  require passage.has_chunks(chunks), 0 <= from <= to <= rows.size, passage.can_start(rows, from)
+spec fn chunks_placed(passage: Passage, rows: [Span?], from: Int, to: Int) -> Int {
+  require 0 <= from <= to <= rows.size, passage.can_start(rows, from)
   decreases to - from
-  claim min(to - from, chunks.size) <= result <= chunks.size
-  claim passage.placed(rows, from, to) == passage.start_of(chunks, result)
+  claim min(to - from, passage.chunks.size) <= result <= passage.chunks.size
+  claim passage.placed(rows, from, to) == passage.start_of(result)
 
   if from == to { return 0 }
-  above = chunks_placed(passage, chunks, rows, from, to - 1)
-  chunk_after_line(passage, chunks, above, room_in(rows[to - 1]))
+  above = chunks_placed(passage, rows, from, to - 1)
+  chunk_after_line(passage, above, room_in(rows[to - 1]))
 }
 
 // If pieces are still left at `to`, no block can start from here until a chunk to a line would pass
 // it.
-pub proof fn skipped_rows_cannot_start(
-  passage: Passage,
-  chunks: [Chunk],
-  rows: [Span?],
-  from: Int,
-  to: Int,
-) {
-  require passage.has_chunks(chunks)
+pub proof fn skipped_rows_cannot_start(passage: Passage, rows: [Span?], from: Int, to: Int) {
   require 0 <= from <= to <= rows.size, passage.placed(rows, from, to) < passage.pieces.size
   claim every row in from..rows.size {
-    if row + chunks.size <= to or to == rows.size { not passage.can_start(rows, row) }
+    if row + passage.most_full_lines() <= to or to == rows.size { not passage.can_start(rows, row) }
   } by {
     starting_higher_places_more(passage, rows, from, row, to)
     if row <= to and passage.can_start(rows, row) {
-      prove chunks_placed(passage, chunks, rows, row, to) < chunks.size
+      prove chunks_placed(passage, rows, row, to) < passage.chunks.size
     }
   }
 }
@@ -159,7 +152,7 @@ pub proof fn lines_have_pieces(passage: Passage, runs: [Run], count: Int) {
 
 // No line that fits is longer than a full one.
 proof fn full_line_is_longest(passage: Passage, start: Int, end: Int, room: Int) {
-  require passage.may_be_line(start, end), passage.width_of(start, end) <= room
+  require passage.may_be_line(start, end), width_of(passage.pieces, start, end) <= room
   decreases end - start
   claim end <= passage.line_end(start, room)
 
