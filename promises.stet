@@ -203,7 +203,7 @@ spec fn is_best_for(layout: Layout, words: [Word], job: Job, percent: Int, least
         or job.is_hyphenated_choice(frame, block, percent, least))
       and layout.lines.size == block.runs.size
       and every i, run in block.runs {
-        layout.lines[i].shows(words, run, block.top + i * job.line_height, job.line_height)
+        layout.lines[i].shows(words, run, block.top() + i * job.line_height, job.line_height)
       }
   }
 }

@@ -344,7 +344,7 @@ fn lines_of(label: Label, job: Job, block: Block) -> List<Line> {
   proved require label.words.size > 0 and label.is_measured_by(job.passage)
   claim result.size == block.runs.size and have_their_words_text(result, label.words)
   claim every i, run in block.runs {
-    result[i].shows(label.words, run, block.top + i * job.line_height, job.line_height)
+    result[i].shows(label.words, run, block.top() + i * job.line_height, job.line_height)
   }
 
   words = label.words
@@ -363,7 +363,7 @@ fn lines_of(label: Label, job: Job, block: Block) -> List<Line> {
       start: first.0,
       end: last.0 + 1,
       x: ticks.to_units(run.left),
-      y: ticks.to_units(block.top + at * job.line_height),
+      y: ticks.to_units(block.top() + at * job.line_height),
       width: ticks.to_units(run.width),
       height: ticks.to_units(job.line_height),
       first_part: first.1,

@@ -1,15 +1,16 @@
 // Chooses where the lines go, in a shape whose size is known.
 part of search
 
-// Lines that are stacked from top downward. exact_top is where their offset would put them if it
-// weren't rounded down, in 32nds of a tick.
-pub data Block { top: Ticks, exact_top: Int, runs: List<Run> }
+// Lines that are stacked downward from a row at one of the offsets.
+pub data Block { exact_top: ExactY, runs: List<Run> }
+
+pub fn Block.top(self) -> Ticks { rounded_down(@exact_top) }
 
 // Among blocks that fit the same frame, the nearest to its middle wins, then the one with fewer
 // lines, and then the higher one. The distance is exact, so that rounding can't break a tie.
 fn Job.rank(self, frame: Frame, block: Block) -> (Int, Int, Int) {
-  spare = (frame.height * per_unit - block.runs.size * @line_height) * offsets_per_line
-  ((2 * block.exact_top - spare).abs(), block.runs.size, block.top)
+  spare = (frame.height * per_unit - block.runs.size * @line_height) * steps_per_line
+  ((2 * block.exact_top - spare).abs(), block.runs.size, block.top())
 }
 
 fn Job.placed_at(self, length: Side) -> (Frame, Block) {
@@ -36,8 +37,7 @@ fn Job.best_block(self, frame: Frame) -> Block? {
   // block that's left could win. Each step covers those centered within half a reach of it.
   nearest = @room_nearest_middle(frame, best, @passage.least_room())
   var gone = 0
-  while ((2 * nearest - height).abs() + 2 * gone - reach) * offsets_per_line
-      <= @rank(frame, best).0 {
+  while ((2 * nearest - height).abs() + 2 * gone - reach) * steps_per_line <= @rank(frame, best).0 {
     centers: List<Int> = if gone == 0 { [nearest] } else { [nearest - gone, nearest + gone] }
     for center in centers {
       if center == waist { continue }
@@ -54,7 +54,7 @@ fn Job.best_block(self, frame: Frame) -> Block? {
 // Goes from the block's widest line toward the frame's middle, and returns the y at the center of a
 // row beyond which none has the room that's needed.
 fn Job.room_nearest_middle(self, frame: Frame, block: Block, needed: Int) -> Int {
-  from = block.top + (block.runs.find_max_by(run => run.width) else 0) * @line_height
+  from = block.top() + (block.runs.find_max_by(run => run.width) else 0) * @line_height
   distance = frame.height * per_unit / 2 - @line_height / 2 - from
   gone = distance.abs().partition_point(gone => {
     top = from + (gone + 1) * distance.sign()
@@ -64,47 +64,71 @@ fn Job.room_nearest_middle(self, frame: Frame, block: Block, needed: Int) -> Int
   from + gone * distance.sign() + @line_height / 2
 }
 
+// Returns the best block in the rows around the center, at any offset.
 fn Job.best_around(self, frame: Frame, center: Int) -> Block? {
   proved require frame.padding == @padding
   claim if result is some(block) { @holds(frame, block) and @is_best(frame, center, block) }
 
   var best: Block? = none
-  for offset in 0..@offset_count(frame) {
-    invariant if best is some(block) {
-      @holds(frame, block) and @is_full_at_an_offset(frame, block)
-    }
-
+  origins = @origins(frame)
+  for at, origin in origins {
+    invariant @is_candidate(frame, best)
     invariant every trial: Trial {
-      if trial.first.offset < offset and @is_tried(frame, center, trial) {
-        @beats(frame, best, trial)
-      }
+      is_seen = origins[..at].has(trial.first.offset.origin)
+      if is_seen and @is_tried(frame, center, trial) { @beats(frame, best, trial) }
     }
 
-    ruling = @ruling(frame, center, offset)
-    spec first = @first_row(frame, offset, ruling)
-    var from: Size = 0
-    while @first_fit(ruling.rows, from) is some((row, runs)) {
+    for step in 0..steps_per_line {
+      invariant @is_candidate(frame, best)
       invariant every trial: Trial {
-        is_seen = trial.first.offset < offset
-          or (trial.first.offset == offset and trial.first.index < first.index + from)
+        offset = trial.first.offset
+        is_seen =
+          origins[..at].has(offset.origin) or (offset.origin == origin and offset.step < step)
         if is_seen and @is_tried(frame, center, trial) { @beats(frame, best, trial) }
       }
 
-      decreases ruling.rows.size - from
-
-      top = ruling.top + row * @line_height
-      exact_top = top * offsets_per_line + offset * @line_height % offsets_per_line
-      block = Block { top, exact_top, runs }
-      proof trials_can_start(self, frame, center, offset, ruling)
-      proof block_stands_for_its_row(self, frame, center, offset, ruling, row, block)
-      if best is not some(other) or @rank(frame, block) < @rank(frame, other) { best = block }
-      from = row + 1
+      found = @best_at(frame, center, Offset { origin, step }) else continue
+      if @improves_on(frame, found, best) { best = found }
     }
-
-    proof trials_can_start(self, frame, center, offset, ruling)
   }
 
   best
+}
+
+// Returns the best block in the rows around the center, at one offset.
+fn Job.best_at(self, frame: Frame, center: Int, offset: Offset) -> Block? {
+  proved require frame.padding == @padding and @is_offset(frame, offset)
+  claim @is_candidate(frame, result)
+  claim every trial: Trial {
+    if trial.first.offset == offset and @is_tried(frame, center, trial) {
+      @beats(frame, result, trial)
+    }
+  }
+
+  ruling = @ruling(frame, center, offset)
+  spec first = @first_row(frame, offset, ruling)
+  proof trials_can_start(self, frame, center, offset, ruling)
+  var best: Block? = none, from: Size = 0
+  while @first_fit(ruling.rows, from) is some((row, runs)) {
+    invariant @is_candidate(frame, best)
+    invariant every trial: Trial {
+      is_seen = trial.first.offset == offset and trial.first.index < first.index + from
+      if is_seen and @is_tried(frame, center, trial) { @beats(frame, best, trial) }
+    }
+
+    decreases ruling.rows.size - from
+
+    block = Block { exact_top: ruling.exact_top + row * @line_height * steps_per_line, runs }
+    proof block_stands_for_its_row(self, frame, center, offset, ruling, row, block)
+    if @improves_on(frame, block, best) { best = block }
+    from = row + 1
+  }
+
+  best
+}
+
+fn Job.improves_on(self, frame: Frame, block: Block, best: Block?) -> Bool {
+  best is not some(other) or @rank(frame, block) < @rank(frame, other)
 }
 
 fn Job.with_fewest_hyphens(self, frame: Frame, full: Block) -> Block {
@@ -112,9 +136,9 @@ fn Job.with_fewest_hyphens(self, frame: Frame, full: Block) -> Block {
     and @holds(frame, full)
     and @is_full_at_an_offset(frame, full)
   claim @holds(frame, result) and @has_fewest_hyphens(frame, result)
-  claim result.top == full.top and result.runs.size == full.runs.size
+  claim result.top() == full.top() and result.runs.size == full.runs.size
 
-  rows = @figure.rows(frame, full.top, @line_height, full.runs.size)
+  rows = @figure.rows(frame, full.top(), @line_height, full.runs.size)
   proof block_fills_its_rows(self, frame, full, rows)
   Block { ..full, runs: @passage.with_fewest_hyphens(full.runs, rows) }
 }

@@ -60,17 +60,19 @@ fn expect_best_row(asked: Job) {
   (height, line_height) = (frame.height * per_unit, asked.line_height)
 
   var places = List<(Int, Int, Int)>()
-  for offset in 0..asked.offset_count(frame) {
-    exact_first =
-      (32 * asked.origin(frame, offset >= 32) + offset * line_height).floor_mod(32 * line_height)
-    first = exact_first / 32
-    rows = asked.figure.rows(frame, first, line_height, (height - first) / line_height)
-    for row in 0..rows.size {
-      :fits(runs) = asked.passage.wrap(rows[row..]) else continue
-      distance = (2 * exact_first + 32 * ((2 * row + runs.size) * line_height - height)).abs()
-      places.push((distance, runs.size, first + row * line_height))
+  for origin in asked.origins(frame) {
+    for step in 0..32 {
+      exact_first =
+        (32 * asked.y_of(frame, origin) + step * line_height).floor_mod(32 * line_height)
+      first = exact_first / 32
+      rows = asked.figure.rows(frame, first, line_height, (height - first) / line_height)
+      for row in 0..rows.size {
+        :fits(runs) = asked.passage.wrap(rows[row..]) else continue
+        distance = (2 * exact_first + 32 * ((2 * row + runs.size) * line_height - height)).abs()
+        places.push((distance, runs.size, first + row * line_height))
+      }
     }
   }
 
-  expect places.min() is some((_, count, top)) and (chosen.runs.size, chosen.top) == (count, top)
+  expect places.min() is some((_, count, top)) and (chosen.runs.size, chosen.top()) == (count, top)
 }

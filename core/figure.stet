@@ -7,6 +7,14 @@ import ./wrap
 
 pub type Figure = ellipse | polygon(Polygon)
 
+pub type End = top | bottom
+
+// Where an outline is widest, which may be all along a stretch between parallel sides.
+pub type Widest =
+  | only_at(End)  // At that end and nowhere else, as a triangle is.
+  | up_to(End)    // Along a stretch that has that end but not the other, as a card is.
+  | elsewhere     // At neither end, as a diamond is, or at both, as a rectangle is.
+
 // Returns the room between top and bottom, or none if there isn't any.
 pub fn Figure.span(self, frame: Frame, top: Ticks, bottom: Ticks) -> Span? {
   // Claims call this for rows and sizes that the search never gets to.
@@ -56,29 +64,29 @@ pub fn Figure.rows(self, frame: Frame, top: Ticks, height: Ticks, count: Size) -
   rows
 }
 
-// Returns the y at which the outline is widest. If that's along its top or bottom, as in a
-// triangle, this is where the padding ends, so that text can sit right against it.
+pub fn Figure.widest(self) -> Widest {
+  :polygon(shape) = self else return :elsewhere
+  (first, last) = shape.widest
+  if (first == 0) == (last == shape.height) { return :elsewhere }
+  end: End = if first == 0 { :top } else { :bottom }
+  if first == last { :only_at(end) } else { :up_to(end) }
+}
+
+// Returns the y at which the outline is widest, or the middle of that stretch. If it's only widest
+// at an end, this is where the padding stops, since no text can be nearer.
 pub fn Figure.waist(self, frame: Frame) -> Int {
+  if @widest() is :only_at(end) { return end.inside_padding(frame) }
   height = frame.height * per_unit
   :polygon(shape) = self else return height / 2
-  (first, last) = shape.widest
-  if last == 0 { return frame.padding }
-  if first == shape.height { return height - frame.padding }
-  height * (first + last) / (2 * shape.height)
+  height * (shape.widest.0 + shape.widest.1) / (2 * shape.height)
 }
 
-// Returns the y at which the padding ends, at the top or the bottom if no part of the outline is
-// wider than that end. Returns none if that's true of both ends, as in a rectangle, or of neither.
-pub fn Figure.wide_end(self, frame: Frame) -> Int? {
-  :polygon(shape) = self else return none
-  (is_top_widest, is_bottom_widest) = (shape.widest.0 == 0, shape.widest.1 == shape.height)
-  if is_top_widest == is_bottom_widest { return none }
-  if is_top_widest { frame.padding } else { frame.height * per_unit - frame.padding }
-}
-
-// Whether the outline is widest along its top or its bottom, and nowhere else.
-pub fn Figure.is_widest_at_an_end(self) -> Bool {
-  self is :polygon(shape) and (shape.widest.1 == 0 or shape.widest.0 == shape.height)
+// Returns the y at which the padding at this end stops.
+pub fn End.inside_padding(self, frame: Frame) -> Int {
+  match self {
+    :top => frame.padding
+    :bottom => frame.height * per_unit - frame.padding
+  }
 }
 
 // How wide a line can be in this row, or -1 if there's no room even for a blank one.

@@ -1,6 +1,7 @@
 import random
 
 import /tests/cases { stretched_corners }
+import /tests/helpers { blunt, card, off_page, triangle }
 import /tests/rooms { Shape, hairline }
 
 const frame = Frame { width: 40, height: 40, padding: 0 }
@@ -8,6 +9,16 @@ const frame = Frame { width: 40, height: 40, padding: 0 }
 test "a triangle's rows get wider toward its base" {
   rows = Figure.polygon(Polygon([(1, 0), (2, 2), (0, 2)])).rows(frame, 0, 10 * 1024, 5)
   expect rows.map(row => row.map(span => (span.right - span.left) / 1024)) == [0, 10, 20, 30, none]
+}
+
+fn widest_of(corners: [(Int, Int)]) -> Widest { Figure.polygon(Polygon(corners)).widest() }
+
+test "an outline is widest only at an end, along a stretch up to one end, or elsewhere" {
+  expect widest_of(triangle) == :only_at(:bottom)
+  expect widest_of([(0, 0), (2, 0), (1, 2)]) == :only_at(:top)
+  expect widest_of(card) == :up_to(:bottom) and widest_of(off_page) == :up_to(:top)
+  expect widest_of(blunt) == :elsewhere and Figure.ellipse.widest() == :elsewhere
+  expect widest_of([(0, 0), (1, 0), (1, 1), (0, 1)]) == :elsewhere
 }
 
 test "the waist is where the outline is widest, but not in the padding at an end" {

@@ -50,14 +50,23 @@ fn Job.has_room(self, frame: Frame) -> Bool {
   }
 
   waist = @figure.waist(frame)
-  for offset in 0..@offset_count(frame) {
+  origins = @origins(frame)
+  for at, origin in origins {
     invariant every trial: Trial {
-      if trial.first.offset < offset { @rules_out(frame, trial) }
+      if origins[..at].has(trial.first.offset.origin) { @rules_out(frame, trial) }
     }
 
-    ruling = @ruling(frame, waist, offset)
-    if @first_fit(ruling.rows, 0) is not none { return true }
-    proof offset_is_ruled_out(self, frame, offset, ruling)
+    for step in 0..steps_per_line {
+      invariant every trial: Trial {
+        seen = trial.first.offset
+        if seen.origin == origin and seen.step < step { @rules_out(frame, trial) }
+      }
+
+      offset = Offset { origin, step }
+      ruling = @ruling(frame, waist, offset)
+      if @first_fit(ruling.rows, 0) is not none { return true }
+      proof offset_is_ruled_out(self, frame, offset, ruling)
+    }
   }
 
   false

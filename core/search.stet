@@ -1,13 +1,14 @@
 // Finds the smallest shape that holds a passage, and its lines in that shape.
 //
 // This file weighs the shape with hyphens against the one without. growth.stet finds the size of
-// each, and blocks.stet chooses where the lines go. Both try the rows that rulings.stet lays out.
-import ./figure { Figure }
+// each, and blocks.stet chooses where the lines go. Both try the rows that rulings.stet lays out,
+// at the heights that offsets.stet gives.
+import ./figure { End, Figure, Widest }
 import ./sizing { Sizing }
 import ./ticks { Frame, Side, Span, Ticks, max_ticks, max_units, per_unit }
 import ./wrap { Passage, Run }
 
-part growth, blocks, rulings, trials, lemmas/search
+part growth, blocks, rulings, offsets, trials, lemmas/search
 
 // Shapes grow in whole units, so they can't be snug around lines that are less than a unit high.
 pub type LineHeight = Int where per_unit <= it <= max_ticks

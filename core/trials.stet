@@ -1,22 +1,27 @@
 // The terms that the search's claims are written in.
 part of search
 
-// One of the rows at an offset. Their index counts downward from the origin, and offsets from 32 on
-// are those of the second set.
-pub spec data Row { offset: Int, index: Int }
+// One of the rows at an offset. Their index counts downward from the origin.
+pub spec data Row { offset: Offset, index: Int }
 
 // A way to break the passage into lines, and the row that the first of them takes.
 pub spec data Trial { first: Row, runs: List<Run> }
 
 spec fn Row.below(self, count: Int) -> Row { Row { offset: @offset, index: @index + count } }
 
+spec fn Job.is_offset(self, frame: Frame, offset: Offset) -> Bool {
+  @origins(frame).has(offset.origin) and 0 <= offset.step < 32
+}
+
 spec fn Job.top_of(self, frame: Frame, row: Row) -> Int {
-  @origin(frame, row.offset >= 32) + row.offset * @line_height / 32 + row.index * @line_height
+  @y_of(frame, row.offset.origin) + row.offset.step * @line_height / 32 + row.index * @line_height
 }
 
 // Where the row would start if its offset weren't rounded down, in 32nds of a tick.
 spec fn Job.exact_top_of(self, frame: Frame, row: Row) -> Int {
-  32 * @origin(frame, row.offset >= 32) + row.offset * @line_height + 32 * row.index * @line_height
+  32 * @y_of(frame, row.offset.origin)
+    + row.offset.step * @line_height
+    + 32 * row.index * @line_height
 }
 
 spec fn Job.room(self, frame: Frame, row: Row) -> Int {
@@ -27,7 +32,7 @@ spec fn Job.room(self, frame: Frame, row: Row) -> Int {
 
 // The trial has the whole passage, and no line is wider than its row's room.
 spec fn Job.fits(self, frame: Frame, trial: Trial) -> Bool {
-  0 <= trial.first.offset < @offset_count(frame)
+  @is_offset(frame, trial.first.offset)
     and trial.runs.size > 0
     and @passage.is_split_into(trial.runs)
     and every i, run in trial.runs { run.width <= @room(frame, trial.first.below(i)) }
@@ -106,7 +111,7 @@ pub spec fn Job.never_fits(self) -> Bool {
 // The block has the whole passage, and each of its lines is clear of the outline.
 pub spec fn Job.holds(self, frame: Frame, block: Block) -> Bool {
   @passage.is_split_into(block.runs) and every i, run in block.runs {
-    top = block.top + i * @line_height
+    top = block.top() + i * @line_height
     @figure.is_clear(frame, run.left, run.left + run.width, top, @line_height)
   }
 }
@@ -149,7 +154,7 @@ pub spec fn Job.is_in_best_rows(self, frame: Frame, block: Block) -> Bool {
   any full: Block {
     @is_best(frame, @figure.waist(frame), full)
       and @passage.is_split_into(full.runs)
-      and full.top == block.top
+      and full.top() == block.top()
       and full.runs.size == block.runs.size
   }
 }
@@ -158,7 +163,7 @@ pub spec fn Job.is_in_best_rows(self, frame: Frame, block: Block) -> Bool {
 pub spec fn Job.has_fewest_hyphens(self, frame: Frame, block: Block) -> Bool {
   every other: List<Run> {
     if @passage.is_split_into(other) and other.size == block.runs.size and every i, run in other {
-      run.width <= @figure.room(frame, block.top + i * @line_height, @line_height)
+      run.width <= @figure.room(frame, block.top() + i * @line_height, @line_height)
     } {
       @passage.is_no_worse(block.runs, other)
     }
@@ -169,8 +174,8 @@ spec fn Job.is_full_at_an_offset(self, frame: Frame, block: Block) -> Bool {
   opaque
 
   any first: Row {
-    0 <= first.offset < @offset_count(frame)
-      and block.top == @top_of(frame, first)
+    @is_offset(frame, first.offset)
+      and block.top() == @top_of(frame, first)
       and block.exact_top == @exact_top_of(frame, first)
       and every i, run in block.runs {
         run.end == @passage.line_end(run.start, @room(frame, first.below(i)))
@@ -186,7 +191,7 @@ spec fn Job.beats(self, frame: Frame, best: Block?, trial: Trial) -> Bool {
   theirs = @distance_from_middle(frame, @exact_top_of(frame, trial.first), trial.runs.size)
   if ours != theirs { return ours < theirs }
   if block.runs.size != trial.runs.size { return block.runs.size < trial.runs.size }
-  block.top <= @top_of(frame, trial.first)
+  block.top() <= @top_of(frame, trial.first)
 }
 
 // This is in 64ths of a tick.
@@ -204,7 +209,7 @@ spec fn Job.narrows_from_waist(self, frame: Frame) -> Bool {
 
   waist = @figure.waist(frame)
   every row: Row {
-    if 0 <= row.offset < @offset_count(frame) {
+    if @is_offset(frame, row.offset) {
       (top, room) = (@top_of(frame, row), @room(frame, row))
       not @is_dip(frame, row)
         and (top < waist + @padding or @room(frame, row.below(1)) <= room)
@@ -230,6 +235,6 @@ spec fn Job.gains_room(self, smaller: Frame, larger: Frame) -> Bool {
   opaque
 
   every row: Row {
-    if 0 <= row.offset < @offset_count(smaller) { @room(smaller, row) <= @room(larger, row) }
+    if @is_offset(smaller, row.offset) { @room(smaller, row) <= @room(larger, row) }
   }
 }

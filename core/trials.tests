@@ -14,9 +14,11 @@ fn job_of(case: Case) -> Job {
 }
 
 // Returns the top and the room of each row at this offset, for count rows each side of the origin.
-fn Job.rooms(self, frame: Frame, offset: Int, count: Int) -> List<(Int, Int)> {
+fn Job.rooms(self, frame: Frame, offset: Offset, count: Int) -> List<(Int, Int)> {
   List.filled_by(2 * count, at => {
-    top = @origin(frame, offset >= 32) + offset * @line_height / 32 + (at - count) * @line_height
+    top = @y_of(frame, offset.origin)
+      + offset.step * @line_height / 32
+      + (at - count) * @line_height
     span = if 0 <= top <= max_ticks - @line_height {
       @figure.span(frame, top, top + @line_height)
     } else {
@@ -62,29 +64,31 @@ fn rounding_error(case: Case, frame: Frame) -> Int {
   }
 }
 
-fn expect_convex_rooms(case: Case, length: Side, growth: Side, offset: Int) {
+fn expect_convex_rooms(case: Case, length: Side, growth: Side, step: Step) {
   asked = job_of(case)
   (smaller, larger) = (asked.frame_at(length), asked.frame_at(length + growth))
   count = larger.height * per_unit / asked.line_height + 2
-  (before, after) = (asked.rooms(smaller, offset, count), asked.rooms(larger, offset, count))
   allowed = max(rounding_error(case, smaller), rounding_error(case, larger))
-  expect asked.narrowing_error(larger, after) <= allowed
-  for at, (_, room) in before { expect room <= after[at].1 + allowed }
+  for origin in origins_for(asked.figure.widest(), asked.sizing) {
+    offset = Offset { origin, step }
+    (before, after) = (asked.rooms(smaller, offset, count), asked.rooms(larger, offset, count))
+    expect asked.narrowing_error(larger, after) <= allowed
+    for at, (_, room) in before { expect room <= after[at].1 + allowed }
+  }
 }
 
 type Length = Int where 1 <= it <= 200
-type Offset = Int where 0 <= it < 64
 
 test "rows narrow away from the waist, and gain room as a shape grows" (
   small: Small,
   length: Length,
   growth: Length,
-  offset: Offset,
+  step: Step,
 ) {
-  expect_convex_rooms(small.case(), length, growth, offset)
+  expect_convex_rooms(small.case(), length, growth, step)
 }
 
-test "rows narrow and gain room with a large padding" (seed: u32, growth: Length, offset: Offset) {
+test "rows narrow and gain room with a large padding" (seed: u32, growth: Length, step: Step) {
   case = Stress.large_padding.case(seed)
-  expect_convex_rooms(case, each(100, 300, 500, 1000, 3000), growth, offset)
+  expect_convex_rooms(case, each(100, 300, 500, 1000, 3000), growth, step)
 }

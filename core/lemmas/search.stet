@@ -1,21 +1,21 @@
 part of search
 
 // The row that a ruling starts with.
-spec fn Job.first_row(self, frame: Frame, offset: Int, ruling: Ruling) -> Row {
+spec fn Job.first_row(self, frame: Frame, offset: Offset, ruling: Ruling) -> Row {
   opaque
 
   claim result.offset == offset
 
-  from = @top_of(frame, Row { offset, index: 0 })
-  Row { offset, index: (ruling.top - from).floor_div(@line_height) }
+  from = @exact_top_of(frame, Row { offset, index: 0 })
+  Row { offset, index: (ruling.exact_top - from).floor_div(32 * @line_height) }
 }
 
 // The ruling has the right room for each of its rows, and has all that are in reach and have any.
-spec fn Job.lists_rows(self, frame: Frame, center: Int, offset: Int, ruling: Ruling) -> Bool {
+spec fn Job.lists_rows(self, frame: Frame, center: Int, offset: Offset, ruling: Ruling) -> Bool {
   opaque
 
   first = @first_row(frame, offset, ruling)
-  (ruling.rows.size == 0 or ruling.top == @top_of(frame, first))
+  (ruling.rows.size == 0 or ruling.exact_top == @exact_top_of(frame, first))
     and (every i, span in ruling.rows { wrap.room_in(span) == @room(frame, first.below(i)) })
     and every row: Row {
       if row.offset == offset and @is_in_reach(frame, center, row) and @room(frame, row) >= 0 {
@@ -34,23 +34,28 @@ proof fn band_is_listed(
   job: Job,
   frame: Frame,
   center: Int,
-  offset: Int,
+  offset: Offset,
   ruling: Ruling,
   highest: Int,
   lowest: Int,
 ) {
   require job.is_band(frame, center, highest, lowest)
-  require ruling.top
-    == highest + (job.top_of(frame, Row { offset, index: 0 }) - highest).floor_mod(job.line_height)
-  require ruling.top <= lowest, ruling.rows.size == (lowest - ruling.top) / job.line_height
+
+  spec exact_from = job.exact_top_of(frame, Row { offset, index: 0 })
+  spec top = rounded_down(ruling.exact_top)
+
+  require ruling.exact_top
+    == 32 * highest + (exact_from - 32 * highest).floor_mod(32 * job.line_height)
+  require top <= lowest, ruling.rows.size == (lowest - top) / job.line_height
   require every i, span in ruling.rows {
-    wrap.room_in(span) == job.figure.room(frame, ruling.top + i * job.line_height, job.line_height)
+    wrap.room_in(span) == job.figure.room(frame, top + i * job.line_height, job.line_height)
   }
 
   claim job.lists_rows(frame, center, offset, ruling)
 
   first = job.first_row(frame, offset, ruling)
-  prove ruling.top == job.top_of(frame, first)
+  prove ruling.exact_top == job.exact_top_of(frame, first)
+  prove top == job.top_of(frame, first)
 
   prove every row: Row {
     if row.offset == offset and job.is_in_reach(frame, center, row) and job.room(frame, row) >= 0 {
@@ -85,7 +90,7 @@ proof fn narrow_frame_cannot_fit(job: Job, frame: Frame, least_room: Int) {
   }
 }
 
-proof fn offset_is_ruled_out(job: Job, frame: Frame, offset: Int, ruling: Ruling) {
+proof fn offset_is_ruled_out(job: Job, frame: Frame, offset: Offset, ruling: Ruling) {
   require job.lists_rows(frame, job.figure.waist(frame), offset, ruling)
   require every row in 0..ruling.rows.size { not job.passage.can_start(ruling.rows, row) }
   claim every trial: Trial {
@@ -172,10 +177,10 @@ proof fn trial_is_placed(job: Job, frame: Frame, center: Int, ruling: Ruling, tr
   wrap.any_lines_are_placed(job.passage, trial.runs, ruling.rows, from)
 }
 
-proof fn ruling_has_no_dips(job: Job, frame: Frame, center: Int, offset: Int, ruling: Ruling) {
+proof fn ruling_has_no_dips(job: Job, frame: Frame, center: Int, offset: Offset, ruling: Ruling) {
   require job.lists_rows(frame, center, offset, ruling),
     job.narrows_from_waist(frame),
-    0 <= offset < job.offset_count(frame)
+    job.is_offset(frame, offset)
   claim wrap.has_no_dips(ruling.rows)
 }
 
@@ -186,7 +191,12 @@ proof fn shorter_is_too_small(job: Job, length: Int) {
   claim job.is_too_small(length)
 }
 
-proof fn trials_can_start(job: Job, frame: Frame, center: Int, offset: Int, ruling: Ruling) {
+// The best block so far is of the kind that's tried, if there's one yet.
+spec fn Job.is_candidate(self, frame: Frame, best: Block?) -> Bool {
+  if best is some(block) { @holds(frame, block) and @is_full_at_an_offset(frame, block) }
+}
+
+proof fn trials_can_start(job: Job, frame: Frame, center: Int, offset: Offset, ruling: Ruling) {
   require job.lists_rows(frame, center, offset, ruling)
   claim every trial: Trial {
     from = trial.first.index - job.first_row(frame, offset, ruling).index
@@ -205,23 +215,22 @@ proof fn block_stands_for_its_row(
   job: Job,
   frame: Frame,
   center: Int,
-  offset: Int,
+  offset: Offset,
   ruling: Ruling,
   row: Int,
   block: Block,
 ) {
   require job.lists_rows(frame, center, offset, ruling),
-    0 <= offset < job.offset_count(frame),
+    job.is_offset(frame, offset),
     0 <= row < ruling.rows.size
-  require block.top == ruling.top + row * job.line_height
-  require block.exact_top == 32 * block.top + offset * job.line_height % 32
+  require block.exact_top == ruling.exact_top + 32 * row * job.line_height
   require job.passage.is_split_into(block.runs), job.passage.are_full(block.runs, ruling.rows, row)
 
   spec first = job.first_row(frame, offset, ruling).below(row)
   claim job.is_full_at_an_offset(frame, block)
   claim every trial: Trial {
     if trial.first == first and job.is_tried(frame, center, trial) {
-      job.top_of(frame, trial.first) == block.top
+      job.top_of(frame, trial.first) == block.top()
         and job.exact_top_of(frame, trial.first) == block.exact_top
         and trial.runs.size == block.runs.size
     }
@@ -244,7 +253,7 @@ proof fn block_stands_for_its_row(
 proof fn block_fills_its_rows(job: Job, frame: Frame, block: Block, rows: [Span?]) {
   require job.is_full_at_an_offset(frame, block), rows.size == block.runs.size
   require every i, row in rows {
-    wrap.room_in(row) == job.figure.room(frame, block.top + i * job.line_height, job.line_height)
+    wrap.room_in(row) == job.figure.room(frame, block.top() + i * job.line_height, job.line_height)
   }
 
   claim job.passage.are_full(block.runs, rows, 0)

@@ -24,7 +24,7 @@ proof fn layout_keeps_clear(
   require layout.width == frame.width, layout.height == frame.height
   require layout.lines.size <= block.runs.size
   require every i, line in layout.lines {
-    line.shows(words, block.runs[i], block.top + i * job.line_height, job.line_height)
+    line.shows(words, block.runs[i], block.top() + i * job.line_height, job.line_height)
   }
 
   claim keeps_clear_of(layout, outline, frame.padding)
@@ -34,7 +34,7 @@ proof fn layout_keeps_clear(
     line.keeps_clear_of(outline, width, height, frame.padding)
   } by {
     run = block.runs[i]
-    top = block.top + i * job.line_height
+    top = block.top() + i * job.line_height
     rectangle_is_clear(
       outline,
       job.figure,
@@ -225,7 +225,7 @@ proof fn lines_have_the_words(label: Label, job: Job, block: Block, lines: [Line
   require job.line_height == ticks.rounded_up(label.line_height),
     have_their_words_text(lines, label.words)
   require every i, line in lines {
-    line.shows(label.words, block.runs[i], block.top + i * job.line_height, job.line_height)
+    line.shows(label.words, block.runs[i], block.top() + i * job.line_height, job.line_height)
   }
 
   claim has_each_word_once(lines, label.words) and respects_breaks(lines, label.words)
