@@ -6,11 +6,23 @@ pub data Block { exact_top: ExactY, runs: List<Run> }
 
 pub fn Block.top(self) -> Ticks { rounded_down(@exact_top) }
 
+// A block's center is midway between two ExactYs, so measuring it takes a unit that's half theirs.
+const parts_per_tick = 2 * steps_per_line
+
+// Returns how far the block's center is from the frame's middle, in those parts of a tick.
+fn Job.off_middle(self, frame: Frame, block: Block) -> Int {
+  spare = frame.height * per_unit - block.runs.size * @line_height
+  (2 * block.exact_top - spare * steps_per_line).abs()
+}
+
 // Among blocks that fit the same frame, the nearest to its middle wins, then the one with fewer
-// lines, and then the higher one. The distance is exact, so that rounding can't break a tie.
+// lines, and then the higher one.
 fn Job.rank(self, frame: Frame, block: Block) -> (Int, Int, Int) {
-  spare = (frame.height * per_unit - block.runs.size * @line_height) * steps_per_line
-  ((2 * block.exact_top - spare).abs(), block.runs.size, block.top())
+  (@off_middle(frame, block), block.runs.size, block.top())
+}
+
+fn Job.improves_on(self, frame: Frame, block: Block, best: Block?) -> Bool {
+  best is not some(other) or @rank(frame, block) < @rank(frame, other)
 }
 
 fn Job.placed_at(self, length: Side) -> (Frame, Block) {
@@ -34,10 +46,15 @@ fn Job.best_block(self, frame: Frame) -> Block? {
   if reach >= height { return best }
 
   // Between parallel sides, rounding may leave few rows with room. So this works outward until no
-  // block that's left could win. Each step covers those centered within half a reach of it.
+  // block that's left could win. Each pass covers those centered within half a reach of it.
   nearest = @room_nearest_middle(frame, best, @passage.least_room())
   var gone = 0
-  while ((2 * nearest - height).abs() + 2 * gone - reach) * steps_per_line <= @rank(frame, best).0 {
+  loop {
+    // No block that's left is nearer the middle than the inner edge of this pass.
+    pass_off_middle = ((nearest - height / 2).abs() + gone) * parts_per_tick
+    edge_off_middle = pass_off_middle - reach * parts_per_tick / 2
+    if edge_off_middle > @off_middle(frame, best) { return best }
+
     centers: List<Int> = if gone == 0 { [nearest] } else { [nearest - gone, nearest + gone] }
     for center in centers {
       if center == waist { continue }
@@ -47,8 +64,6 @@ fn Job.best_block(self, frame: Frame) -> Block? {
 
     gone += reach
   }
-
-  best
 }
 
 // Goes from the block's widest line toward the frame's middle, and returns the y at the center of a
@@ -125,10 +140,6 @@ fn Job.best_at(self, frame: Frame, center: Int, offset: Offset) -> Block? {
   }
 
   best
-}
-
-fn Job.improves_on(self, frame: Frame, block: Block, best: Block?) -> Bool {
-  best is not some(other) or @rank(frame, block) < @rank(frame, other)
 }
 
 fn Job.with_fewest_hyphens(self, frame: Frame, full: Block) -> Block {
