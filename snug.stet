@@ -17,7 +17,7 @@ import ./core/sizing as sizes
 import ./core/ticks { Frame, Ticks }
 import ./core/wrap { Passage, Run }
 
-part promises, core/lemmas/snug
+part promises, core/words, core/jobs, core/lines, core/lemmas/snug
 
 // If ends_line is true, a forced break follows the word. A blank line is a word with no text or
 // width. A word that may be split has parts, and then fit reads those in place of text and width.
@@ -198,204 +198,5 @@ pub fn measure(text: Str, width_of: fn(Str) -> F64) -> List<Word> {
 // counts as an ordinary one.
 pub fn measure_with_places(text: Str, width_of: fn(Str) -> F64) -> List<Word> {
   hyphen_width = width_of("-")
-  words_in(text.replace("\u{3000}", " "), word => {
-    parts = places.split(word).map(stretch => Part {
-      text: stretch.text,
-      width: width_of(stretch.text),
-      hyphen_width: if stretch.adds_hyphen { hyphen_width } else { none },
-    })
-
-    match parts {
-      [] => none
-      [only] => Word { text: only.text, width: only.width }
-      else => Word.of_parts(parts)
-    }
-  })
-}
-
-// A word is dropped if word_for returns none for it.
-fn words_in(text: Str, word_for: fn(Str) -> Word?) -> List<Word> {
-  var words = List<Word>()
-  for line in text.lines() {
-    if not words.is_empty() { words[words.size - 1].ends_line = true }
-    before = words.size
-    for found in line.words() {
-      if word_for(found) is some(word) { words.push(word) }
-    }
-
-    if words.size == before { words.push(Word { text: "", width: 0.0 }) }
-  }
-
-  // The caller may go on with more words, such as those in another font.
-  if text.ends_with("\n") { words[words.size - 1].ends_line = true }
-  words
-}
-
-fn job_for(label: Label, outline: Outline, sizing: Sizing, padding: F64) -> Job fails Problem {
-  claim if succeeds {
-    label.is_measured_by(result.passage) and not result.passage.may_hyphenate
-  }
-
-  claim if succeeds { result.sizing == sizing }
-  claim if succeeds { result.line_height == ticks.rounded_up(label.line_height) }
-  claim if succeeds { outline.is_drawn_by(result.figure) }
-  claim if succeeds { result.padding == ticks.rounded_up(padding) }
-
-  Job {
-    passage: label.passage(),
-    line_height: line_height_of(label) else fail :bad_line_height,
-    figure: outline.figure(),
-    sizing,
-    padding: ticks.from_units(padding) else fail :bad_padding,
-  }
-}
-
-fn Label.passage(self) -> Passage fails Problem {
-  claim if succeeds { @is_measured_by(result) and not result.may_hyphenate }
-  claim if succeeds {
-    (every word in @words { word.is_valid() }) and ticks.is_length(@space_width)
-  }
-
-  claim if fails :bad_word_width(i) { 0 <= i < @words.size and not @words[i].is_valid() }
-  claim if fails :bad_space_width { not ticks.is_length(@space_width) }
-  claim if fails { fails :bad_word_width(_) or fails :bad_space_width }
-
-  // A bad word is named before a bad space is.
-  space = ticks.from_units(@space_width)
-  var pieces = List<wrap.Piece>()
-  for at, (index, part) in positions_in(@words) {
-    invariant pieces.size == at and are_valid_before(@words, position_at(@words, at))
-    invariant space is none
-      or every i, piece in pieces { @has_piece(position_at(@words, i), piece) }
-
-    pieces.push(@words[index].piece(part, space else 0) else fail :bad_word_width(index))
-  }
-
-  if space is none { fail :bad_space_width }
-  if pieces.is_empty() { pieces.push(wrap.Piece { width: 0, gap: 0 }) }
-  Passage(pieces)
-}
-
-// Returns the index of the word and of the part for each of the passage's pieces.
-fn positions_in(words: [Word]) -> List<(Size, Size)> {
-  claim are_first_positions(result, words)
-  claim position_at(words, result.size) == Position { word: words.size, part: 0 }
-
-  var positions = List<(Size, Size)>()
-  for index, word in words {
-    invariant are_first_positions(positions, words)
-
-    for part in 0..max(word.parts.size, 1) {
-      invariant position_at(words, positions.size)
-        == if part < word.part_count() {
-          Position { word: index, part }
-        } else {
-          Position { word: index + 1, part: 0 }
-        }
-
-      positions.push((index, part))
-    }
-  }
-
-  positions
-}
-
-// Returns none if the part's width is bad, or its hyphen's.
-fn Word.piece(self, part: Size, space: Ticks) -> wrap.Piece? {
-  var width = @width, joint = wrap.Joint.free
-  if @parts.get(part) is some(given) {
-    width = given.width
-    if given.hyphen_width is some(hyphen) { joint = :hyphen(try ticks.from_units(hyphen)) }
-  }
-
-  is_last = part + 1 >= @parts.size
-  if is_last {
-    joint = if @ends_line { :forced_break } else { :free }
-  }
-
-  wrap.Piece { width: try ticks.from_units(width), gap: if is_last { space } else { 0 }, joint }
-}
-
-fn line_height_of(label: Label) -> LineHeight? {
-  if label.line_height < 1.0 { none } else { LineHeight(try ticks.from_units(label.line_height)) }
-}
-
-fn Outline.figure(self) -> Figure fails Problem {
-  claim if succeeds { @is_drawn_by(result) }
-
-  corners: List<(Int, Int)> = match self {
-    :ellipse => return :ellipse
-    :diamond => [(1, 0), (2, 1), (1, 2), (0, 1)]
-    :rectangle => [(0, 0), (1, 0), (1, 1), (0, 1)]
-    :polygon(given) => given
-  }
-
-  shape = Polygon(corners) catch flaw {
-    match flaw {
-      :not_convex => fail :not_convex
-      :too_large => fail :corners_too_far_apart
-    }
-  }
-
-  :polygon(shape)
-}
-
-fn lines_of(label: Label, job: Job, block: Block) -> List<Line> {
-  proved require label.words.size > 0 and label.is_measured_by(job.passage)
-  claim result.size == block.runs.size and have_their_words_text(result, label.words)
-  claim every i, run in block.runs {
-    result[i].shows(label.words, run, block.top() + i * job.line_height, job.line_height)
-  }
-
-  words = label.words
-  positions = positions_in(words)
-  var lines = List<Line>()
-  for at, run in block.runs {
-    invariant lines.size == at and have_their_words_text(lines, words)
-
-    proof positions_go_on(words, run.start, run.end - 1)
-    var text = text_of(words, positions, run)
-    has_added_hyphen = job.passage.pieces[run.end - 1].joint is :hyphen(_)
-    if has_added_hyphen { text.add("-") }
-    (first, last) = (positions[run.start], positions[run.end - 1])
-    lines.push(Line {
-      text,
-      start: first.0,
-      end: last.0 + 1,
-      x: ticks.to_units(run.left),
-      y: ticks.to_units(block.top() + at * job.line_height),
-      width: ticks.to_units(run.width),
-      height: ticks.to_units(job.line_height),
-      first_part: first.1,
-      last_part: last.1,
-      has_added_hyphen,
-    })
-  }
-
-  lines
-}
-
-fn text_of(words: [Word], positions: [(Size, Size)], run: Run) -> Text {
-  proved require are_first_positions(positions, words)
-  require run.start < run.end <= positions.size
-  claim result.bytes
-    == spelling(words, position_at(words, run.start), position_at(words, run.end - 1))
-
-  var text = ""
-  for at in run.start..run.end {
-    invariant text.bytes
-      == if at == run.start {
-        "".bytes
-      } else {
-        spelling(words, position_at(words, run.start), position_at(words, at - 1))
-      }
-
-    proof positions_go_on(words, run.start, at)
-    (index, part) = positions[at]
-    if at > run.start and part == 0 { text.add(" ") }
-    word = words[index]
-    if word.parts.is_empty() { text.add(word.text) } else { text.add(word.parts[part].text) }
-  }
-
-  text
+  words_in(places.with_plain_spaces(text), word => word_in_parts(word, hyphen_width, width_of))
 }

@@ -1,13 +1,17 @@
-// Finds the places in a word's text where a line may end.
+// Finds the places in a text where a line may end.
 
 const soft_hyphen = '\u{ad}'
 const zero_width_space = '\u{200b}'
+const ideographic_space = "\u{3000}"
 
 // The text between two places, and whether the place after it adds a hyphen.
 pub data Stretch { text: Text = "", adds_hyphen: Bool = false }
 
 // What the marks in front of a character ask for.
 type Mark = unmarked | hyphen | nothing
+
+// An ideographic space separates words as an ordinary one does, so this comes before they're found.
+pub fn with_plain_spaces(text: Str) -> Text { text.replace(ideographic_space, " ") }
 
 // Drops the word's marks, and splits what's left at each place. A word of only marks has no
 // stretches.
