@@ -25,7 +25,7 @@ fn Job.improves_on(self, frame: Frame, block: Block, best: Block?) -> Bool {
   best is not some(other) or @rank(frame, block) < @rank(frame, other)
 }
 
-fn Job.placed_at(self, length: Side) -> (Frame, Block) {
+fn Job.lay_out(self, length: Side) -> (Frame, Block) {
   claim result.0 == @frame_at(length) and @holds(result.0, result.1)
   claim @is_best(result.0, @figure.waist(result.0), result.1)
 
@@ -42,17 +42,17 @@ fn Job.best_block(self, frame: Frame) -> Block? {
   // room that's nearer its middle than any of them.
   waist = @figure.waist(frame)
   var best = try @best_around(frame, waist)
-  (reach, height) = (@reach(), frame.height * per_unit)
-  if reach >= height { return best }
+  (radius, height) = (@search_radius(), frame.height * per_unit)
+  if radius >= height { return best }
 
   // Between parallel sides, rounding may leave few rows with room. So this works outward until no
-  // block that's left could win. Each pass covers those centered within half a reach of it.
+  // block that's left could win. Each pass covers those centered within half a radius of it.
   nearest = @room_nearest_middle(frame, best, @passage.least_room())
   var gone = 0
   loop {
     // No block that's left is nearer the middle than the inner edge of this pass.
     pass_off_middle = ((nearest - height / 2).abs() + gone) * parts_per_tick
-    edge_off_middle = pass_off_middle - reach * parts_per_tick / 2
+    edge_off_middle = pass_off_middle - radius * parts_per_tick / 2
     if edge_off_middle > @off_middle(frame, best) { return best }
 
     centers: List<Int> = if gone == 0 { [nearest] } else { [nearest - gone, nearest + gone] }
@@ -62,7 +62,7 @@ fn Job.best_block(self, frame: Frame) -> Block? {
       if @rank(frame, other) < @rank(frame, best) { best = other }
     }
 
-    gone += reach
+    gone += radius
   }
 }
 

@@ -47,7 +47,7 @@ fn draw_tight_job(edit rng: random.Rng) -> Job {
   Job { passage, line_height, figure, sizing: :height(frame.height), padding }
 }
 
-test "no row of the frame is a better place for words that only just fit" (seed: u32) {
+test "no row of the frame is better for words that only just fit" (seed: u32) {
   set_time_limit(120s)
   var rng = random.new(seed)
 
@@ -59,7 +59,7 @@ fn expect_best_row(asked: Job) {
   (frame, chosen) = asked.smallest(10) else return
   (height, line_height) = (frame.height * per_unit, asked.line_height)
 
-  var places = List<(Int, Int, Int)>()
+  var ranks = List<(Int, Int, Int)>()
   for origin in asked.origins(frame) {
     for step in 0..32 {
       exact_first =
@@ -69,10 +69,10 @@ fn expect_best_row(asked: Job) {
       for row in 0..rows.size {
         :fits(runs) = asked.passage.wrap(rows[row..]) else continue
         distance = (2 * exact_first + 32 * ((2 * row + runs.size) * line_height - height)).abs()
-        places.push((distance, runs.size, first + row * line_height))
+        ranks.push((distance, runs.size, first + row * line_height))
       }
     }
   }
 
-  expect places.min() is some((_, count, top)) and (chosen.runs.size, chosen.top()) == (count, top)
+  expect ranks.min() is some((_, count, top)) and (chosen.runs.size, chosen.top()) == (count, top)
 }

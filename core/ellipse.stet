@@ -1,12 +1,12 @@
 // How much room a row has in an ellipse.
 //
 // An ellipse that's moved inward by a padding p is no longer an ellipse. But with radii a and b, it
-// is the union of these ellipses, one for each reach h from the smaller radius to the larger:
+// is the union of these ellipses, one for each h from the smaller radius to the larger:
 //
 //   x² / (a² - ph) + y² / (b² - ph) <= 1 - p / h
 //
-// Floats choose the reach, and exact arithmetic does the rest. So a poor choice could waste room,
-// but couldn't let a line stick out.
+// Floats choose h, and exact arithmetic does the rest. So a poor choice could waste room, but
+// couldn't let a line stick out.
 import ./ticks { Frame, Span, Ticks, per_unit }
 
 part lemmas/ellipse
@@ -26,40 +26,41 @@ pub fn span(frame: Frame, top: Ticks, bottom: Ticks) -> Span? {
   a = frame.width * per_unit / 2
   b = frame.height * per_unit / 2
   farthest = max((top - b).abs(), (bottom - b).abs())
-  half = try half_width(a, b, frame.padding, farthest, best_reach(a, b, frame.padding, farthest))
+  half =
+    try half_width(a, b, frame.padding, farthest, tangent_distance(a, b, frame.padding, farthest))
   proof disc_is_in_box(a, b, frame.padding, half, farthest)
   Span { left: a - half, right: a + half }
 }
 
 // Solves the equation above for x, rounding down.
-fn half_width(a: Ticks, b: Ticks, padding: Ticks, y: Ticks, reach: Ticks) -> Int? {
-  require reach > 0
+fn half_width(a: Ticks, b: Ticks, padding: Ticks, y: Ticks, h: Ticks) -> Int? {
+  require h > 0
   claim if result is some(x) { 0 <= x <= a and is_box_clear(a, b, padding, x, y) }
 
-  across = a * a - padding * reach
-  down = b * b - padding * reach
+  across = a * a - padding * h
+  down = b * b - padding * h
   if across <= 0 or down <= 0 { return none }
-  slack = down - y * y + (-i128(padding) * down).floor_div(reach)
+  slack = down - y * y + (-i128(padding) * down).floor_div(h)
   if slack < 0 { return none }
   proof mul_monotonic(slack, down, across)
   prove across * slack / down <= across
   x = Int(across * slack / down).isqrt()
   prove x <= a by { cancel(x * x, across, down) }
 
-  proof inner_ellipse_is_clear(a, b, padding, reach, slack, x, y)
+  proof inner_ellipse_is_clear(a, b, padding, h, slack, x, y)
   x
 }
 
-// Returns the reach whose ellipse is widest at y. It's the distance from the center to the tangent
-// that a circle of the padding touches, when it's pushed sideways as far as it goes.
-fn best_reach(a: Ticks, b: Ticks, padding: Ticks, y: Ticks) -> Ticks {
+// Returns the h whose ellipse is widest at y. It's the distance from the center to the tangent that
+// a circle of the padding touches, when it's pushed sideways as far as it goes.
+fn tangent_distance(a: Ticks, b: Ticks, padding: Ticks, y: Ticks) -> Ticks {
   least = min(a, b)
   if padding == 0 { return least }
   (a_squared, b_squared) = (F64(a * a), F64(b * b))
   least + (a - b).abs().partition_point(step => {
-    reach = F64(least + step + 1)
-    sine = ((a_squared - reach * reach) / (a_squared - b_squared)).sqrt()
-    circle_y = sine * (b_squared / reach - F64(padding))
+    h = F64(least + step + 1)
+    sine = ((a_squared - h * h) / (a_squared - b_squared)).sqrt()
+    circle_y = sine * (b_squared / h - F64(padding))
     if a > b { circle_y > F64(y) } else { circle_y < F64(y) }
   })
 }

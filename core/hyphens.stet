@@ -56,8 +56,8 @@ fn Passage.choices(self, lefts: [Int], latest: Size, room: Int, below: Choices) 
   proved require @may_hyphenate and @has_lefts(lefts) and latest < below.latest <= @pieces.size
   claim result.latest == latest and @are_best(result, room, below)
 
-  // As the start moves back, each end comes into reach once and goes out of it once. Hyphens differ
-  // in width, so ends don't go in the order that they came.
+  // As the start moves back, each end is added once, and dropped once its line is too wide. Hyphens
+  // differ in width, so ends don't go in the order that they came.
   var ends = Heap<Choice>(), best = List<Choice?>()
   for start in reverse 0..below.latest {
     // The heap has every end that fits, and may have others that are just too far.

@@ -7,15 +7,15 @@ part of search
 // is however many it then takes.
 type Ruling { exact_top: ExactY, rows: List<Span?> }
 
-// Returns the rows within reach of the center, which is the waist when a size is tried.
+// Returns the rows within the search radius of the center, which is the waist when a size is tried.
 inline fn Job.ruling(self, frame: Frame, center: Int, offset: Offset) -> Ruling {
   proved require frame.padding == @padding
   claim @lists_rows(frame, center, offset, result)
   claim @figure.are_clear(frame, result.rows, rounded_down(result.exact_top), @line_height)
 
-  reach = @reach()
-  highest = max(center - reach, @padding)
-  lowest = min(center + reach, frame.height * per_unit - @padding)
+  radius = @search_radius()
+  highest = max(center - radius, @padding)
+  lowest = min(center + radius, frame.height * per_unit - @padding)
 
   exact_top = @first_top_from(frame, offset, highest)
   if exact_top > lowest * steps_per_line { return Ruling { exact_top: 0, rows: [] } }
@@ -27,9 +27,10 @@ inline fn Job.ruling(self, frame: Frame, center: Int, offset: Offset) -> Ruling 
   ruling
 }
 
-// The roomiest row is within the padding of the waist. Rows that not even a piece to a line would
-// reach from there are left out, since text that fits in them also fits nearer.
-fn Job.reach(self) -> Int { (@passage.pieces.size + 1) * @line_height + @padding }
+// How far above and below a center rows are tried. The roomiest row is within the padding of the
+// waist, and the text takes at most a line for each piece from there. Text that fits further out
+// also fits nearer.
+fn Job.search_radius(self) -> Int { (@passage.pieces.size + 1) * @line_height + @padding }
 
 // Returns the first row at or after from in which the passage can start, and its lines from there.
 inline fn Job.first_fit(self, rows: [Span?], from: Size) -> (Size, List<Run>)? {

@@ -43,12 +43,12 @@ pub fn Job.smallest(self, min_saving: Percent, least: Side = 1) -> (Frame, Block
   if @passage.has_hyphen_places() {
     hyphenated = @with_hyphens()
     if hyphenated.least_length(least) is some(length) and pays(length, plain, min_saving) {
-      (frame, full) = hyphenated.placed_at(length)
+      (frame, full) = hyphenated.lay_out(length)
       return (frame, hyphenated.with_fewest_hyphens(frame, full))
     }
   }
 
-  @placed_at(try plain)
+  @lay_out(try plain)
 }
 
 pub fn Job.with_hyphens(self) -> Job {

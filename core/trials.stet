@@ -38,23 +38,23 @@ spec fn Job.fits(self, frame: Frame, trial: Trial) -> Bool {
     and every i, run in trial.runs { run.width <= @room(frame, trial.first.below(i)) }
 }
 
-// The trial fits with as many pieces in each line as there's room for, and is in reach of the
-// center.
+// The trial fits with as many pieces in each line as there's room for, and is within the search
+// radius of the center.
 spec fn Job.is_tried(self, frame: Frame, center: Int, trial: Trial) -> Bool {
   opaque
 
   @fits(frame, trial) and every i, run in trial.runs {
     row = trial.first.below(i)
-    run.end == @passage.line_end(run.start, @room(frame, row)) and @is_in_reach(frame, center, row)
+    run.end == @passage.line_end(run.start, @room(frame, row)) and @is_in_radius(frame, center, row)
   }
 }
 
 // The row is within the padding of the center, and a line more than one for each piece.
-spec fn Job.is_in_reach(self, frame: Frame, center: Int, row: Row) -> Bool {
+spec fn Job.is_in_radius(self, frame: Frame, center: Int, row: Row) -> Bool {
   opaque
 
-  reach = @padding + (@passage.pieces.size + 1) * @line_height
-  center - reach <= @top_of(frame, row) <= center + reach - @line_height
+  radius = @padding + (@passage.pieces.size + 1) * @line_height
+  center - radius <= @top_of(frame, row) <= center + radius - @line_height
 }
 
 // Nothing that the search tries fits. If the rows' room is as a convex shape's should be, then
@@ -141,7 +141,7 @@ pub spec fn Job.is_hyphenated_choice(
     and @with_hyphens().has_fewest_hyphens(frame, block)
 }
 
-// The block is one of the kind that's tried, and none that's in reach of the center comes before
+// The block is one of the kind that's tried, and none that's tried around the center comes before
 // it.
 pub spec fn Job.is_best(self, frame: Frame, center: Int, block: Block) -> Bool {
   @is_full_at_an_offset(frame, block) and every trial: Trial {

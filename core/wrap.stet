@@ -37,17 +37,17 @@ pub type Wrapped =
 pub fn Passage.wrap(self, rows: [Span?]) -> Wrapped {
   claim if result is :fits(runs) { @is_split_into(runs) and are_within(runs, rows) }
   claim if result is :fits(runs) { @are_full(runs, rows, 0) }
-  claim (result is :overflows) == (@placed(rows, 0, rows.size) < @pieces.size)
+  claim (result is :overflows) == (@taken(rows, 0, rows.size) < @pieces.size)
   claim if result is :leaves_gap(needed) {
     0 < needed <= rows.size
-      and @placed(rows, 0, needed - 1) < @pieces.size
+      and @taken(rows, 0, needed - 1) < @pieces.size
       and not @can_start(rows, 0)
   }
 
   var runs = List<Run>(), next: Size = 0, used: Size = 0
   runs.reserve(min(rows.size, @chunks.size))
   for at, row in rows {
-    invariant used == at and runs.size <= used and @start_of(next) == @placed(rows, 0, used)
+    invariant used == at and runs.size <= used and @start_of(next) == @taken(rows, 0, used)
     invariant runs.size < used or @are_full(runs, rows, 0)
     invariant runs.size == used or any i in 0..used { @is_gap(rows, 0, i) }
     invariant next <= @chunks.size and @begins_with(runs, @start_of(next))
@@ -61,7 +61,7 @@ pub fn Passage.wrap(self, rows: [Span?]) -> Wrapped {
     }
   }
 
-  proof placed_grows(self, rows, 0, used, rows.size)
+  proof taken_grows(self, rows, 0, used, rows.size)
   if next < @chunks.size { return :overflows }
   if runs.size < used { :leaves_gap(used) } else { :fits(runs) }
 }
@@ -185,22 +185,22 @@ pub spec fn Passage.are_full(self, runs: [Run], rows: [Span?], from: Int) -> Boo
 }
 
 // How many pieces the rows in from..to take, if each takes all that it can and may stay empty.
-pub spec fn Passage.placed(self, rows: [Span?], from: Int, to: Int) -> Int {
+pub spec fn Passage.taken(self, rows: [Span?], from: Int, to: Int) -> Int {
   decreases to - from
   claim 0 <= result <= @pieces.size
 
   if not 0 <= from < to <= rows.size { return 0 }
-  @line_end(@placed(rows, from, to - 1), room_in(rows[to - 1]))
+  @line_end(@taken(rows, from, to - 1), room_in(rows[to - 1]))
 }
 
 // Full lines from this row on take every piece, and leave no row empty on the way.
 pub spec fn Passage.can_start(self, rows: [Span?], from: Int) -> Bool {
-  @placed(rows, from, rows.size) == @pieces.size
+  @taken(rows, from, rows.size) == @pieces.size
     and every row in from..rows.size { not @is_gap(rows, from, row) }
 }
 
 pub spec fn Passage.is_gap(self, rows: [Span?], from: Int, row: Int) -> Bool {
-  @placed(rows, from, row) == @placed(rows, from, row + 1) < @pieces.size
+  @taken(rows, from, row) == @taken(rows, from, row + 1) < @pieces.size
 }
 
 // No row has less room than both one above it and one below it.

@@ -15,7 +15,7 @@ test "measure splits at spaces and tabs, and a newline forces a break" {
 
 expect snug.measure("", by_length) == []
 
-test "a blank line keeps its place in the layout" {
+test "a blank line is kept in the layout" {
   label = Label {
     words: snug.measure("\na b\n \nc", by_length),
     space_width: 1.0,

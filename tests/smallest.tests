@@ -56,8 +56,8 @@ fn could_fit(case: Case, length: Int, spare: F64 = hairline, may_hyphenate: Bool
 // Tries the rows near this y, at each offset from it.
 fn fits_around(pieces: [Piece], line_height: F64, shape: Shape, y: F64, spare: F64) -> Bool {
   // This is twice as far each way as the package looks, and a frame may be too tall to search.
-  reach = F64(2 * pieces.size + 12) * line_height + 2.0 * shape.padding
-  steps = (reach / line_height).to_int() else panic("it's finite")
+  radius = F64(2 * pieces.size + 12) * line_height + 2.0 * shape.padding
+  steps = (radius / line_height).to_int() else panic("it's finite")
   32.any_below(offset => {
     tops = List.filled_by(2 * steps, row => {
       y + rounded_down(F64((row - steps) * 32 + offset) * line_height / 32.0)

@@ -194,5 +194,5 @@ proof fn no_line_starts_later(passage: Passage, full: [Run], rows: [Span?], othe
   claim other[at].start <= full[at].start
 
   full_lines_keep_ahead(passage, other, rows, 0, at)
-  full_lines_place(passage, full, rows, 0, at)
+  full_lines_take(passage, full, rows, 0, at)
 }

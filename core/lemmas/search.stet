@@ -10,7 +10,7 @@ spec fn Job.first_row(self, frame: Frame, offset: Offset, ruling: Ruling) -> Row
   Row { offset, index: (ruling.exact_top - from).floor_div(32 * @line_height) }
 }
 
-// The ruling has the right room for each of its rows, and has all that are in reach and have any.
+// The ruling has the right room for each of its rows, and has all in the radius that have any.
 spec fn Job.lists_rows(self, frame: Frame, center: Int, offset: Offset, ruling: Ruling) -> Bool {
   opaque
 
@@ -18,16 +18,16 @@ spec fn Job.lists_rows(self, frame: Frame, center: Int, offset: Offset, ruling: 
   (ruling.rows.size == 0 or ruling.exact_top == @exact_top_of(frame, first))
     and (every i, span in ruling.rows { wrap.room_in(span) == @room(frame, first.below(i)) })
     and every row: Row {
-      if row.offset == offset and @is_in_reach(frame, center, row) and @room(frame, row) >= 0 {
+      if row.offset == offset and @is_in_radius(frame, center, row) and @room(frame, row) >= 0 {
         0 <= row.index - first.index < ruling.rows.size
       }
     }
 }
 
 spec fn Job.is_band(self, frame: Frame, center: Int, highest: Int, lowest: Int) -> Bool {
-  reach = @padding + (@passage.pieces.size + 1) * @line_height
-  highest <= max(center - reach, frame.padding)
-    and lowest >= min(center + reach, frame.height * per_unit - frame.padding)
+  radius = @padding + (@passage.pieces.size + 1) * @line_height
+  highest <= max(center - radius, frame.padding)
+    and lowest >= min(center + radius, frame.height * per_unit - frame.padding)
 }
 
 proof fn band_is_listed(
@@ -58,7 +58,7 @@ proof fn band_is_listed(
   prove top == job.top_of(frame, first)
 
   prove every row: Row {
-    if row.offset == offset and job.is_in_reach(frame, center, row) and job.room(frame, row) >= 0 {
+    if row.offset == offset and job.is_in_radius(frame, center, row) and job.room(frame, row) >= 0 {
       0 <= row.index - first.index < ruling.rows.size
     }
   }
@@ -100,8 +100,8 @@ proof fn offset_is_ruled_out(job: Job, frame: Frame, offset: Offset, ruling: Rul
     if job.is_tried(frame, waist, trial) { trial_can_start(job, frame, waist, ruling, trial) }
     if job.narrows_from_waist(frame) and job.fits(frame, trial) {
       wrap.lines_have_pieces(job.passage, trial.runs, trial.runs.size)
-      nearer = moved_into_reach(job, frame, trial)
-      trial_is_placed(job, frame, waist, ruling, nearer)
+      nearer = moved_into_radius(job, frame, trial)
+      ruling_takes_all(job, frame, waist, ruling, nearer)
       ruling_has_no_dips(job, frame, waist, offset, ruling)
       wrap.gaps_can_be_closed(job.passage, ruling.rows, 0)
     }
@@ -109,23 +109,23 @@ proof fn offset_is_ruled_out(job: Job, frame: Frame, offset: Offset, ruling: Rul
 }
 
 // Text that fits far from the waist also fits a row nearer.
-spec fn moved_into_reach(job: Job, frame: Frame, trial: Trial) -> Trial {
+spec fn moved_into_radius(job: Job, frame: Frame, trial: Trial) -> Trial {
   require job.narrows_from_waist(frame), job.fits(frame, trial)
   require trial.runs.size <= job.passage.pieces.size
   decreases max(max(job.overshoot_down(frame, trial), job.overshoot_up(frame, trial)), 0)
   claim result.first.offset == trial.first.offset and job.fits(frame, result)
   claim every i in 0..result.runs.size {
-    job.is_in_reach(frame, job.figure.waist(frame), result.first.below(i))
+    job.is_in_radius(frame, job.figure.waist(frame), result.first.below(i))
   }
 
   if job.overshoot_down(frame, trial) > 0 {
     proof fits_a_row_higher(job, frame, trial)
-    moved_into_reach(job, frame, trial.moved(-1))
+    moved_into_radius(job, frame, trial.moved(-1))
   } else if job.overshoot_up(frame, trial) > 0 {
     proof fits_a_row_lower(job, frame, trial)
-    moved_into_reach(job, frame, trial.moved(1))
+    moved_into_radius(job, frame, trial.moved(1))
   } else {
-    proof near_trial_is_in_reach(job, frame, trial)
+    proof near_trial_is_in_radius(job, frame, trial)
     trial
   }
 }
@@ -153,20 +153,20 @@ proof fn fits_a_row_lower(job: Job, frame: Frame, trial: Trial) {
   claim job.fits(frame, trial.moved(1)) and job.overshoot_down(frame, trial.moved(1)) <= 0
 }
 
-proof fn near_trial_is_in_reach(job: Job, frame: Frame, trial: Trial) {
+proof fn near_trial_is_in_radius(job: Job, frame: Frame, trial: Trial) {
   require job.overshoot_down(frame, trial) <= 0, job.overshoot_up(frame, trial) <= 0
   require trial.runs.size <= job.passage.pieces.size
   claim every i in 0..trial.runs.size {
-    job.is_in_reach(frame, job.figure.waist(frame), trial.first.below(i))
+    job.is_in_radius(frame, job.figure.waist(frame), trial.first.below(i))
   } by {
     mul_monotonic(i + 1, job.passage.pieces.size, job.line_height)
   }
 }
 
-proof fn trial_is_placed(job: Job, frame: Frame, center: Int, ruling: Ruling, trial: Trial) {
+proof fn ruling_takes_all(job: Job, frame: Frame, center: Int, ruling: Ruling, trial: Trial) {
   require job.lists_rows(frame, center, trial.first.offset, ruling), job.fits(frame, trial)
-  require every i in 0..trial.runs.size { job.is_in_reach(frame, center, trial.first.below(i)) }
-  claim job.passage.placed(ruling.rows, 0, ruling.rows.size) == job.passage.pieces.size
+  require every i in 0..trial.runs.size { job.is_in_radius(frame, center, trial.first.below(i)) }
+  claim job.passage.taken(ruling.rows, 0, ruling.rows.size) == job.passage.pieces.size
 
   first = job.first_row(frame, trial.first.offset, ruling)
   from = trial.first.index - first.index
@@ -174,7 +174,7 @@ proof fn trial_is_placed(job: Job, frame: Frame, center: Int, ruling: Ruling, tr
     0 <= from + i < ruling.rows.size and run.width <= wrap.room_in(ruling.rows[from + i])
   }
 
-  wrap.any_lines_are_placed(job.passage, trial.runs, ruling.rows, from)
+  wrap.full_lines_take_all(job.passage, trial.runs, ruling.rows, from)
 }
 
 proof fn ruling_has_no_dips(job: Job, frame: Frame, center: Int, offset: Offset, ruling: Ruling) {

@@ -1,11 +1,11 @@
 part of wrap
 
-proof fn placed_grows(passage: Passage, rows: [Span?], from: Int, to: Int, later: Int) {
+proof fn taken_grows(passage: Passage, rows: [Span?], from: Int, to: Int, later: Int) {
   require to <= later <= rows.size
   decreases later - to
-  claim passage.placed(rows, from, to) <= passage.placed(rows, from, later)
+  claim passage.taken(rows, from, to) <= passage.taken(rows, from, later)
 
-  if to < later { placed_grows(passage, rows, from, to, later - 1) }
+  if to < later { taken_grows(passage, rows, from, to, later - 1) }
 }
 
 // A line that starts later, with at least as much room, ends no earlier.
@@ -24,7 +24,7 @@ proof fn line_end_grows(passage: Passage, start: Int, room: Int, later: Int, mor
   }
 }
 
-proof fn starting_higher_places_more(
+proof fn starting_higher_takes_more(
   passage: Passage,
   rows: [Span?],
   from: Int,
@@ -33,16 +33,16 @@ proof fn starting_higher_places_more(
 ) {
   require 0 <= from <= lower, to <= rows.size
   decreases to - lower
-  claim passage.placed(rows, lower, to) <= passage.placed(rows, from, to)
+  claim passage.taken(rows, lower, to) <= passage.taken(rows, from, to)
 
   if lower < to {
-    starting_higher_places_more(passage, rows, from, lower, to - 1)
+    starting_higher_takes_more(passage, rows, from, lower, to - 1)
     room = room_in(rows[to - 1])
     line_end_grows(
       passage,
-      passage.placed(rows, lower, to - 1),
+      passage.taken(rows, lower, to - 1),
       room,
-      passage.placed(rows, from, to - 1),
+      passage.taken(rows, from, to - 1),
       room,
     )
   }
@@ -61,27 +61,27 @@ spec fn chunk_after_line(passage: Passage, first: Int, room: Int) -> Int {
 }
 
 // Each row of a block takes at least one chunk, until none is left.
-spec fn chunks_placed(passage: Passage, rows: [Span?], from: Int, to: Int) -> Int {
+spec fn chunks_taken(passage: Passage, rows: [Span?], from: Int, to: Int) -> Int {
   require 0 <= from <= to <= rows.size, passage.can_start(rows, from)
   decreases to - from
   claim min(to - from, passage.chunks.size) <= result <= passage.chunks.size
-  claim passage.placed(rows, from, to) == passage.start_of(result)
+  claim passage.taken(rows, from, to) == passage.start_of(result)
 
   if from == to { return 0 }
-  above = chunks_placed(passage, rows, from, to - 1)
+  above = chunks_taken(passage, rows, from, to - 1)
   chunk_after_line(passage, above, room_in(rows[to - 1]))
 }
 
 // If pieces are still left at `to`, no block can start from here until a chunk to a line would pass
 // it.
 pub proof fn skipped_rows_cannot_start(passage: Passage, rows: [Span?], from: Int, to: Int) {
-  require 0 <= from <= to <= rows.size, passage.placed(rows, from, to) < passage.pieces.size
+  require 0 <= from <= to <= rows.size, passage.taken(rows, from, to) < passage.pieces.size
   claim every row in from..rows.size {
     if row + passage.most_full_lines() <= to or to == rows.size { not passage.can_start(rows, row) }
   } by {
-    starting_higher_places_more(passage, rows, from, row, to)
+    starting_higher_takes_more(passage, rows, from, row, to)
     if row <= to and passage.can_start(rows, row) {
-      prove chunks_placed(passage, rows, row, to) < passage.chunks.size
+      prove chunks_taken(passage, rows, row, to) < passage.chunks.size
     }
   }
 }
@@ -90,28 +90,28 @@ pub proof fn skipped_rows_cannot_start(passage: Passage, rows: [Span?], from: In
 pub proof fn rest_wraps_alike(passage: Passage, rows: [Span?], from: Int) {
   require 0 <= from <= rows.size
   claim every count in 0..=rows.size - from {
-    passage.placed(rows[from..], 0, count) == passage.placed(rows, from, from + count)
+    passage.taken(rows[from..], 0, count) == passage.taken(rows, from, from + count)
   }
 
   claim if passage.can_start(rows, from) { passage.can_start(rows[from..], 0) }
 }
 
-proof fn full_lines_place(passage: Passage, runs: [Run], rows: [Span?], from: Int, count: Int) {
+proof fn full_lines_take(passage: Passage, runs: [Run], rows: [Span?], from: Int, count: Int) {
   require passage.is_split_into(runs), passage.are_full(runs, rows, from), 0 <= count <= runs.size
   decreases count
-  claim passage.placed(rows, from, from + count) == pieces_before(runs, count)
+  claim passage.taken(rows, from, from + count) == pieces_before(runs, count)
 
-  if count > 0 { full_lines_place(passage, runs, rows, from, count - 1) }
+  if count > 0 { full_lines_take(passage, runs, rows, from, count - 1) }
 }
 
 pub proof fn full_lines_can_start(passage: Passage, runs: [Run], rows: [Span?], from: Int) {
   require passage.is_split_into(runs), passage.are_full(runs, rows, from)
   claim passage.can_start(rows, from)
 
-  full_lines_place(passage, runs, rows, from, runs.size)
-  placed_grows(passage, rows, from, from + runs.size, rows.size)
+  full_lines_take(passage, runs, rows, from, runs.size)
+  taken_grows(passage, rows, from, from + runs.size, rows.size)
   prove every row in from..rows.size { not passage.is_gap(rows, from, row) } by {
-    if row >= from + runs.size { placed_grows(passage, rows, from, from + runs.size, row) }
+    if row >= from + runs.size { taken_grows(passage, rows, from, from + runs.size, row) }
   }
 }
 
@@ -163,10 +163,10 @@ proof fn full_line_is_longest(passage: Passage, start: Int, end: Int, room: Int)
 }
 
 // If any way to break the lines fits, then full lines take every piece, though they may leave gaps.
-pub proof fn any_lines_are_placed(passage: Passage, runs: [Run], rows: [Span?], from: Int) {
+pub proof fn full_lines_take_all(passage: Passage, runs: [Run], rows: [Span?], from: Int) {
   require passage.is_split_into(runs), 0 <= from <= rows.size - runs.size
   require every i, run in runs { run.width <= room_in(rows[from + i]) }
-  claim passage.placed(rows, 0, rows.size) == passage.pieces.size
+  claim passage.taken(rows, 0, rows.size) == passage.pieces.size
 
   full_lines_keep_ahead(passage, runs, rows, from, runs.size)
 }
@@ -181,13 +181,13 @@ proof fn full_lines_keep_ahead(
   require passage.is_split_into(runs), 0 <= from <= rows.size - runs.size, 0 <= count <= runs.size
   require every i, run in runs { run.width <= room_in(rows[from + i]) }
   decreases count
-  claim pieces_before(runs, count) <= passage.placed(rows, 0, from + count)
+  claim pieces_before(runs, count) <= passage.taken(rows, 0, from + count)
 
   if count > 0 {
     full_lines_keep_ahead(passage, runs, rows, from, count - 1)
     (run, room) = (runs[count - 1], room_in(rows[from + (count - 1)]))
     full_line_is_longest(passage, run.start, run.end, room)
-    line_end_grows(passage, run.start, room, passage.placed(rows, 0, from + count - 1), room)
+    line_end_grows(passage, run.start, room, passage.taken(rows, 0, from + count - 1), room)
   }
 }
 
@@ -195,21 +195,21 @@ proof fn full_lines_keep_ahead(
 // roomier on the way down, so their pieces also fit a row lower, and that leaves one gap fewer.
 pub proof fn gaps_can_be_closed(passage: Passage, rows: [Span?], from: Int) {
   require has_no_dips(rows), 0 <= from <= rows.size
-  require passage.placed(rows, from, rows.size) == passage.pieces.size > 0
+  require passage.taken(rows, from, rows.size) == passage.pieces.size > 0
   decreases rows.size - from
   claim any row in from..rows.size { passage.can_start(rows, row) }
 
   if passage.can_start(rows, from) { return }
   prove every gap in from..rows.size {
     if passage.is_gap(rows, from, gap) {
-      passage.placed(rows, from + 1, rows.size) == passage.pieces.size
+      passage.taken(rows, from + 1, rows.size) == passage.pieces.size
     }
   } by {
     roomier_row_follows(passage, rows, from, gap, rows.size)
 
     // A row above the gap can't be roomier than the next, or that would be a dip.
     prove every row in from..gap { room_in(rows[row]) <= room_in(rows[row + 1]) }
-    lower_rows_place_more(passage, rows, from, gap)
+    lower_rows_take_more(passage, rows, from, gap)
     lead_is_kept(passage, rows, from, from + 1, gap + 1, rows.size)
   }
 
@@ -219,40 +219,40 @@ pub proof fn gaps_can_be_closed(passage: Passage, rows: [Span?], from: Int) {
 proof fn roomier_row_follows(passage: Passage, rows: [Span?], from: Int, gap: Int, to: Int) {
   require 0 <= from <= gap < to <= rows.size, passage.is_gap(rows, from, gap)
   decreases to - gap
-  claim passage.placed(rows, from, to) == passage.placed(rows, from, gap)
+  claim passage.taken(rows, from, to) == passage.taken(rows, from, gap)
     or any row in gap + 1..to { room_in(rows[row]) > room_in(rows[gap]) }
 
   if gap + 1 < to {
     roomier_row_follows(passage, rows, from, gap, to - 1)
-    (start, room) = (passage.placed(rows, from, gap), room_in(rows[to - 1]))
+    (start, room) = (passage.taken(rows, from, gap), room_in(rows[to - 1]))
     if room <= room_in(rows[gap]) {
       line_end_grows(passage, start, room, start, room_in(rows[gap]))
     }
   }
 }
 
-proof fn lower_rows_place_more(passage: Passage, rows: [Span?], from: Int, to: Int) {
+proof fn lower_rows_take_more(passage: Passage, rows: [Span?], from: Int, to: Int) {
   require 0 <= from <= to < rows.size
   require every row in from..to { room_in(rows[row]) <= room_in(rows[row + 1]) }
   decreases to - from
-  claim passage.placed(rows, from, to) <= passage.placed(rows, from + 1, to + 1)
+  claim passage.taken(rows, from, to) <= passage.taken(rows, from + 1, to + 1)
 
   if from < to {
-    lower_rows_place_more(passage, rows, from, to - 1)
-    (start, later) = (passage.placed(rows, from, to - 1), passage.placed(rows, from + 1, to))
+    lower_rows_take_more(passage, rows, from, to - 1)
+    (start, later) = (passage.taken(rows, from, to - 1), passage.taken(rows, from + 1, to))
     line_end_grows(passage, start, room_in(rows[to - 1]), later, room_in(rows[to]))
   }
 }
 
 proof fn lead_is_kept(passage: Passage, rows: [Span?], behind: Int, ahead: Int, at: Int, to: Int) {
   require 0 <= behind <= at, 0 <= ahead <= at, at <= to <= rows.size
-  require passage.placed(rows, behind, at) <= passage.placed(rows, ahead, at)
+  require passage.taken(rows, behind, at) <= passage.taken(rows, ahead, at)
   decreases to - at
-  claim passage.placed(rows, behind, to) <= passage.placed(rows, ahead, to)
+  claim passage.taken(rows, behind, to) <= passage.taken(rows, ahead, to)
 
   if at < to {
     lead_is_kept(passage, rows, behind, ahead, at, to - 1)
-    (start, later) = (passage.placed(rows, behind, to - 1), passage.placed(rows, ahead, to - 1))
+    (start, later) = (passage.taken(rows, behind, to - 1), passage.taken(rows, ahead, to - 1))
     line_end_grows(passage, start, room_in(rows[to - 1]), later, room_in(rows[to - 1]))
   }
 }
@@ -268,5 +268,5 @@ pub proof fn full_lines_are_no_more(
   require passage.is_split_into(other), passage.are_full(other, rows, from)
   claim runs.size <= other.size
 
-  if other.size < runs.size { full_lines_place(passage, runs, rows, from, other.size) }
+  if other.size < runs.size { full_lines_take(passage, runs, rows, from, other.size) }
 }

@@ -126,7 +126,7 @@ fn rank(height: F64, label: Label, top: F64, count: Int) -> (F64, Int, F64) {
   (((top + bottom) / 2.0 - height / 2.0).abs(), count, top)
 }
 
-fn check_placement(case: Case) {
+fn check_positions(case: Case) {
   layout = case.layout() else return
   shape = shape_of(case, layout.width, layout.height)
   rows = Rows { shape, line_height: case.label.line_height }
@@ -144,22 +144,22 @@ fn check_placement(case: Case) {
 
 test "full lines are centered in their rows, at the offset nearest the middle" (small: Small) {
   set_time_limit(120s)
-  check_placement(small.case())
+  check_positions(small.case())
 }
 
 test "lines are centered and nearest the middle with a large padding or a long label" (seed: u32) {
   set_time_limit(120s)
-  check_placement(each(Stress.large_padding, Stress.long_label).case(seed))
+  check_positions(each(Stress.large_padding, Stress.long_label).case(seed))
 }
 
 test "lines are centered and nearest the middle in a shape much taller than its label" (seed: u32) {
   set_time_limit(120s)
-  check_placement(Stress.tall_shape.case(seed))
+  check_positions(Stress.tall_shape.case(seed))
 }
 
 test "a word that exactly fills the room between upright sides is centered and nearest the middle" {
   label = Label { words: [Word { text: "w", width: 4.0 }], space_width: 6.44, line_height: 4.0 }
-  check_placement(Case { label, kind: :rectangle, sizing: :width(4), margin: 0.0 })
+  check_positions(Case { label, kind: :rectangle, sizing: :width(4), margin: 0.0 })
 }
 
 test "a short label is centered and nearest the middle in a shape that has grown to a least size" (
@@ -167,19 +167,19 @@ test "a short label is centered and nearest the middle in a shape that has grown
   seed: u32,
 ) {
   set_time_limit(120s)
-  check_placement(small.case().with_least_size(seed))
+  check_positions(small.case().with_least_size(seed))
 }
 
 test "lines are centered and nearest the middle at a least size, with a large padding or parts" (
   seed: u32,
 ) {
   set_time_limit(120s)
-  check_placement(each(Stress.large_padding, Stress.split_words).case(seed).with_least_size(seed))
+  check_positions(each(Stress.large_padding, Stress.split_words).case(seed).with_least_size(seed))
 }
 
 test "words in parts take the rows that full lines would, with the fewest hyphens" (seed: u32) {
   set_time_limit(120s)
-  check_placement(Stress.split_words.case(seed))
+  check_positions(Stress.split_words.case(seed))
 }
 
 // Ties are common in a shape that has grown a little, where text can be centered in several ways.
@@ -193,11 +193,11 @@ test "layouts are ranked by where their offsets are before they're rounded" (see
   case = Case { label, kind, sizing: :proportions(3, 2), margin: 5.0 }.with_uneven_lines(seed)
   layout = case.layout() else panic("a shape with proportions grows until it fits")
   for more in 0..60 by 12 {
-    check_placement(Case { ..case, least_width: layout.width + more })
+    check_positions(Case { ..case, least_width: layout.width + more })
   }
 }
 
 test "words in parts are ranked before their offsets are rounded, with any sizing" (seed: u32) {
   set_time_limit(120s)
-  check_placement(Stress.split_words.case(seed).with_uneven_lines(seed).with_least_size(seed))
+  check_positions(Stress.split_words.case(seed).with_uneven_lines(seed).with_least_size(seed))
 }
