@@ -196,11 +196,17 @@ spec fn are_stacked(lines: [Line]) -> Bool {
   }
 }
 
-spec fn is_best_for(layout: Layout, words: [Word], job: Job, percent: Int, least: Int) -> Bool {
+spec fn is_best_for(
+  layout: Layout,
+  words: [Word],
+  job: Job,
+  hyphen_saving: Int,
+  least_length: Int,
+) -> Bool {
   frame = Frame { width: layout.width, height: layout.height, padding: job.padding }
   any block: Block {
-    (job.is_plain_choice(frame, block, percent, least)
-        or job.is_hyphenated_choice(frame, block, percent, least))
+    (job.is_plain_choice(frame, block, hyphen_saving, least_length)
+        or job.is_hyphenated_choice(frame, block, hyphen_saving, least_length))
       and layout.lines.size == block.runs.size
       and every i, run in block.runs {
         layout.lines[i].shows(words, run, block.top() + i * job.line_height, job.line_height)
@@ -304,7 +310,7 @@ pub proof fn met_least_size_changes_nothing(
   }
 
   if job_for(label, outline, sizing, padding) returns job
-      and sizing.length_to_reach(least_width, least_height) is some(least) {
-    search.met_least_changes_nothing(job, saving, least)
+      and sizing.length_to_reach(least_width, least_height) is some(least_length) {
+    search.met_least_changes_nothing(job, saving, least_length)
   }
 }

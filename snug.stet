@@ -142,9 +142,9 @@ pub fn fit(
   claim if job_for(label, outline, sizing, padding) returns asked {
     if succeeds {
       length = sizing.length_of(result.width, result.height)
-      reached is some(least)
-        and (asked.is_least_plain(length, hyphen_saving, least)
-          or asked.is_least_hyphenated(length, hyphen_saving, least))
+      reached is some(least_length)
+        and (asked.is_smallest_plain(length, hyphen_saving, least_length)
+          or asked.is_smallest_hyphenated(length, hyphen_saving, least_length))
     } else {
       fails :does_not_fit and (reached is none or asked.never_fits())
     }
@@ -154,14 +154,16 @@ pub fn fit(
   // take its rows, and no other way to fill those is better.
   claim if succeeds and job_for(label, outline, sizing, padding) returns asked {
     label.words.is_empty()
-      or (reached is some(least) and is_best_for(result, label.words, asked, hyphen_saving, least))
+      or (reached is some(least_length)
+        and is_best_for(result, label.words, asked, hyphen_saving, least_length))
   }
 
   // A reader only gets a hyphen that pays.
   claim if succeeds and job_for(label, outline, sizing, padding) returns asked {
     if any line in result.lines { line.has_added_hyphen } {
       length = sizing.length_of(result.width, result.height)
-      reached is some(least) and asked.is_least_hyphenated(length, hyphen_saving, least)
+      reached is some(least_length)
+        and asked.is_smallest_hyphenated(length, hyphen_saving, least_length)
     }
   }
 
@@ -173,8 +175,8 @@ pub fn fit(
   claim if fails :bad_padding { not ticks.is_length(padding) }
 
   job = job_for(label, outline, sizing, padding)
-  least = sizing.length_to_reach(least_width, least_height) else fail :does_not_fit
-  (frame, block) = job.smallest(hyphen_saving, least) else fail :does_not_fit
+  least_length = sizing.length_to_reach(least_width, least_height) else fail :does_not_fit
+  (frame, block) = job.smallest(hyphen_saving, least_length) else fail :does_not_fit
   lines = if label.words.is_empty() { List() } else { lines_of(label, job, block) }
 
   border = borders.of(job.figure, frame)

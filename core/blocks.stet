@@ -47,7 +47,7 @@ fn Job.best_block(self, frame: Frame) -> Block? {
 
   // Between parallel sides, rounding may leave few rows with room. So this works outward until no
   // block that's left could win. Each pass covers those centered within half a radius of it.
-  nearest = @room_nearest_middle(frame, best, @passage.least_room())
+  nearest = @room_nearest_middle(frame, best, @passage.room_needed())
   var gone = 0
   loop {
     // No block that's left is nearer the middle than the inner edge of this pass.

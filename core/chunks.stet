@@ -58,7 +58,7 @@ fn Piece.ends_chunk(self, may_hyphenate: Bool, onward_width: Int) -> Bool {
 }
 
 // However the passage is broken, some line is at least this wide.
-pub fn Passage.least_room(self) -> Int {
+pub fn Passage.room_needed(self) -> Int {
   claim result == 0 or @is_stuck_in(result - 1)
 
   var most = 0

@@ -54,11 +54,11 @@ fn half_width(a: Ticks, b: Ticks, padding: Ticks, y: Ticks, h: Ticks) -> Int? {
 // Returns the h whose ellipse is widest at y. It's the distance from the center to the tangent that
 // a circle of the padding touches, when it's pushed sideways as far as it goes.
 fn tangent_distance(a: Ticks, b: Ticks, padding: Ticks, y: Ticks) -> Ticks {
-  least = min(a, b)
-  if padding == 0 { return least }
+  minor_radius = min(a, b)
+  if padding == 0 { return minor_radius }
   (a_squared, b_squared) = (F64(a * a), F64(b * b))
-  least + (a - b).abs().partition_point(step => {
-    h = F64(least + step + 1)
+  minor_radius + (a - b).abs().partition_point(step => {
+    h = F64(minor_radius + step + 1)
     sine = ((a_squared - h * h) / (a_squared - b_squared)).sqrt()
     circle_y = sine * (b_squared / h - F64(padding))
     if a > b { circle_y > F64(y) } else { circle_y < F64(y) }

@@ -1,15 +1,15 @@
 // Finds the length at which a growing shape first has room for the passage.
 part of search
 
-// Returns the first length of the side that grows, from least on, at which the passage fits.
-fn Job.least_length(self, least: Side) -> Side? {
-  claim if result is some(length) { @needs(length, least) } else { @is_too_small(max_units) }
+// Returns the first length of the side that grows, from least_length on, at which the passage fits.
+fn Job.smallest_length(self, least_length: Side) -> Side? {
+  claim if result is some(length) { @needs(length, least_length) } else { @is_too_small(max_units) }
 
   // Which hairline fits are found depends on where a search starts. So this one starts from
   // nothing, or else a least size could change a shape that already meets it.
   snug = try @length_above(0)
-  if snug >= least { return snug }
-  if @has_room(@frame_at(least)) { least } else { @length_above(least) }
+  if snug >= least_length { return snug }
+  if @has_room(@frame_at(least_length)) { least_length } else { @length_above(least_length) }
 }
 
 // Returns the first length above start at which the passage fits.
@@ -42,10 +42,10 @@ fn Job.has_room(self, frame: Frame) -> Bool {
   claim result or every trial: Trial { @rules_out(frame, trial) }
 
   // A frame that's too narrow may still be very tall, and this saves measuring all its rows.
-  least_room = @passage.least_room()
+  room_needed = @passage.room_needed()
   most_room = frame.width * per_unit - 2 * @padding
-  if least_room > most_room {
-    proof narrow_frame_cannot_fit(self, frame, least_room)
+  if room_needed > most_room {
+    proof narrow_frame_cannot_fit(self, frame, room_needed)
     return false
   }
 

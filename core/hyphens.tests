@@ -24,7 +24,7 @@ test "no row is left empty to save a hyphen" {
 }
 
 // Tries every way to go on from these ends. Returns the best one's hyphens and its ends, negated so
-// that the least is the best.
+// that the best sorts first.
 fn best_by_trying_all(text: Passage, widths: [Ticks], start: Size) -> (Int, List<Int>)? {
   if widths.is_empty() {
     return if start == text.pieces.size { (0, []) } else { none }

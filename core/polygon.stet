@@ -57,7 +57,7 @@ fn without_repeats(all: [Corner]) -> List<Corner> {
 fn spread(values: [Int]) -> (List<Coordinate>, Extent) fails Flaw {
   claim if succeeds {
     extent(values) > 0 and result.0.size == values.size and every i, value in values {
-      result.0[i] * extent(values) == (value - least(values)) * result.1
+      result.0[i] * extent(values) == (value - minimum(values)) * result.1
     }
   }
 
@@ -129,25 +129,25 @@ pub spec data Bounds { left: Int, top: Int, width: Int, height: Int }
 pub spec fn box_around(points: [(Int, Int)]) -> Bounds {
   xs = points.map(point => point.0)
   ys = points.map(point => point.1)
-  Bounds { left: least(xs), top: least(ys), width: extent(xs), height: extent(ys) }
+  Bounds { left: minimum(xs), top: minimum(ys), width: extent(xs), height: extent(ys) }
 }
 
-spec fn extent(values: [Int]) -> Int { greatest(values) - least(values) }
+spec fn extent(values: [Int]) -> Int { maximum(values) - minimum(values) }
 
-pub spec fn least(values: [Int]) -> Int {
+pub spec fn minimum(values: [Int]) -> Int {
   claim values.size == 0 or values.has(result)
   claim every value in values { result <= value }
 
   last = values.last() else return 0
-  if values.size == 1 { last } else { min(least(values[..values.size - 1]), last) }
+  if values.size == 1 { last } else { min(minimum(values[..values.size - 1]), last) }
 }
 
-pub spec fn greatest(values: [Int]) -> Int {
+pub spec fn maximum(values: [Int]) -> Int {
   claim values.size == 0 or values.has(result)
   claim every value in values { value <= result }
 
   last = values.last() else return 0
-  if values.size == 1 { last } else { max(greatest(values[..values.size - 1]), last) }
+  if values.size == 1 { last } else { max(maximum(values[..values.size - 1]), last) }
 }
 
 pub spec fn after(at: Int, count: Int) -> Int {

@@ -23,26 +23,27 @@ pub data Job {
   padding: Ticks,
 }
 
-// Adds hyphens only if they save at least min_saving of the shape's length, or if nothing fits
-// without them. Lengths under least don't count. Returns none if the passage doesn't fit even in
-// the largest shape.
-pub fn Job.smallest(self, min_saving: Percent, least: Side = 1) -> (Frame, Block)? {
+// Adds hyphens only if they save at least hyphen_saving percent of the shape's length, or if
+// nothing fits without them. Lengths under the caller's least_length don't count. Returns none if
+// the passage doesn't fit even in the largest shape.
+pub fn Job.smallest(self, hyphen_saving: Percent, least_length: Side = 1) -> (Frame, Block)? {
   proved require not @passage.may_hyphenate
   claim if result is some((frame, _)) {
     @sizing.allows(frame.width, frame.height) and frame.padding == @padding
   }
 
   claim if result is some((frame, block)) {
-    @is_plain_choice(frame, block, min_saving, least)
-      or @is_hyphenated_choice(frame, block, min_saving, least)
+    @is_plain_choice(frame, block, hyphen_saving, least_length)
+      or @is_hyphenated_choice(frame, block, hyphen_saving, least_length)
   } else {
     @never_fits()
   }
 
-  plain = @least_length(least)
+  plain = @smallest_length(least_length)
   if @passage.has_hyphen_places() {
     hyphenated = @with_hyphens()
-    if hyphenated.least_length(least) is some(length) and pays(length, plain, min_saving) {
+    if hyphenated.smallest_length(least_length) is some(length)
+        and pays(length, plain, hyphen_saving) {
       (frame, full) = hyphenated.lay_out(length)
       return (frame, hyphenated.with_fewest_hyphens(frame, full))
     }
@@ -55,7 +56,7 @@ pub fn Job.with_hyphens(self) -> Job {
   Job { ..self, passage: Passage(@passage.pieces, may_hyphenate: true) }
 }
 
-fn pays(hyphenated: Side, plain: Side?, min_saving: Percent) -> Bool {
+fn pays(hyphenated: Side, plain: Side?, hyphen_saving: Percent) -> Bool {
   length = plain else return true
-  hyphenated < length and 100 * (length - hyphenated) >= min_saving * length
+  hyphenated < length and 100 * (length - hyphenated) >= hyphen_saving * length
 }

@@ -24,7 +24,7 @@ pub fn Sizing.length_to_reach(self, least_width: Side, least_height: Side) -> Si
   claim every length: Side {
     (width, height) = @size_at(length)
     @reaches(width, height, least_width, least_height)
-      == (result is some(least) and length >= least)
+      == (result is some(least_length) and length >= least_length)
   }
 
   // A shorter side is rounded up, so it's long enough once it's past the unit before.

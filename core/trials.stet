@@ -76,31 +76,42 @@ pub spec fn Job.is_too_small(self, length: Int) -> Bool {
   }
 }
 
-// This is the least length that counts, or it's above that and the one just below it is too small.
-spec fn Job.needs(self, length: Int, least: Int) -> Bool {
-  length == least or (length > least and @is_too_small(length - 1))
+// This is the caller's least length, or it's above that and the one just below it is too small.
+spec fn Job.needs(self, length: Int, least_length: Int) -> Bool {
+  length == least_length or (length > least_length and @is_too_small(length - 1))
 }
 
-// This is the least length with no hyphens, and the least with them doesn't save enough.
-pub spec fn Job.is_least_plain(self, length: Int, percent: Int, least: Int) -> Bool {
-  @needs(length, least)
+// This is the smallest length with no hyphens, and the smallest with them doesn't save enough.
+pub spec fn Job.is_smallest_plain(
+  self,
+  length: Int,
+  hyphen_saving: Int,
+  least_length: Int,
+) -> Bool {
+  @needs(length, least_length)
     and if @passage.has_hyphen_places() {
       any other in 1..=max_units + 1 {
-        @with_hyphens().needs(other, least) and not saves(other, length, percent)
+        @with_hyphens().needs(other, least_length) and not saves(other, length, hyphen_saving)
       }
     }
 }
 
-// This is the least length with hyphens. None fits without them, or this one saves enough.
-pub spec fn Job.is_least_hyphenated(self, length: Int, percent: Int, least: Int) -> Bool {
+// This is the smallest length with hyphens. None fits without them, or this one saves enough.
+pub spec fn Job.is_smallest_hyphenated(
+  self,
+  length: Int,
+  hyphen_saving: Int,
+  least_length: Int,
+) -> Bool {
   @passage.has_hyphen_places()
-    and @with_hyphens().needs(length, least)
-    and (@is_too_small(max_units)
-      or any other in 1..=max_units { @needs(other, least) and saves(length, other, percent) })
+    and @with_hyphens().needs(length, least_length)
+    and (@is_too_small(max_units) or any other in 1..=max_units {
+      @needs(other, least_length) and saves(length, other, hyphen_saving)
+    })
 }
 
-spec fn saves(shorter: Int, longer: Int, percent: Int) -> Bool {
-  shorter < longer and shorter * 100 <= longer * (100 - percent)
+spec fn saves(shorter: Int, longer: Int, hyphen_saving: Int) -> Bool {
+  shorter < longer and shorter * 100 <= longer * (100 - hyphen_saving)
 }
 
 pub spec fn Job.never_fits(self) -> Bool {
@@ -120,10 +131,10 @@ pub spec fn Job.is_plain_choice(
   self,
   frame: Frame,
   block: Block,
-  percent: Int,
-  least: Int,
+  hyphen_saving: Int,
+  least_length: Int,
 ) -> Bool {
-  @is_least_plain(@sizing.length_of(frame.width, frame.height), percent, least)
+  @is_smallest_plain(@sizing.length_of(frame.width, frame.height), hyphen_saving, least_length)
     and @holds(frame, block)
     and @is_best(frame, @figure.waist(frame), block)
 }
@@ -132,10 +143,10 @@ pub spec fn Job.is_hyphenated_choice(
   self,
   frame: Frame,
   block: Block,
-  percent: Int,
-  least: Int,
+  hyphen_saving: Int,
+  least_length: Int,
 ) -> Bool {
-  @is_least_hyphenated(@sizing.length_of(frame.width, frame.height), percent, least)
+  @is_smallest_hyphenated(@sizing.length_of(frame.width, frame.height), hyphen_saving, least_length)
     and @with_hyphens().holds(frame, block)
     and @with_hyphens().is_in_best_rows(frame, block)
     and @with_hyphens().has_fewest_hyphens(frame, block)

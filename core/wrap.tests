@@ -54,12 +54,12 @@ test "a line that ends at a hyphen place is centered with its hyphen" {
 
 expect split_word(true).wrap(rows_of([43, 40])) == :overflows
 expect split_word(false).wrap(rows_of([45, 40])) == :overflows
-expect (split_word(true).least_room(), split_word(false).least_room()) == (44, 46)
+expect (split_word(true).room_needed(), split_word(false).room_needed()) == (44, 46)
 
 test "a line runs on past a hyphen that doesn't fit, if the rest of its word does" {
   text = split_word(true, middle_width: 4)
   expect text.wrap(rows_of([40, 40])) is :fits([Run { end: 2, width: 40, .. }, Run { end: 3, .. }])
-  expect text.least_room() == 40
+  expect text.room_needed() == 40
 }
 
 test "a word is one chunk, but for the hyphens that may be added and could save room" {

@@ -9,14 +9,14 @@ data Job {
   words: List<Word>,
   outline: Outline,
   sizing: Sizing = :proportions(3, 2),
-  saving: Percent = 10,
+  hyphen_saving: Percent = 10,
   least_width: Side = 1,
 }
 
 fn Job.check_time(self, name: Str, limit: Duration) {
   label = Label { words: @words, space_width: 4.0, line_height: 16.0 }
   start = Clock.monotonic()
-  layout = snug.fit(label, @outline, @sizing, 5.0, @saving, @least_width)
+  layout = snug.fit(label, @outline, @sizing, 5.0, @hyphen_saving, @least_width)
   took = Clock.monotonic() - start
   Console.print("{name}: {layout.width} by {layout.height} in {took}")
   if took >= limit { fail TooSlow { job: name, took } }
@@ -42,7 +42,7 @@ fn draw_job(count: Size, edit rng: random.Rng) -> Job {
     words,
     outline: outlines[rng.below(4)],
     sizing: sizings[rng.below(3)],
-    saving: if rng.below(2) == 0 { 10 } else { 100 },
+    hyphen_saving: if rng.below(2) == 0 { 10 } else { 100 },
     least_width: if rng.below(4) == 0 { 25 * count } else { 1 },
   }
 }

@@ -53,7 +53,7 @@ pub data Case {
   kind: Kind,
   sizing: Sizing,
   margin: F64,
-  saving: Percent = 10,
+  hyphen_saving: Percent = 10,
   least_width: Side = 1,
   least_height: Side = 1,
 }
@@ -116,8 +116,8 @@ pub fn Stress.case(self, seed: u32) -> Case {
     else => :height(15 + 2 * padding + rng.below(100 + 2 * padding + 15 * count))
   }
 
-  saving = if rng.below(2) == 0 { rng.below(12) } else { rng.below(101) }
-  Case { label, kind, sizing, margin: F64(padding), saving }
+  hyphen_saving = if rng.below(2) == 0 { rng.below(12) } else { rng.below(101) }
+  Case { label, kind, sizing, margin: F64(padding), hyphen_saving }
 }
 
 // Most places add a hyphen, which may be wider than the part after it.
@@ -218,7 +218,7 @@ pub fn Case.layout(self) -> Layout? {
   }
 
   snug.fit(
-    @label, outline, @sizing, @margin, @saving, @least_width, @least_height,
+    @label, outline, @sizing, @margin, @hyphen_saving, @least_width, @least_height,
   ) catch :does_not_fit {
     return none
   }

@@ -14,7 +14,7 @@ fn Rows.inner(self, top: F64) -> Room { @shape.room(top, top + @line_height, hai
 
 fn Rows.outer(self, top: F64) -> Room { @shape.room(top, top + @line_height, -hairline) }
 
-// Returns the least and the most that rounding could make the end of a full line.
+// Returns the earliest and the latest that rounding could make the end of a full line.
 fn Rows.full_ends(self, pieces: [Piece], start: Size, top: F64) -> (Size, Size) {
   (
     line_ends(pieces, start, @inner(top).width()).last() else start,
@@ -27,9 +27,9 @@ fn Rows.full_ends(self, pieces: [Piece], start: Size, top: F64) -> (Size, Size) 
 fn Rows.line_count(self, pieces: [Piece], top: F64) -> Int? {
   var start: Size = 0, count = 0
   while start < pieces.size {
-    (least, most) = @full_ends(pieces, start, top + F64(count) * @line_height)
-    if least == start or least != most { return none }
-    start = least
+    (earliest, latest) = @full_ends(pieces, start, top + F64(count) * @line_height)
+    if earliest == start or earliest != latest { return none }
+    start = earliest
     count += 1
   }
 
@@ -39,13 +39,13 @@ fn Rows.line_count(self, pieces: [Piece], top: F64) -> Int? {
 fn expect_full_lines(rows: Rows, pieces: [Piece], label: Label, layout: Layout) {
   for line in layout.lines {
     (start, end) = range_of(label, line)
-    (least, most) = rows.full_ends(pieces, start, line.y)
-    expect least <= end <= most
+    (earliest, latest) = rows.full_ends(pieces, start, line.y)
+    expect earliest <= end <= latest
   }
 }
 
-// A way to fill rows is its count of hyphens and each line's end, negated so that the least way is
-// the best. Returns that one, by trying every line in every row.
+// A way to fill rows is its count of hyphens and each line's end, negated so that the best way
+// sorts first. Returns that one, by trying every line in every row.
 fn best_way(pieces: [Piece], widths: [F64]) -> (Int, List<Int>)? {
   var from = List<(Int, List<Int>)?>()
   for start in 0..=pieces.size {

@@ -220,16 +220,18 @@ test "a least size that a shape already meets changes nothing, even in a hairlin
 
 fn expect_hyphens_to_pay(case: Case) {
   // Any saving is enough at a percentage of 0, and none is at 100.
-  hyphenated = Case { ..case, saving: 0 }.layout()
-  var plain = Case { ..case, saving: 100 }.layout()
+  hyphenated = Case { ..case, hyphen_saving: 0 }.layout()
+  var plain = Case { ..case, hyphen_saving: 100 }.layout()
   if plain is some(found) and found.lines.any(line => line.has_added_hyphen) { plain = none }
-  expect_least(case, hyphenated, may_hyphenate: true)
-  expect_least(case, plain, may_hyphenate: false)
+  expect_nothing_smaller(case, hyphenated, may_hyphenate: true)
+  expect_nothing_smaller(case, plain, may_hyphenate: false)
 
   var expected = plain else hyphenated
   if plain is some(first) and hyphenated is some(second) {
     saved = length_of(case, first) - length_of(case, second)
-    if saved > 0 and 100 * saved >= case.saving * length_of(case, first) { expected = second }
+    if saved > 0 and 100 * saved >= case.hyphen_saving * length_of(case, first) {
+      expected = second
+    }
   }
 
   expect case.layout() == expected
@@ -243,9 +245,11 @@ fn length_of(case: Case, layout: Layout) -> Int {
   }
 }
 
-fn expect_smallest(case: Case) { expect_least(case, case.layout(), may_hyphenate: false) }
+fn expect_smallest(case: Case) {
+  expect_nothing_smaller(case, case.layout(), may_hyphenate: false)
+}
 
-fn expect_least(case: Case, found: Layout?, may_hyphenate: Bool) {
+fn expect_nothing_smaller(case: Case, found: Layout?, may_hyphenate: Bool) {
   layout = found else {
     expect not [30, 100, 1000, 1_000_000].any(
       length => could_fit(case, length, hairline, may_hyphenate)

@@ -80,12 +80,12 @@ proof fn trial_can_start(job: Job, frame: Frame, center: Int, ruling: Ruling, tr
   wrap.full_lines_can_start(job.passage, trial.runs, ruling.rows, from)
 }
 
-proof fn narrow_frame_cannot_fit(job: Job, frame: Frame, least_room: Int) {
-  require least_room == 0 or job.passage.is_stuck_in(least_room - 1)
-  require least_room > frame.width * per_unit - 2 * frame.padding
+proof fn narrow_frame_cannot_fit(job: Job, frame: Frame, room_needed: Int) {
+  require room_needed == 0 or job.passage.is_stuck_in(room_needed - 1)
+  require room_needed > frame.width * per_unit - 2 * frame.padding
   claim every trial: Trial { not job.fits(frame, trial) } by {
-    if job.fits(frame, trial) and least_room != 0 {
-      wrap.some_line_is_wider(job.passage, trial.runs, least_room - 1)
+    if job.fits(frame, trial) and room_needed != 0 {
+      wrap.some_line_is_wider(job.passage, trial.runs, room_needed - 1)
     }
   }
 }
@@ -260,10 +260,12 @@ proof fn block_fills_its_rows(job: Job, frame: Frame, block: Block, rows: [Span?
 }
 
 // A least length that the shape already has changes nothing.
-pub proof fn met_least_changes_nothing(job: Job, min_saving: Percent, least: Side) {
+pub proof fn met_least_changes_nothing(job: Job, hyphen_saving: Percent, least_length: Side) {
   require not job.passage.may_hyphenate
-  claim if job.smallest(min_saving) returns free and job.smallest(min_saving, least) returns held {
-    if free is some((frame, _)) and job.sizing.length_of(frame.width, frame.height) >= least {
+  claim if job.smallest(hyphen_saving) returns free
+      and job.smallest(hyphen_saving, least_length) returns held {
+    if free is some((frame, _))
+        and job.sizing.length_of(frame.width, frame.height) >= least_length {
       identical(held, free)
     }
   }
