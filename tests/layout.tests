@@ -1,9 +1,10 @@
-// Checks the floats and text that a caller gets, which the proofs stop short of.
+// Checks the lines that a caller gets, with plain geometry in floats and plain text. The proofs
+// cover the same rules, but on the grid and in terms of their own.
 import math { tau }
 import snug { Label, Layout }
 
 import ./cases { Case, Small, Stress }
-import ./pieces { parts_of }
+import ./breaks { parts_of }
 
 test "a short label's lines are clear of the outline, and hold their words" (small: Small) {
   check_lines(small.case())

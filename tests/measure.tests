@@ -49,7 +49,7 @@ test "a run of only a space gives two spaces between its neighbors" {
   expect texts(layout) == ["a  b"] and layout.lines[0].width == 24.0
 }
 
-table Piece | characters: Str {
+table Token | characters: Str {
   letter    | "a"
   space     | " "
   tab       | "\t"
@@ -58,8 +58,8 @@ table Piece | characters: Str {
   lone_cr   | "\r"
 }
 
-test "measure gives back every word and every newline, in order" (pieces: List<Piece>) {
-  text = pieces.map(piece => piece.characters).join("")
+test "measure gives back every word and every newline, in order" (tokens: List<Token>) {
+  text = tokens.map(token => token.characters).join("")
   var found = List<Text>()
   for word in snug.measure(text, by_length) {
     if not word.text.is_empty() { found.push(word.text) }

@@ -3,7 +3,7 @@ import random
 import snug { Label, Layout, Word }
 
 import ./cases { Case, Kind, Small, Stress, draw_kind }
-import ./pieces { Piece, line_ends, pieces_of, range_of }
+import ./breaks { Segment, line_ends, segments_of, range_of }
 import ./rooms { Room, Shape, hairline, rounded_down, shape_of }
 
 // The rows of a case's outline at its final size. Rounding may put the package's rooms anywhere
@@ -15,19 +15,19 @@ fn Rows.inner(self, top: F64) -> Room { @shape.room(top, top + @line_height, hai
 fn Rows.outer(self, top: F64) -> Room { @shape.room(top, top + @line_height, -hairline) }
 
 // Returns the earliest and the latest that rounding could make the end of a full line.
-fn Rows.full_ends(self, pieces: [Piece], start: Size, top: F64) -> (Size, Size) {
+fn Rows.full_ends(self, segments: [Segment], start: Size, top: F64) -> (Size, Size) {
   (
-    line_ends(pieces, start, @inner(top).width()).last() else start,
-    line_ends(pieces, start, @outer(top).width()).last() else start,
+    line_ends(segments, start, @inner(top).width()).last() else start,
+    line_ends(segments, start, @outer(top).width()).last() else start,
   )
 }
 
 // Returns how many full lines the label takes from top. It's none if the label doesn't fit there,
 // or if rounding could change a break.
-fn Rows.line_count(self, pieces: [Piece], top: F64) -> Int? {
+fn Rows.line_count(self, segments: [Segment], top: F64) -> Int? {
   var start: Size = 0, count = 0
-  while start < pieces.size {
-    (earliest, latest) = @full_ends(pieces, start, top + F64(count) * @line_height)
+  while start < segments.size {
+    (earliest, latest) = @full_ends(segments, start, top + F64(count) * @line_height)
     if earliest == start or earliest != latest { return none }
     start = earliest
     count += 1
@@ -36,28 +36,28 @@ fn Rows.line_count(self, pieces: [Piece], top: F64) -> Int? {
   count
 }
 
-fn expect_full_lines(rows: Rows, pieces: [Piece], label: Label, layout: Layout) {
+fn expect_full_lines(rows: Rows, segments: [Segment], label: Label, layout: Layout) {
   for line in layout.lines {
     (start, end) = range_of(label, line)
-    (earliest, latest) = rows.full_ends(pieces, start, line.y)
+    (earliest, latest) = rows.full_ends(segments, start, line.y)
     expect earliest <= end <= latest
   }
 }
 
 // A way to fill rows is its count of hyphens and each line's end, negated so that the best way
 // sorts first. Returns that one, by trying every line in every row.
-fn best_way(pieces: [Piece], widths: [F64]) -> (Int, List<Int>)? {
+fn best_way(segments: [Segment], widths: [F64]) -> (Int, List<Int>)? {
   var from = List<(Int, List<Int>)?>()
-  for start in 0..=pieces.size {
-    from.push(if start == pieces.size { (0, []) } else { none })
+  for start in 0..=segments.size {
+    from.push(if start == segments.size { (0, []) } else { none })
   }
 
   for most in reverse widths {
-    from = List.filled_by(pieces.size + 1, start => {
-      line_ends(pieces, start, most)
+    from = List.filled_by(segments.size + 1, start => {
+      line_ends(segments, start, most)
         .filter_map(end => {
           (hyphens, ends) = try from[end]
-          some((hyphens + Int(pieces[end - 1].hyphen is not none), [-end] + ends))
+          some((hyphens + Int(segments[end - 1].hyphen is not none), [-end] + ends))
         })
         .min()
     })
@@ -66,16 +66,16 @@ fn best_way(pieces: [Piece], widths: [F64]) -> (Int, List<Int>)? {
   from[0]
 }
 
-fn expect_fewest_hyphens(rows: Rows, pieces: [Piece], label: Label, layout: Layout) {
+fn expect_fewest_hyphens(rows: Rows, segments: [Segment], label: Label, layout: Layout) {
   ends = layout.lines.map(line => -range_of(label, line).1)
   chosen: (Int, List<Int>) = (layout.lines.count(line => line.has_added_hyphen), ends)
-  expect best_way(pieces, layout.lines.map(line => rows.outer(line.y).width())) is some(way)
+  expect best_way(segments, layout.lines.map(line => rows.outer(line.y).width())) is some(way)
     and way <= chosen
-  if best_way(pieces, layout.lines.map(line => rows.inner(line.y).width())) is some(way) {
+  if best_way(segments, layout.lines.map(line => rows.inner(line.y).width())) is some(way) {
     expect chosen <= way
   }
 
-  expect (rows.line_count(pieces, layout.lines[0].y) else ends.size) == ends.size
+  expect (rows.line_count(segments, layout.lines[0].y) else ends.size) == ends.size
 }
 
 fn expect_centered_lines(rows: Rows, layout: Layout) {
@@ -104,7 +104,7 @@ fn Rows.offsets(self, origins: [F64], from: F64, to: F64) -> List<F64> {
   found
 }
 
-fn expect_nearest_to_middle(rows: Rows, pieces: [Piece], case: Case, layout: Layout) {
+fn expect_nearest_to_middle(rows: Rows, segments: [Segment], case: Case, layout: Layout) {
   (height, label, origins) = (F64(layout.height), case.label, rows.shape.origins(case))
   y = layout.lines[0].y
   ranks = rows.offsets(origins, y, y + 1.0)
@@ -112,10 +112,10 @@ fn expect_nearest_to_middle(rows: Rows, pieces: [Piece], case: Case, layout: Lay
     .map(top => rank(height, label, top, layout.lines.size))
   chosen = ranks.min_by(found => found) else panic("the first line is at an offset")
 
-  // A block that starts above this is further from the middle, even with a piece to a line.
-  highest = max(height / 2.0 - chosen.0 - F64(pieces.size) * label.line_height / 2.0, 0.0)
+  // A block that starts above this is further from the middle, even with a segment to a line.
+  highest = max(height / 2.0 - chosen.0 - F64(segments.size) * label.line_height / 2.0, 0.0)
   for top in rows.offsets(origins, highest, height / 2.0 + chosen.0) {
-    if rows.line_count(pieces, rounded_down(top)) is some(count) {
+    if rows.line_count(segments, rounded_down(top)) is some(count) {
       expect chosen <= rank(height, label, top, count)
     }
   }
@@ -131,15 +131,15 @@ fn check_positions(case: Case) {
   shape = shape_of(case, layout.width, layout.height)
   rows = Rows { shape, line_height: case.label.line_height }
   has_hyphens = layout.lines.any(line => line.has_added_hyphen)
-  pieces = pieces_of(case.label, may_hyphenate: has_hyphens)
+  segments = segments_of(case.label, may_hyphenate: has_hyphens)
   if has_hyphens {
-    expect_fewest_hyphens(rows, pieces, case.label, layout)
+    expect_fewest_hyphens(rows, segments, case.label, layout)
   } else {
-    expect_full_lines(rows, pieces, case.label, layout)
+    expect_full_lines(rows, segments, case.label, layout)
   }
 
   expect_centered_lines(rows, layout)
-  expect_nearest_to_middle(rows, pieces, case, layout)
+  expect_nearest_to_middle(rows, segments, case, layout)
 }
 
 test "full lines are centered in their rows, at the offset nearest the middle" (small: Small) {

@@ -3,21 +3,21 @@ import random
 import snug { Label, Layout, Word }
 
 import ./cases { Case, Small, Stress, draw_kind }
-import ./pieces { Piece, line_ends, pieces_of }
+import ./breaks { Segment, line_ends, segments_of }
 import ./rooms { Shape, hairline, rounded_down, shape_of }
 
 // Whether some way to break the label fits some stretch of these rows.
-fn fits_somewhere(pieces: [Piece], widths: [F64]) -> Bool {
-  count = pieces.size
+fn fits_somewhere(segments: [Segment], widths: [F64]) -> Bool {
+  count = segments.size
 
-  // can_start[i] says whether this row's line could start with piece i.
+  // can_start[i] says whether this row's line could start with segment i.
   var can_start = List.filled(count + 1, false)
   for most in widths {
     can_start[0] = true
     var can_follow = List.filled(count + 1, false)
     for start in 0..count {
       if not can_start[start] { continue }
-      for end in line_ends(pieces, start, most) { can_follow[end] = true }
+      for end in line_ends(segments, start, most) { can_follow[end] = true }
     }
 
     if can_follow[count] { return true }
@@ -41,22 +41,22 @@ fn could_fit(case: Case, length: Int, spare: F64 = hairline, may_hyphenate: Bool
   (width, height) = size_at(case, length)
   if not case.is_large_enough(width, height) { return false }
   shape = shape_of(case, width, height)
-  (pieces, line_height) = (pieces_of(case.label, may_hyphenate), case.label.line_height)
+  (segments, line_height) = (segments_of(case.label, may_hyphenate), case.label.line_height)
   (first, last) = shape.widest()
   shape.origins(case).any(origin => {
-    if fits_around(pieces, line_height, shape, origin, spare) { return true }
+    if fits_around(segments, line_height, shape, origin, spare) { return true }
 
     // An origin may be many rows from the widest.
     rows_away = (((first + last) / 2.0 - origin) / line_height).round()
     rows_away != 0.0
-      and fits_around(pieces, line_height, shape, origin + rows_away * line_height, spare)
+      and fits_around(segments, line_height, shape, origin + rows_away * line_height, spare)
   })
 }
 
 // Tries the rows near this y, at each offset from it.
-fn fits_around(pieces: [Piece], line_height: F64, shape: Shape, y: F64, spare: F64) -> Bool {
+fn fits_around(segments: [Segment], line_height: F64, shape: Shape, y: F64, spare: F64) -> Bool {
   // This is twice as far each way as the package looks, and a frame may be too tall to search.
-  radius = F64(2 * pieces.size + 12) * line_height + 2.0 * shape.padding
+  radius = F64(2 * segments.size + 12) * line_height + 2.0 * shape.padding
   steps = (radius / line_height).to_int() else panic("it's finite")
   32.any_below(offset => {
     tops = List.filled_by(2 * steps, row => {
@@ -67,7 +67,7 @@ fn fits_around(pieces: [Piece], line_height: F64, shape: Shape, y: F64, spare: F
       .filter(top => 0.0 <= top <= shape.height - line_height)
       .map(top => { shape.room(top, top + line_height, spare).width() })
 
-    fits_somewhere(pieces, widths)
+    fits_somewhere(segments, widths)
   })
 }
 
@@ -157,16 +157,16 @@ test "no smaller shape has room for the lines to move by 1/32 of a line, at any 
   if width == 0 or height == 0 { return }
 
   (shape, line_height) = (shape_of(case, width, height), case.label.line_height)
-  (pieces, first) = (pieces_of(case.label, may_hyphenate: false), layout.lines[0].y)
+  (segments, first) = (segments_of(case.label, may_hyphenate: false), layout.lines[0].y)
   var rng = random.new(seed)
   for _ in 0..100 {
     from = first + (rng.float() - 4.0) * line_height
-    widths = List.filled_by(pieces.size + 8, row => {
+    widths = List.filled_by(segments.size + 8, row => {
       top = from + F64(row) * line_height
       shape.room(top, top + line_height * 33.0 / 32.0, hairline).width()
     })
 
-    expect not fits_somewhere(pieces, widths)
+    expect not fits_somewhere(segments, widths)
   }
 }
 
