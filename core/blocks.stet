@@ -6,10 +6,11 @@ pub data Block { exact_top: ExactY, runs: List<Run> }
 
 pub fn Block.top(self) -> Ticks { rounded_down(@exact_top) }
 
-// A block's center is midway between two ExactYs, so measuring it takes a unit that's half theirs.
-const parts_per_tick = 2 * steps_per_line
+// Distances from the middle are in 64ths of a tick, since a block's center is midway between two
+// heights that are in 32nds.
+const distance_per_tick = 2 * steps_per_line
 
-// Returns how far the block's center is from the frame's middle, in those parts of a tick.
+// Returns how far the block's center is from the frame's middle, in 64ths of a tick.
 fn Job.off_middle(self, frame: Frame, block: Block) -> Int {
   spare = frame.height * per_unit - block.runs.size * @line_height
   (2 * block.exact_top - spare * steps_per_line).abs()
@@ -51,8 +52,8 @@ fn Job.best_block(self, frame: Frame) -> Block? {
   var gone = 0
   loop {
     // No block that's left is nearer the middle than the inner edge of this pass.
-    pass_off_middle = ((nearest - height / 2).abs() + gone) * parts_per_tick
-    edge_off_middle = pass_off_middle - radius * parts_per_tick / 2
+    pass_off_middle = ((nearest - height / 2).abs() + gone) * distance_per_tick
+    edge_off_middle = pass_off_middle - radius * distance_per_tick / 2
     if edge_off_middle > @off_middle(frame, best) { return best }
 
     centers: List<Int> = if gone == 0 { [nearest] } else { [nearest - gone, nearest + gone] }

@@ -99,7 +99,7 @@ test "a flat end that isn't the widest has no offset of its own, which can cost 
   expect fit_in_chart(numbered_words([112.0]), :polygon(barely_blunt), :width(128)).height == 387
 }
 
-test "with a fixed height, a flat end that isn't the widest can double the width or refuse a label" {
+test "with a fixed height, a flat end that isn't the widest can double the width or fail" {
   (word, outline) = (numbered_words([112.0]), Outline.polygon(blunt))
   expect fit_in_chart(word, outline, :height(28), line_height: 17.0).width == 6118
   long_word = numbered_words([20_000.0])

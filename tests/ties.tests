@@ -13,7 +13,7 @@ test "text goes as near the middle as it fits, however far that is from the wide
   expect snug.fit(ten_high([30.0]), :polygon(triangle), :height(3100)).lines[0].y == 3000.0
 }
 
-test "text goes as near the middle as it fits between slanted parallel sides, with nothing to spare" {
+test "text goes as near the middle as it fits between slanted parallel sides, in a tight fit" {
   // From y = 720 down, each row has room for exactly 40. Only a third of them start on the grid.
   blade = Outline.polygon([(0, 3), (3, 0), (3, 2), (2, 3)])
   layout = snug.fit(label_of(numbered_words([40.0, 24.0]), line_height: 12.0), blade, :width(61))
