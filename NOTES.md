@@ -29,7 +29,6 @@
     the smallest shape and the rule for ties are taken over both sets.
   - With a fixed height, from the middle.
   - From the height at which it's widest, or the middle of that stretch.
-- Each line is centered, with its hyphen, in the room at its height.
 - A hyphen that's given for a word's last part is never added, but a bad width for it is refused.
 - When places are found in text, the characters on each side of a "-" have to be in its own word.
   A line of text that has only marks is a blank line, as one of only spaces is.
