@@ -95,7 +95,6 @@ fn Job.best_around(self, frame: Frame, center: Int) -> Block? {
     }
 
     for step in 0..steps_per_line {
-      invariant @is_candidate(frame, best)
       invariant every trial: Trial {
         offset = trial.first.offset
         is_seen =
@@ -126,7 +125,6 @@ fn Job.best_at(self, frame: Frame, center: Int, offset: Offset) -> Block? {
   proof trials_can_start(self, frame, center, offset, ruling)
   var best: Block? = none, from: Size = 0
   while @first_fit(ruling.rows, from) is some((row, runs)) {
-    invariant @is_candidate(frame, best)
     invariant every trial: Trial {
       is_seen = trial.first.offset == offset and trial.first.index < first.index + from
       if is_seen and @is_tried(frame, center, trial) { @beats(frame, best, trial) }

@@ -64,6 +64,8 @@ fn Passage.choices(self, lefts: [Int], latest: Size, room: Int, below: Choices) 
     invariant every choice in ends.items() { @is_open(start, choice, below) }
     invariant @has_all_that_fit(ends.items(), start, room, below)
     invariant best.size == max(latest + 1 - start, 0)
+
+    // Each start from the latest back to this one has its best choice.
     invariant every i, found in best { @is_best(found, latest - i, room, below) }
 
     joint = @pieces[start].joint

@@ -53,8 +53,6 @@ fn positions_in(words: [Word]) -> List<(Size, Size)> {
 
   var positions = List<(Size, Size)>()
   for index, word in words {
-    invariant are_first_positions(positions, words)
-
     for part in 0..max(word.parts.size, 1) {
       invariant position_at(words, positions.size)
         == if part < word.part_count() {

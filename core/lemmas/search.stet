@@ -158,8 +158,6 @@ proof fn near_trial_is_in_radius(job: Job, frame: Frame, trial: Trial) {
   require trial.runs.size <= job.passage.pieces.size
   claim every i in 0..trial.runs.size {
     job.is_in_radius(frame, job.figure.waist(frame), trial.first.below(i))
-  } by {
-    mul_monotonic(i + 1, job.passage.pieces.size, job.line_height)
   }
 }
 
@@ -170,9 +168,6 @@ proof fn ruling_takes_all(job: Job, frame: Frame, center: Int, ruling: Ruling, t
 
   first = job.first_row(frame, trial.first.offset, ruling)
   from = trial.first.index - first.index
-  prove every i, run in trial.runs {
-    0 <= from + i < ruling.rows.size and run.width <= wrap.room_in(ruling.rows[from + i])
-  }
 
   wrap.full_lines_take_all(job.passage, trial.runs, ruling.rows, from)
 }
