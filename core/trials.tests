@@ -69,7 +69,11 @@ fn expect_convex_rooms(case: Case, length: Side, growth: Side, step: Step) {
   (smaller, larger) = (asked.frame_at(length), asked.frame_at(length + growth))
   count = larger.height * per_unit / asked.line_height + 2
   allowed = max(rounding_error(case, smaller), rounding_error(case, larger))
-  for origin in origins_for(asked.figure.widest(), asked.sizing) {
+
+  // Where the search has only the middle of a fixed height, the waist's rows are checked too.
+  var origins = origins_for(asked.figure.widest(), asked.sizing)
+  if origins == [:middle] { origins.push(:waist) }
+  for origin in origins {
     offset = Offset { origin, step }
     (before, after) = (asked.rooms(smaller, offset, count), asked.rooms(larger, offset, count))
     expect asked.narrowing_error(larger, after) <= allowed
